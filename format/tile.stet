@@ -1,0 +1,177 @@
+// A tile holds the journeys from one group of places, its rows, to another, its columns.
+//
+// A journey's time is that of the quickest of the tile's routes, less its correction in steps. The
+// tile is written as a record:
+//
+//   3 bits    the number of routes. With none, no journey in the tile can be made
+//   3 bits    the number of planes
+//   1 bit     whether it has gaps. If so, a correction of all ones marks an impossible journey
+//   1 bit     whether it has a step of its own. If so, that follows, less 1
+//   routes    each a hub's number and a base
+//   planes    16 bits each. Bit r of plane p is bit p of the width of row r
+//   rows      16 corrections each, at the row's width
+//
+// A row that the routes explain has a width of 0, and so takes no room. Keeping the widths in
+// planes lets a reader add up those above a row by counting bits.
+
+import ./bits { Width, Writer }
+import ./promise { Step }
+
+pub const side = 16
+pub const cells = side * side
+pub const max_routes = 7
+
+const head_width = 8
+
+// No correction comes to 2 to this power in seconds, so sums of them can't overflow.
+const max_correction_width = 44
+
+// A route's time is its base, plus the journey's legs to and from the hub.
+pub data Route { hub: Int, base: Int }
+
+// What all the records of a file have in common. Hubs are numbered from 1 to `hub_count`, and hub 0
+// has legs of no length.
+pub data Layout { hub_count: Int, base_width: Width, step: Step }
+
+fn Layout.hub_width(self) -> Width { bits.width_for(@hub_count) }
+
+pub fn Layout.route_width(self) -> Int { @hub_width() + @base_width }
+
+fn Layout.step_width(self) -> Width { bits.width_for(@step - 1) }
+
+// The corrections go row by row, and have none for a journey that can't be made.
+pub data Tile { routes: List<Route>, step: Step, corrections: [Int?; cells] }
+
+pub fn Tile.record(self, layout: Layout) -> Writer {
+  var out = Writer.new()
+  if @routes.is_empty() {
+    out.put(0, head_width)
+    return out
+  }
+
+  has_gaps = @corrections.any(correction => correction is none)
+  var widths = [0; side]
+  for row in 0..side {
+    widths[row] = row_width(@corrections[row * side..][..side], has_gaps)
+  }
+
+  plane_count = bits.width_for(widths.max() else 0)
+  has_own_step = @step != layout.step
+
+  out.put(@routes.size, 3)
+  out.put(plane_count, 3)
+  out.put(Int(has_gaps), 1)
+  out.put(Int(has_own_step), 1)
+  if has_own_step { out.put(@step - 1, layout.step_width()) }
+  for route in @routes {
+    out.put(route.hub, layout.hub_width())
+    out.put(route.base, layout.base_width)
+  }
+
+  for plane in 0..plane_count {
+    for width in widths { out.put((width >> plane) & 1, 1) }
+  }
+
+  for row, width in widths {
+    if width == 0 { continue }
+    for correction in @corrections[row * side..][..side] {
+      out.put(correction else all_ones(width), width)
+    }
+  }
+
+  out
+}
+
+fn row_width(corrections: [Int?], has_gaps: Bool) -> Width {
+  var largest = 0, is_needed = false
+  for correction in corrections {
+    largest = max(largest, correction else 0)
+    is_needed |= correction != 0
+  }
+
+  if is_needed { bits.width_for(largest + Int(has_gaps)) } else { 0 }
+}
+
+fn all_ones(width: Width) -> Int { (1 << width) - 1 }
+
+// A record that's read where it lies. Positions are in bits.
+pub type Record {
+  bytes: [u8],
+  layout: Layout,
+  pub readonly route_count: Int,
+  plane_count: Int,
+  has_gaps: Bool,
+  step: Int,
+  routes_at: Int,
+  planes_at: Int,
+}
+
+// The record has to have passed `is_sound`.
+pub inline fn Record.at(bytes: [u8], at: Int, layout: Layout) -> Record {
+  from bytes
+
+  head = bits.read(bytes, at, head_width)
+  var step: Int = layout.step, routes_at = at + head_width
+  if head >> 7 == 1 {
+    step = bits.read(bytes, routes_at, layout.step_width()) + 1
+    routes_at += layout.step_width()
+  }
+
+  route_count = head & 7
+  Record {
+    bytes,
+    layout,
+    route_count,
+    plane_count: (head >> 3) & 7,
+    has_gaps: (head >> 6) & 1 == 1,
+    step,
+    routes_at,
+    planes_at: routes_at + route_count * layout.route_width(),
+  }
+}
+
+pub inline fn Record.route(self, index: Int) -> Route {
+  hub_width = @layout.hub_width()
+  both = bits.read(@bytes, @routes_at + index * @layout.route_width(), @layout.route_width())
+  Route { hub: both & all_ones(hub_width), base: both >> hub_width }
+}
+
+// Returns the seconds to take off a journey's quickest route, or none if it can't be made.
+pub inline fn Record.correction(self, row: Int, column: Int) -> Int? {
+  if @route_count == 0 { return none }
+  (at, width) = @row(row)
+  steps = bits.read(@bytes, at + column * width, width)
+  if @has_gaps and width > 0 and steps == all_ones(width) { none } else { steps * @step }
+}
+
+// Returns where a row starts, and its width. Row 16 starts where the record ends.
+inline fn Record.row(self, row: Int) -> (Int, Int) {
+  var above = 0, width = 0
+  for index in 0..@plane_count {
+    plane = bits.read(@bytes, @planes_at + index * side, side)
+    above += u64(plane & all_ones(row)).count_ones() << index
+    width |= ((plane >> row) & 1) << index
+  }
+
+  (@planes_at + (@plane_count + above) * side, width)
+}
+
+// Whether the bits from `at` to `end` start with a record that's safe to read.
+pub fn is_sound(bytes: [u8], at: Int, end: Int, layout: Layout) -> Bool {
+  if at + head_width > end { return false }
+  record = Record.at(bytes, at, layout)
+  if record.planes_at + record.plane_count * side > end or record.row(side).0 > end { return false }
+  for index in 0..record.route_count {
+    if record.route(index).hub > layout.hub_count { return false }
+  }
+
+  // Most records have too few planes to spell a width that's too large.
+  widest = max_correction_width - bits.width_for(record.step)
+  if all_ones(record.plane_count) > widest {
+    for row in 0..side {
+      if record.row(row).1 > widest { return false }
+    }
+  }
+
+  true
+}
