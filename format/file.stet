@@ -1,0 +1,169 @@
+// A shrunken table. The places are put in an order, and each 16 in a row are a group. There's a
+// tile for the journeys from each group to each group. Everything is packed by bits:
+//
+//   header    "HUBT", the version (8 bits), the number of places (32), the tolerance (32), and the
+//             widths of a route's base (6) and of an index entry (6)
+//   order     the number of the place at each position
+//   index     for each tile, row by row, where its record starts among the records
+//   records   see tile.stet, and then zeros to fill a byte
+//   checksum  the CRC-64 of all the bytes before it
+
+import crc
+import ./bits { Width, Writer }
+import ./promise
+import ./tile { Layout, Record, side }
+
+const magic = "HUBT"
+const version = 1
+const checksum_size = 8
+
+// A time with its tolerance fits in this many bits, and so does a route's base.
+const max_base_width = 33
+
+pub type Unreadable = wrong_format | unknown_version(u8) | damaged
+
+Unreadable is Shown {
+  fn text(self) -> Text {
+    match self {
+      :wrong_format => "this isn't a shrunken table of travel times"
+      :unknown_version(number) => "the table has format {number}, and only {version} can be read"
+      :damaged => "the table is damaged or incomplete"
+    }
+  }
+}
+
+pub fn group_count(place_count: Int) -> Int { place_count.ceil_div(side) }
+
+// A step is as long as a window, so that no correction can jump over one.
+pub fn full_step(tolerance: u32) -> promise.Step { 2 * Int(tolerance) + 1 }
+
+fn place_width(place_count: Int) -> Width { bits.width_for(max(place_count - 1, 1)) }
+
+pub data Contents { tolerance: u32, layout: Layout, order: [Int], records: [Writer] }
+
+pub fn write(contents: Contents) -> List<u8> {
+  var records = Writer.new(), index = List<Int>()
+  for record in contents.records {
+    index.push(records.size())
+    records.append(record)
+  }
+
+  entry_width = bits.width_for(records.size())
+  place_count = contents.order.size
+
+  var out = Writer.new()
+  for byte in magic.bytes { out.put(Int(byte), 8) }
+  out.put(version, 8)
+  out.put(place_count, 32)
+  out.put(Int(contents.tolerance), 32)
+  out.put(contents.layout.base_width, 6)
+  out.put(entry_width, 6)
+  for place in contents.order { out.put(place, place_width(place_count)) }
+  for entry in index { out.put(entry, entry_width) }
+  out.append(records)
+  with_checksum(out.finish())
+}
+
+// The checksum also serves as the padding that `bits.read` needs.
+pub fn with_checksum(take body: List<u8>) -> List<u8> {
+  body.put_le64(crc.crc64(0, body))
+  body
+}
+
+// The tiles stay packed in `bytes`. Only what's small is unpacked beside them.
+pub type File {
+  bytes: List<u8>,
+  pub readonly tolerance: u32,
+  layout: Layout,
+  // Where each place is in the order.
+  positions: List<u32>,
+  index_at: Int,
+  entry_width: Width,
+  records_at: Int,
+}
+
+// Checks all that a lookup will rely on, since anyone can give a forged file a good checksum.
+pub fn open(take bytes: List<u8>) -> File fails Unreadable {
+  if not bytes.starts_with(magic) { fail :wrong_format }
+  found_version = bytes.get(magic.size) else fail :damaged
+  if found_version != version { fail :unknown_version(found_version) }
+
+  body_size = bytes.size - checksum_size
+  checksum = bytes.le64(body_size) else fail :damaged
+  if checksum != crc.crc64(0, bytes[..body_size]) { fail :damaged }
+
+  var input = Input { bytes, at: (magic.size + 1) * 8, end: body_size * 8 }
+  place_count = input.next(32)
+  tolerance = u32(input.next(32))
+  base_width = input.next_width(0, max_base_width)
+  entry_width = input.next_width(Int(place_count > 0), bits.max_width)
+  layout = Layout { hub_count: 0, base_width, step: full_step(tolerance) }
+
+  positions = read_positions(edit input, place_count)
+  tile_count = group_count(place_count).pow(2)
+  index_at = input.skip(tile_count, entry_width)
+  records_at = input.at
+  for number in 0..tile_count {
+    entry = bits.read(bytes, index_at + number * entry_width, entry_width)
+    if not tile.is_sound(bytes, records_at + entry, input.end, layout) { fail :damaged }
+  }
+
+  File { bytes, tolerance, layout, positions, index_at, entry_width, records_at }
+}
+
+fn read_positions(edit input: Input, place_count: Int) -> List<u32> fails Unreadable {
+  width = place_width(place_count)
+  order_at = input.skip(place_count, width)
+  unseen = u32(place_count)
+  var positions = List.filled(place_count, unseen)
+  for position in 0..place_count {
+    place = bits.read(input.bytes, order_at + position * width, width)
+    if positions.get(place) != unseen { fail :damaged }
+    positions[place] = u32(position)
+  }
+
+  positions
+}
+
+// Reads fields in order, up to the bit `end`.
+type Input { bytes: [u8], at: Int, end: Int }
+
+// Passes over some fields, and returns where they start.
+fn Input.skip(edit self, count: Int, width: Int) -> Int fails Unreadable {
+  if count * width > @end - @at { fail :damaged }
+  replace(edit @at, @at + count * width)
+}
+
+fn Input.next(edit self, width: Width) -> Int fails Unreadable {
+  at = @skip(1, width)
+  bits.read(@bytes, at, width)
+}
+
+fn Input.next_width(edit self, least: Width, most: Width) -> Width fails Unreadable {
+  width = @next(6)
+  if width < least or width > most { fail :damaged }
+  width
+}
+
+pub fn File.place_count(self) -> Size { @positions.size }
+
+pub fn File.time(self, start: Size, end: Size) -> u32? {
+  require start < @place_count(), end < @place_count()
+  claim if start == end { result == 0 }
+
+  if start == end { return 0 }
+  row = Int(@positions[start])
+  column = Int(@positions[end])
+  record = @record(row / side, column / side)
+  correction = try record.correction(row % side, column % side)
+
+  var quickest = Int.max_value()
+  for index in 0..record.route_count { quickest = min(quickest, record.route(index).base) }
+  promise.to_seconds(quickest - correction)
+}
+
+inline fn File.record(self, row_group: Int, column_group: Int) -> Record {
+  number = row_group * group_count(@place_count()) + column_group
+  entry = bits.read(@bytes, @index_at + number * @entry_width, @entry_width)
+  Record.at(@bytes, @records_at + entry, @layout)
+}

@@ -1,0 +1,71 @@
+import random
+
+const no = unreachable
+
+// Shrinks a table, and checks every answer against the spec's own words.
+fn checked(times: [u32], size: Size, tolerance: u32) -> Table {
+  table = Table.open(shrink(times, size, tolerance))
+  expect table.place_count() == size and table.tolerance() == tolerance
+  for start in 0..size {
+    for end in 0..size {
+      original = times[start * size + end]
+      answer = table.time(start, end)
+      expect (answer is none) == (original == unreachable)
+      if answer is some(seconds) {
+        expect (Int(seconds) - Int(original)).abs() <= Int(tolerance)
+      }
+
+      if start == end { expect answer == 0 }
+    }
+  }
+
+  table
+}
+
+fn table_by(size: Size, time: fn(Int, Int) -> u32) -> List<u32> {
+  List.filled_by(size * size, i => if i / size == i % size { 0 } else { time(i / size, i % size) })
+}
+
+test "with no tolerance, the answers are exact" {
+  table = checked([0, 300, no, 420, 0, no, 900, 610, 0], 3, 0)
+  expect table.time(0, 1) == 300 and table.time(1, 0) == 420
+  expect table.time(0, 2) is none and table.time(2, 0) == 900
+}
+
+test "a table may have no places, or one" {
+  _ = checked([], 0, 30)
+  _ = checked([0], 1, 30)
+}
+
+test "a table has to be square" {
+  expect shrink([0, 1, 1], 2, 30) fails :not_square
+  expect shrink([], 1 << 32, 30) fails :not_square
+}
+
+test "a place's time to itself becomes zero, unless that would break the promise" {
+  _ = checked([30, 100, 100, 7], 2, 30)
+  expect shrink([0, 100, 100, 31], 2, 30) fails :far_from_itself(1)
+  expect shrink([no], 1, no) fails :far_from_itself(0)
+}
+
+type FewPlaces = Int where 0 <= it <= 40
+
+test "any times at all keep the promise" (
+  size: FewPlaces,
+  pool: List<u32>,
+  tolerance: u32,
+  seed: u16,
+) {
+  var rng = random.new(seed)
+  _ = checked(table_by(size, (_, _) => rng.choice(pool) else no), size, tolerance)
+}
+
+test "the extremes of time and tolerance keep the promise, at the edges of a group" {
+  size = each(15, 16, 17, 33)
+  tolerance: u32 = each(0, 1, 30, 1 << 31, no)
+  pool: [u32; 6] = [0, 1, 1 << 31, no - 2, no - 1, no]
+  var rng = random.new(size)
+  _ = checked(table_by(size, (_, _) => pool[rng.below(pool.size)]), size, tolerance)
+}
+
+test "a table in which no journey can be made" { _ = checked(table_by(40, (_, _) => no), 40, 30) }

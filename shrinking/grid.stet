@@ -1,0 +1,30 @@
+// The original table, seen with its places in a new order and cut into tiles.
+
+import ../format/file
+import ../format/promise { Target }
+import ../format/tile { cells, side }
+
+pub data Grid { times: [u32], order: [Int], tolerance: u32 }
+
+// What's needed of each journey in a tile, row by row.
+pub type Targets = [Target; cells]
+
+pub fn Grid.group_count(self) -> Int { file.group_count(@order.size) }
+
+// Only the last group can be short.
+pub fn Grid.places(self, group: Int) -> [Int] { @order[group * side..].first_items(side) }
+
+pub fn Grid.time(self, start: Int, end: Int) -> u32 { @times[start * @order.size + end] }
+
+pub fn Grid.targets(self, row_group: Int, column_group: Int) -> Targets {
+  var targets = [Target.anything; cells]
+  for row, start in @places(row_group) {
+    for column, end in @places(column_group) {
+      // A reader never looks up the time from a place to itself.
+      if start == end { continue }
+      targets[row * side + column] = promise.target_for(@time(start, end), @tolerance)
+    }
+  }
+
+  targets
+}
