@@ -1,4 +1,5 @@
 import random
+import ./demo/city
 
 const no = unreachable
 
@@ -69,3 +70,7 @@ test "the extremes of time and tolerance keep the promise, at the edges of a gro
 }
 
 test "a table in which no journey can be made" { _ = checked(table_by(40, (_, _) => no), 40, 30) }
+
+test "a made-up city keeps the promise" {
+  _ = checked(city.travel_times(each(city.Kind.all), 100), 100, each(0, 30))
+}

@@ -1,0 +1,68 @@
+// Shrinks a made-up city, checks every answer against the original, and prints sizes and times.
+
+import hubtimes { Table }
+import random
+import ../demo/city { Kind }
+
+const usage = "usage: bench driving|transit PLACES TOLERANCE [MOST_BITS_PER_PAIR]"
+
+fn main() -> u8 {
+  args = Env.args()
+  if args.size < 3 or args.size > 4 { return refuse(usage) }
+  kind = Kind.from_name(args[0].utf8_lossy()) else return refuse(usage)
+  place_count = args[1].to_int() else return refuse(usage)
+  tolerance = u32.of(args[2].to_int() else -1) else return refuse(usage)
+  most_bits =
+    (if args.size == 4 { args[3].to_float() } else { F64.infinity() }) else return refuse(usage)
+  if place_count < 1 { return refuse(usage) }
+
+  times = city.travel_times(kind, place_count)
+  started = Clock.monotonic()
+  bytes = hubtimes.shrink(times, place_count, tolerance)
+  bits_per_pair = F64(bytes.size * 8) / F64(times.size)
+  Console.print("shrink: {Clock.monotonic() - started}")
+  Console.print("size: {bytes.size.with_commas()} bytes, {bits_per_pair.to_fixed(3)} bits a pair")
+
+  opened = Clock.monotonic()
+  table = Table.open(bytes)
+  Console.print("open: {Clock.monotonic() - opened}")
+
+  time_lookups(table)
+  if not keeps_promise(table, times) { return refuse("an answer breaks the promise") }
+  if bits_per_pair > most_bits { return refuse("the file is too large") }
+  0
+}
+
+fn refuse(reason: Str) -> u8 {
+  Log.line("{reason}")
+  1
+}
+
+fn time_lookups(table: Table) {
+  var rng = random.new(1), total = 0
+  size = table.place_count()
+  journeys = List.filled_by(1_000_000, _ => (rng.below(size), rng.below(size)))
+  started = Clock.monotonic()
+  for (start, end) in journeys { total += table.time(start, end) else 0 }
+  nanos = (Clock.monotonic() - started).micros() * 1000 / journeys.size
+  Console.print("one journey: {nanos} ns, for a mean of {total / journeys.size} s")
+}
+
+fn keeps_promise(table: Table, times: [u32]) -> Bool {
+  size = table.place_count()
+  var total_error = 0
+  for start in 0..size {
+    for end in 0..size {
+      original = times[start * size + end]
+      answer = table.time(start, end)
+      if (answer is none) != (original == hubtimes.unreachable) { return false }
+      seconds = answer else continue
+      error = Int(seconds) - Int(original)
+      if error.abs() > table.tolerance() { return false }
+      total_error += error
+    }
+  }
+
+  Console.print("mean error: {(F64(total_error) / F64(times.size)).to_fixed(1)} s")
+  true
+}
