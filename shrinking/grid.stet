@@ -1,7 +1,7 @@
 // The original table, seen with its places in a new order and cut into tiles.
 
 import ../format/file
-import ../format/promise { Target }
+import ../format/promise { Target, unreachable }
 import ../format/tile { cells, side }
 
 pub data Grid { times: [u32], order: [Int], tolerance: u32 }
@@ -27,4 +27,14 @@ pub fn Grid.targets(self, row_group: Int, column_group: Int) -> Targets {
   }
 
   targets
+}
+
+// Returns 0 if no journey can be made.
+pub simd fn longest_time(times: [u32]) -> Int {
+  var longest = u32(0)
+  for time in times {
+    longest = max(longest, if time == unreachable { 0 } else { time })
+  }
+
+  Int(longest)
 }

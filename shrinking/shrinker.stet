@@ -3,13 +3,13 @@
 import parallel
 import ../format/bits
 import ../format/file { Contents }
-import ../format/promise { unreachable }
 import ../format/tile { Layout }
 import ./fitting
-import ./grid { Grid }
+import ./grid { Grid, longest_time }
+import ./grouping
 
 pub fn shrink(times: [u32], place_count: Size, tolerance: u32) -> List<u8> {
-  order = List.filled_by(place_count, place => place)
+  order = grouping.order_places(times, place_count)
   grid = Grid { times, order, tolerance }
   layout = Layout {
     hub_count: 0,
@@ -23,13 +23,4 @@ pub fn shrink(times: [u32], place_count: Size, tolerance: u32) -> List<u8> {
   })
 
   file.write(Contents { tolerance, layout, order, records })
-}
-
-simd fn longest_time(times: [u32]) -> Int {
-  var longest = u32(0)
-  for time in times {
-    longest = max(longest, if time == unreachable { 0 } else { time })
-  }
-
-  Int(longest)
 }
