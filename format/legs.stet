@@ -1,0 +1,75 @@
+// A leg is the rounded time from a place to a hub, or from a hub to a place.
+//
+// A group's 16 legs for one hub are a run. They count from the quickest of them, and the rest of
+// the way is in the base of each route that uses them, so a leg takes only a few bits. A group's
+// legs are written as:
+//
+//   6 bits   the width of a leg
+//   runs     the legs to each hub, starting with hub 0
+//   runs     the legs from each hub
+
+import ./bits { Width, Writer }
+import ./promise { unreachable }
+import ./tile { side }
+
+// A leg is in units of this many seconds. Rounding both legs of a journey then uses up at most half
+// of its window.
+pub fn unit_for(tolerance: u32) -> Int { max(Int(tolerance) / 2, 1) }
+
+// No leg comes to 2 to this power in seconds.
+const max_leg_width = 36
+
+pub type Run = [u32; side]
+
+// A place that has no way to the hub gets a leg of 0. That's safe, since corrections are worked out
+// against whatever the legs say.
+pub fn rounded_run(times: [u32], unit: Int) -> Run {
+  var run = [u32(0); side]
+  quickest = times.min() else return run
+  for i, time in times {
+    if time != unreachable { run[i] = u32((Int(time - quickest) + unit / 2) / unit) }
+  }
+
+  run
+}
+
+// Each list has a run for each hub.
+pub data GroupLegs { to_hubs: List<Run>, from_hubs: List<Run> }
+
+pub fn GroupLegs.write(self, edit out: Writer) {
+  runs = @to_hubs + @from_hubs
+  var longest = u32(0)
+  for run in runs {
+    for leg in run { longest = max(longest, leg) }
+  }
+
+  width = bits.width_for(longest)
+  out.put(width, 6)
+  for run in runs {
+    for leg in run { out.put(Int(leg), width) }
+  }
+}
+
+// Where a group's legs are in a file, in bits.
+pub data Stored { width: Width, to_hubs_at: Int, from_hubs_at: Int, end: Int }
+
+// Returns none unless the bits from `at` to `end` start with legs that are safe to read.
+pub fn Stored.at(bytes: [u8], at: Int, end: Int, hub_count: Int, unit: Int) -> Stored? {
+  to_hubs_at = at + 6
+  if to_hubs_at > end { return none }
+  width = bits.read(bytes, at, 6)
+  if width + bits.width_for(unit) > max_leg_width { return none }
+
+  size = (hub_count + 1) * side * width
+  from_hubs_at = to_hubs_at + size
+  if from_hubs_at + size > end { return none }
+  Stored { width, to_hubs_at, from_hubs_at, end: from_hubs_at + size }
+}
+
+pub inline fn Stored.to_hub(self, bytes: [u8], hub: Int, member: Int) -> Int {
+  bits.read(bytes, @to_hubs_at + (hub * side + member) * @width, @width)
+}
+
+pub inline fn Stored.from_hub(self, bytes: [u8], hub: Int, member: Int) -> Int {
+  bits.read(bytes, @from_hubs_at + (hub * side + member) * @width, @width)
+}
