@@ -51,6 +51,9 @@ pub fn Table.place_count(self) -> Size { @file.place_count() }
 // The most seconds by which an answer can differ from the original.
 pub fn Table.tolerance(self) -> u32 { @file.tolerance }
 
+// The places that journeys are routed through.
+pub fn Table.hubs(self) -> [Size] { @file.hubs }
+
 // Returns the seconds that a journey takes, or none if it can't be made.
 pub fn Table.time(self, start: Size, end: Size) -> u32? {
   require start < @place_count(), end < @place_count()

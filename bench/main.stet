@@ -25,7 +25,7 @@ fn main() -> u8 {
 
   opened = Clock.monotonic()
   table = Table.open(bytes)
-  Console.print("open: {Clock.monotonic() - opened}")
+  Console.print("open: {Clock.monotonic() - opened}, with {table.hubs().size} hubs")
 
   time_lookups(table)
   if not keeps_promise(table, times) { return refuse("an answer breaks the promise") }

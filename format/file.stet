@@ -1,15 +1,18 @@
 // A shrunken table. The places are put in an order, and each 16 in a row are a group. There's a
 // tile for the journeys from each group to each group. Everything is packed by bits:
 //
-//   header    "HUBT", the version (8 bits), the number of places (32), the tolerance (32), and the
-//             widths of a route's base (6) and of an index entry (6)
+//   header    "HUBT", the version (8 bits), the number of places (32), the tolerance (32), the
+//             number of hubs (8), and the widths of a route's base (6) and of an index entry (6)
 //   order     the number of the place at each position
+//   hubs      the number of the place that each hub is, from hub 1
+//   legs      for each group, see legs.stet
 //   index     for each tile, row by row, where its record starts among the records
 //   records   see tile.stet, and then zeros to fill a byte
 //   checksum  the CRC-64 of all the bytes before it
 
 import crc
 import ./bits { Width, Writer }
+import ./legs { GroupLegs }
 import ./promise
 import ./tile { Layout, Record, side }
 
@@ -39,7 +42,14 @@ pub fn full_step(tolerance: u32) -> promise.Step { 2 * Int(tolerance) + 1 }
 
 fn place_width(place_count: Int) -> Width { bits.width_for(max(place_count - 1, 1)) }
 
-pub data Contents { tolerance: u32, layout: Layout, order: [Int], records: [Writer] }
+pub data Contents {
+  tolerance: u32,
+  layout: Layout,
+  order: [Int],
+  hubs: [Int],
+  legs: [GroupLegs],
+  records: [Writer],
+}
 
 pub fn write(contents: Contents) -> List<u8> {
   var records = Writer.new(), index = List<Int>()
@@ -56,9 +66,12 @@ pub fn write(contents: Contents) -> List<u8> {
   out.put(version, 8)
   out.put(place_count, 32)
   out.put(Int(contents.tolerance), 32)
+  out.put(contents.hubs.size, 8)
   out.put(contents.layout.base_width, 6)
   out.put(entry_width, 6)
   for place in contents.order { out.put(place, place_width(place_count)) }
+  for place in contents.hubs { out.put(place, place_width(place_count)) }
+  for group in contents.legs { group.write(edit out) }
   for entry in index { out.put(entry, entry_width) }
   out.append(records)
   with_checksum(out.finish())
@@ -74,7 +87,10 @@ pub fn with_checksum(take body: List<u8>) -> List<u8> {
 pub type File {
   bytes: List<u8>,
   pub readonly tolerance: u32,
+  pub readonly hubs: List<Size>,
   layout: Layout,
+  unit: Int,
+  legs: List<legs.Stored>,
   // Where each place is in the order.
   positions: List<u32>,
   index_at: Int,
@@ -95,11 +111,23 @@ pub fn open(take bytes: List<u8>) -> File fails Unreadable {
   var input = Input { bytes, at: (magic.size + 1) * 8, end: body_size * 8 }
   place_count = input.next(32)
   tolerance = u32(input.next(32))
+  hub_count = input.next(8)
   base_width = input.next_width(0, max_base_width)
   entry_width = input.next_width(Int(place_count > 0), bits.max_width)
-  layout = Layout { hub_count: 0, base_width, step: full_step(tolerance) }
+  layout = Layout { hub_count, base_width, step: full_step(tolerance) }
 
   positions = read_positions(edit input, place_count)
+  hubs = List.filled_by(hub_count, _ => Size(input.next(place_width(place_count))))
+  if hubs.any(place => place >= place_count) { fail :damaged }
+
+  unit = legs.unit_for(tolerance)
+  var all_legs = List<legs.Stored>()
+  for _ in 0..group_count(place_count) {
+    stored = legs.Stored.at(bytes, input.at, input.end, hub_count, unit) else fail :damaged
+    input.at = stored.end
+    all_legs.push(stored)
+  }
+
   tile_count = group_count(place_count).pow(2)
   index_at = input.skip(tile_count, entry_width)
   records_at = input.at
@@ -108,7 +136,18 @@ pub fn open(take bytes: List<u8>) -> File fails Unreadable {
     if not tile.is_sound(bytes, records_at + entry, input.end, layout) { fail :damaged }
   }
 
-  File { bytes, tolerance, layout, positions, index_at, entry_width, records_at }
+  File {
+    bytes,
+    tolerance,
+    hubs,
+    layout,
+    unit,
+    legs: all_legs,
+    positions,
+    index_at,
+    entry_width,
+    records_at,
+  }
 }
 
 fn read_positions(edit input: Input, place_count: Int) -> List<u32> fails Unreadable {
@@ -158,7 +197,13 @@ pub fn File.time(self, start: Size, end: Size) -> u32? {
   correction = try record.correction(row % side, column % side)
 
   var quickest = Int.max_value()
-  for index in 0..record.route_count { quickest = min(quickest, record.route(index).base) }
+  for index in 0..record.route_count {
+    route = record.route(index)
+    to_hub = @legs[row / side].to_hub(@bytes, route.hub, row % side)
+    from_hub = @legs[column / side].from_hub(@bytes, route.hub, column % side)
+    quickest = min(quickest, route.base + (to_hub + from_hub) * @unit)
+  }
+
   promise.to_seconds(quickest - correction)
 }
 

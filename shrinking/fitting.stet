@@ -1,27 +1,48 @@
-// Works out the bases and corrections that bring every journey of a tile into its window.
+// Works out the bases and corrections that bring every journey of a tile into its window. Unlike
+// the choice of routes, this is exact.
 
+import ../format/legs { Run }
 import ../format/promise { Step }
-import ../format/tile { Route, Tile, cells }
+import ../format/tile { Route, Tile, cells, side }
 import ./grid { Targets }
 
-pub fn fit(targets: Targets, step: Step) -> Tile {
-  var routes = List<Route>(), corrections: [Int?; cells] = [some(0); cells]
-  if not targets.any(target => target is :inside(_)) { return Tile { routes, step, corrections } }
+// The legs of a tile's rows to a hub, and those of its columns from it.
+pub data Way { hub: Int, to_hub: Run, from_hub: Run }
 
-  // Corrections only take time off, so a route mustn't be too quick for any journey.
-  var base = 0
-  for target in targets {
-    if target is :inside(window) { base = max(base, window.low) }
-  }
+fn Way.seconds(self, cell: Int, unit: Int) -> Int {
+  (Int(@to_hub[cell / side]) + Int(@from_hub[cell % side])) * unit
+}
 
-  for cell, target in targets {
-    corrections[cell] = match target {
-      :anything => 0
-      :no_journey => none
-      :inside(window) => window.steps_down(base, step)
+// There has to be a way, unless no journey can be made.
+pub fn fit(targets: Targets, ways: [Way], unit: Int, step: Step) -> Tile {
+  var routes = List<Route>(), estimates = [Int.max_value(); cells]
+  for way in ways {
+    // Corrections only take time off, so a route mustn't be too quick for any journey.
+    var base = 0
+    for cell, target in targets {
+      if target is :inside(window) { base = max(base, window.low - way.seconds(cell, unit)) }
+    }
+
+    routes.push(Route { hub: way.hub, base })
+    for cell, edit estimate in estimates {
+      estimate = min(estimate, base + way.seconds(cell, unit))
     }
   }
 
-  routes.push(Route { hub: 0, base })
+  var corrections: [Int?; cells] = [some(0); cells], room = step - 1
+  for cell, target in targets {
+    match target {
+      :anything => {}
+      :no_journey => corrections[cell] = none
+      :inside(window) => {
+        steps = window.steps_down(estimates[cell], step)
+        corrections[cell] = steps
+        room = min(room, window.high - (estimates[cell] - steps * step))
+      }
+    }
+  }
+
+  // So far the answers lean early. This centers them, and costs nothing.
+  for edit route in routes { route.base += room / 2 }
   Tile { routes, step, corrections }
 }
