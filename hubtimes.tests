@@ -74,3 +74,26 @@ test "a table in which no journey can be made" { _ = checked(table_by(40, (_, _)
 test "a made-up city keeps the promise" {
   _ = checked(city.travel_times(each(city.Kind.all), 100), 100, each(0, 30))
 }
+
+test "if every journey passes one place, that alone becomes a hub" {
+  var rng = random.new(1)
+  (outward, back) = (rng.bytes(96), rng.bytes(96))
+  times = table_by(96, (start, end) => {
+    to_center = if start == 40 { 0 } else { u32(outward[start]) * 10 }
+    to_center + if end == 40 { 0 } else { u32(back[end]) * 10 }
+  })
+
+  expect checked(times, 96, 5).hubs() == [40]
+
+  // Rounding each time to the tolerance would take 9 bits a pair.
+  expect shrink(times, 96, 5).size * 8 < times.size
+}
+
+test "times that follow no pattern get no hubs, and hardly grow" {
+  var rng = random.new(1)
+  times = table_by(96, (_, _) => u32(rng.below(256)))
+  expect checked(times, 96, 0).hubs().is_empty()
+
+  // That's a byte for each time, 13 for each of the 36 tiles, one for each place, and the header.
+  expect shrink(times, 96, 0).size <= times.size + 13 * 36 + 96 + 32
+}

@@ -23,7 +23,7 @@ pub fn Network.new(grid: Grid, hubs: [Int], base_width: Width) -> Network {
   }
 }
 
-fn group_legs(grid: Grid, group: Int, hubs: [Int], unit: Int) -> GroupLegs {
+pub fn group_legs(grid: Grid, group: Int, hubs: [Int], unit: Int) -> GroupLegs {
   places = grid.places(group)
   var found = GroupLegs { to_hubs: [[0; side]], from_hubs: [[0; side]] }
   var outward = [u32(0); side], back = [u32(0); side]

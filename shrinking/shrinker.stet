@@ -5,14 +5,15 @@ import ../format/bits
 import ../format/file { Contents }
 import ./grid { Grid, longest_time }
 import ./grouping
+import ./hub_choice
 import ./network { Network }
 
 pub fn shrink(times: [u32], place_count: Size, tolerance: u32) -> List<u8> {
   order = grouping.order_places(times, place_count)
   grid = Grid { times, order, tolerance }
-  hub_count = min(place_count / 8, 63)
-  hubs = List.filled_by(hub_count, i => order[i * place_count / hub_count])
-  network = Network.new(grid, hubs, bits.width_for(longest_time(times) + tolerance))
+  base_width = bits.width_for(longest_time(times) + tolerance)
+  hubs = hub_choice.choose(grid, base_width)
+  network = Network.new(grid, hubs, base_width)
 
   groups = grid.group_count()
   records = parallel.filled_by(groups * groups, number => {
