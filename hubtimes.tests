@@ -97,3 +97,38 @@ test "times that follow no pattern get no hubs, and hardly grow" {
   // That's a byte for each time, 13 for each of the 36 tiles, one for each place, and the header.
   expect shrink(times, 96, 0).size <= times.size + 13 * 36 + 96 + 32
 }
+
+// Returns a city's table in which each return takes `delay(start, end)` longer than the way there.
+fn two_way_city(size: Size, delay: fn(Int, Int) -> u32) -> List<u32> {
+  times = city.travel_times(:transit, size)
+  table_by(size, (start, end) => {
+    times[min(start, end) * size + max(start, end)]
+      + if start > end { delay(start, end) } else { 0 }
+  })
+}
+
+test "times that are nearly the same both ways are stored once" {
+  spread = each(0, 6)
+  close = two_way_city(96, (start, end) => u32((start + end) % (spread + 1)))
+  _ = checked(close, 96, 30)
+  expect shrink(close, 96, 30).size * 4 < shrink(city.travel_times(:transit, 96), 96, 30).size * 3
+}
+
+test "one slow or impossible return keeps its own time" {
+  var times = two_way_city(48, (_, _) => 0)
+  start = each(1, 20, 47)
+  times[start * 48] = each(times[start] + 60, times[start] + 61, no)
+  _ = checked(times, 48, 30)
+}
+
+type SmallTolerance = u32 where it <= 20
+
+// Shared windows come in every width here, down to a single second.
+test "returns that are just within sharing keep the promise" (
+  tolerance: SmallTolerance,
+  seed: u16,
+) {
+  var rng = random.new(seed)
+  times = two_way_city(40, (_, _) => u32(rng.below(2 * Int(tolerance) + 1)))
+  _ = checked(times, 40, tolerance)
+}

@@ -6,7 +6,8 @@
 //   order     the number of the place at each position
 //   hubs      the number of the place that each hub is, from hub 1
 //   legs      for each group, see legs.stet
-//   index     for each tile, row by row, where its record starts among the records
+//   index     for each tile, row by row, a bit that's set if it shares the record of its mirror
+//             image, with rows and columns swapped, and then where that starts among the records
 //   records   see tile.stet, and then zeros to fill a byte
 //   checksum  the CRC-64 of all the bytes before it
 
@@ -42,23 +43,29 @@ pub fn full_step(tolerance: u32) -> promise.Step { 2 * Int(tolerance) + 1 }
 
 fn place_width(place_count: Int) -> Width { bits.width_for(max(place_count - 1, 1)) }
 
+// The records for the journeys from one group to another, and back.
+pub type Records = one(Writer) | two(Writer, Writer)
+
+pub fn Records.size(self) -> Int {
+  match self {
+    :one(both) => both.size()
+    :two(there, back) => there.size() + back.size()
+  }
+}
+
 pub data Contents {
   tolerance: u32,
   layout: Layout,
   order: [Int],
   hubs: [Int],
   legs: [GroupLegs],
-  records: [Writer],
+  // Each group has a list, for itself and then each later group.
+  records: [List<Records>],
 }
 
 pub fn write(contents: Contents) -> List<u8> {
-  var records = Writer.new(), index = List<Int>()
-  for record in contents.records {
-    index.push(records.size())
-    records.append(record)
-  }
-
-  entry_width = bits.width_for(records.size())
+  (index, records) = indexed(contents.records)
+  entry_width = bits.width_for(records.size() * 2)
   place_count = contents.order.size
 
   var out = Writer.new()
@@ -75,6 +82,34 @@ pub fn write(contents: Contents) -> List<u8> {
   for entry in index { out.put(entry, entry_width) }
   out.append(records)
   with_checksum(out.finish())
+}
+
+// Joins the records, and returns each tile's index entry too.
+fn indexed(all_records: [List<Records>]) -> (List<Int>, Writer) {
+  groups = all_records.size
+  var index = List.filled(groups * groups, 0), joined = Writer.new()
+  for first, row in all_records {
+    for i, records in row {
+      second = first + i
+      entry = joined.size() * 2
+      match records {
+        :one(both) => {
+          index[second * groups + first] = entry + 1
+          joined.append(both)
+        }
+        :two(there, back) => {
+          index[second * groups + first] = entry + there.size() * 2
+          joined.append(there)
+          joined.append(back)
+        }
+      }
+
+      // This comes last, so that a group's journeys within itself aren't mirrored.
+      index[first * groups + second] = entry
+    }
+  }
+
+  (index, joined)
 }
 
 // The checksum also serves as the padding that `bits.read` needs.
@@ -133,7 +168,7 @@ pub fn open(take bytes: List<u8>) -> File fails Unreadable {
   records_at = input.at
   for number in 0..tile_count {
     entry = bits.read(bytes, index_at + number * entry_width, entry_width)
-    if not tile.is_sound(bytes, records_at + entry, input.end, layout) { fail :damaged }
+    if not tile.is_sound(bytes, records_at + (entry >> 1), input.end, layout) { fail :damaged }
   }
 
   File {
@@ -191,9 +226,9 @@ pub fn File.time(self, start: Size, end: Size) -> u32? {
   claim if start == end { result == 0 }
 
   if start == end { return 0 }
-  row = Int(@positions[start])
-  column = Int(@positions[end])
-  record = @record(row / side, column / side)
+  var row = Int(@positions[start]), column = Int(@positions[end])
+  (record, is_mirrored) = @record(row / side, column / side)
+  if is_mirrored { (row, column) = (column, row) }
   correction = try record.correction(row % side, column % side)
 
   var quickest = Int.max_value()
@@ -207,8 +242,9 @@ pub fn File.time(self, start: Size, end: Size) -> u32? {
   promise.to_seconds(quickest - correction)
 }
 
-inline fn File.record(self, row_group: Int, column_group: Int) -> Record {
+// Returns the record for a tile, and whether its rows and columns are swapped.
+inline fn File.record(self, row_group: Int, column_group: Int) -> (Record, Bool) {
   number = row_group * group_count(@place_count()) + column_group
   entry = bits.read(@bytes, @index_at + number * @entry_width, @entry_width)
-  Record.at(@bytes, @records_at + entry, @layout)
+  (Record.at(@bytes, @records_at + (entry >> 1), @layout), entry & 1 == 1)
 }

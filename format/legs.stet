@@ -5,8 +5,9 @@
 // legs are written as:
 //
 //   6 bits   the width of a leg
+//   1 bit    whether the legs to the hubs also serve as the legs from them
 //   runs     the legs to each hub, starting with hub 0
-//   runs     the legs from each hub
+//   runs     the legs from each hub, unless they're shared
 
 import ./bits { Width, Writer }
 import ./promise { unreachable }
@@ -36,8 +37,21 @@ pub fn rounded_run(times: [u32], unit: Int) -> Run {
 // Each list has a run for each hub.
 pub data GroupLegs { to_hubs: List<Run>, from_hubs: List<Run> }
 
+// Returns the most units by which a leg to a hub differs from the leg back.
+pub fn GroupLegs.widest_difference(self) -> Int {
+  var widest = 0
+  for hub, run in @to_hubs {
+    for member, leg in run {
+      widest = max(widest, (Int(leg) - @from_hubs[hub][member]).abs())
+    }
+  }
+
+  widest
+}
+
 pub fn GroupLegs.write(self, edit out: Writer) {
-  runs = @to_hubs + @from_hubs
+  is_shared = @to_hubs == @from_hubs
+  runs = if is_shared { @to_hubs } else { @to_hubs + @from_hubs }
   var longest = u32(0)
   for run in runs {
     for leg in run { longest = max(longest, leg) }
@@ -45,6 +59,7 @@ pub fn GroupLegs.write(self, edit out: Writer) {
 
   width = bits.width_for(longest)
   out.put(width, 6)
+  out.put(Int(is_shared), 1)
   for run in runs {
     for leg in run { out.put(Int(leg), width) }
   }
@@ -55,13 +70,14 @@ pub data Stored { width: Width, to_hubs_at: Int, from_hubs_at: Int, end: Int }
 
 // Returns none unless the bits from `at` to `end` start with legs that are safe to read.
 pub fn Stored.at(bytes: [u8], at: Int, end: Int, hub_count: Int, unit: Int) -> Stored? {
-  to_hubs_at = at + 6
+  to_hubs_at = at + 7
   if to_hubs_at > end { return none }
   width = bits.read(bytes, at, 6)
   if width + bits.width_for(unit) > max_leg_width { return none }
 
   size = (hub_count + 1) * side * width
-  from_hubs_at = to_hubs_at + size
+  is_shared = bits.read(bytes, at + 6, 1) == 1
+  from_hubs_at = if is_shared { to_hubs_at } else { to_hubs_at + size }
   if from_hubs_at + size > end { return none }
   Stored { width, to_hubs_at, from_hubs_at, end: from_hubs_at + size }
 }

@@ -38,6 +38,32 @@ pub fn target_for(original: u32, tolerance: u32) -> Target {
   :inside(Window { low: Int(original) - tolerance, high: Int(original) + tolerance })
 }
 
+// Returns what one answer needs if it's to serve two journeys, or none if no answer can.
+pub fn shared_target(there: Target, back: Target) -> Target? {
+  claim every estimate: Estimate? {
+    (result is some(both) and both.allows(estimate))
+      == (there.allows(estimate) and back.allows(estimate))
+  }
+
+  match (there, back) {
+    (:anything, other) | (other, :anything) => other
+    (:no_journey, :no_journey) => :no_journey
+    (:no_journey, :inside(_)) | (:inside(_), :no_journey) => none
+    (:inside(a), :inside(b)) => {
+      (low, high) = (max(a.low, b.low), min(a.high, b.high))
+      if low <= high { :inside(Window { low, high }) } else { none }
+    }
+  }
+}
+
+spec fn Target.allows(self, estimate: Estimate?) -> Bool {
+  match self {
+    :anything => true
+    :no_journey => estimate is none
+    :inside(window) => estimate is some(seconds) and window.low <= seconds <= window.high
+  }
+}
+
 pub fn Window.has(self, estimate: Int) -> Bool { @low <= estimate <= @high }
 
 pub fn Window.size(self) -> Int { @high - @low + 1 }

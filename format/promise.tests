@@ -19,3 +19,10 @@ test to_seconds {
   77      => 77
   1 << 40 => max_seconds
 }
+
+test "two journeys can share an answer until they're twice the tolerance apart" {
+  there = target_for(100, 30)
+  expect shared_target(there, target_for(160, 30)) == :inside(Window { low: 130, high: 130 })
+  expect shared_target(there, target_for(161, 30)) is none
+  expect shared_target(there, target_for(unreachable, 30)) is none
+}

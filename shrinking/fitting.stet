@@ -14,7 +14,7 @@ fn Way.seconds(self, cell: Int, unit: Int) -> Int {
 }
 
 // There has to be a way, unless no journey can be made.
-pub fn fit(targets: Targets, ways: [Way], unit: Int, step: Step) -> Tile {
+pub fn fit(targets: Targets, ways: [Way], unit: Int, full_step: Step) -> Tile {
   var routes = List<Route>(), estimates = [Int.max_value(); cells]
   for way in ways {
     // Corrections only take time off, so a route mustn't be too quick for any journey.
@@ -29,7 +29,15 @@ pub fn fit(targets: Targets, ways: [Way], unit: Int, step: Step) -> Tile {
     }
   }
 
-  var corrections: [Int?; cells] = [some(0); cells], room = step - 1
+  // A window that two journeys share is narrower, and a step mustn't jump over it.
+  var step = full_step
+  for cell, target in targets {
+    if target is :inside(window) and not window.has(estimates[cell]) {
+      step = min(step, window.size())
+    }
+  }
+
+  var corrections: [Int?; cells] = [some(0); cells], room = full_step - 1
   for cell, target in targets {
     match target {
       :anything => {}

@@ -29,6 +29,17 @@ pub fn Grid.targets(self, row_group: Int, column_group: Int) -> Targets {
   targets
 }
 
+// Returns the targets for a tile that also serves its mirror image, or none if a pair's two times
+// are too different for that.
+pub fn shared_targets(there: Targets, back: Targets) -> Targets? {
+  var both = there
+  for cell, edit target in both {
+    target = try promise.shared_target(target, back[cell % side * side + cell / side])
+  }
+
+  both
+}
+
 // Returns 0 if no journey can be made.
 pub simd fn longest_time(times: [u32]) -> Int {
   var longest = u32(0)

@@ -61,10 +61,11 @@ fn estimated_size(grid: Grid, hubs: [Int], base_width: Width, tiles: [(Int, Int)
   })
 
   record_sizes = parallel.map(tiles, ((rows, columns)) => {
-    network.record(grid.targets(rows, columns), rows, columns).size()
+    size = F64(network.records(grid, min(rows, columns), max(rows, columns)).size())
+    if rows == columns { size } else { size / 2.0 }
   })
 
-  F64(leg_sizes.sum()) / F64(grid.group_count().pow(2)) + F64(record_sizes.sum()) / F64(tiles.size)
+  F64(leg_sizes.sum()) / F64(grid.group_count().pow(2)) + record_sizes.sum() / F64(tiles.size)
 }
 
 // A tile, and how far the hubs so far overshoot its windows.

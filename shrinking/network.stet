@@ -1,12 +1,12 @@
 // Some hubs, with every group's legs to and from them.
 
 import parallel
-import ../format/file
+import ../format/file { Records }
 import ../format/legs { GroupLegs }
 import ../format/bits { Width, Writer }
 import ../format/tile { Layout, side }
 import ./fitting { Way }
-import ./grid { Grid, Targets }
+import ./grid { Grid, Targets, shared_targets }
 import ./routing { Reach, Sketch }
 
 pub data Network { layout: Layout, unit: Int, legs: List<GroupLegs>, reaches: List<Reach> }
@@ -36,11 +36,31 @@ pub fn group_legs(grid: Grid, group: Int, hubs: [Int], unit: Int) -> GroupLegs {
     found.from_hubs.push(legs.rounded_run(back[..places.size], unit))
   }
 
+  // Legs that are nearly the same both ways are stored once. Corrections make up any difference.
+  if found.widest_difference() * unit <= grid.tolerance / 2 { found.from_hubs = found.to_hubs }
   found
 }
 
+// Returns the records for the journeys between two groups. One serves both ways if that keeps the
+// promise and saves room.
+pub fn Network.records(self, grid: Grid, first: Int, second: Int) -> Records {
+  require first <= second
+
+  outward = grid.targets(first, second)
+  there = @record(outward, first, second)
+  if first == second { return :one(there) }
+
+  inward = grid.targets(second, first)
+  both = shared_targets(outward, inward) else return :two(there, @record(inward, second, first))
+  if both == outward { return :one(there) }
+
+  shared = @record(both, first, second)
+  back = @record(inward, second, first)
+  if shared.size() <= there.size() + back.size() { :one(shared) } else { :two(there, back) }
+}
+
 // Returns a record that meets the targets, for the journeys from one group to another.
-pub fn Network.record(self, targets: Targets, row_group: Int, column_group: Int) -> Writer {
+fn Network.record(self, targets: Targets, row_group: Int, column_group: Int) -> Writer {
   var ways = List<Way>()
   if targets.any(target => target is :inside(_)) {
     sketch = Sketch.of(targets)

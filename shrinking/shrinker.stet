@@ -16,9 +16,8 @@ pub fn shrink(times: [u32], place_count: Size, tolerance: u32) -> List<u8> {
   network = Network.new(grid, hubs, base_width)
 
   groups = grid.group_count()
-  records = parallel.filled_by(groups * groups, number => {
-    (row_group, column_group) = (number / groups, number % groups)
-    network.record(grid.targets(row_group, column_group), row_group, column_group)
+  records = parallel.filled_by(groups, first => {
+    List.filled_by(groups - first, i => network.records(grid, first, first + i))
   })
 
   file.write(Contents {
