@@ -61,3 +61,20 @@ pub fn Table.time(self, start: Size, end: Size) -> u32? {
 
   @file.time(start, end)
 }
+
+pub data Arrival { place: Size, seconds: u32 }
+
+// Returns each place whose `time` from `start` is at most `limit` seconds, in order of their
+// numbers. That includes `start`. To miss no place that the original table had in reach, add the
+// tolerance.
+pub fn Table.reachable_within(self, start: Size, limit: u32) -> List<Arrival> {
+  require start < @place_count()
+  claim every arrival in result { arrival.place < @place_count() and arrival.seconds <= limit }
+
+  var arrivals = List<Arrival>()
+  for place, seconds in @file.times_from(start, limit) {
+    if seconds != unreachable and seconds <= limit { arrivals.push(Arrival { place, seconds }) }
+  }
+
+  arrivals
+}

@@ -20,7 +20,22 @@ fn checked(times: [u32], size: Size, tolerance: u32) -> Table {
     }
   }
 
+  for start in 0..size by 7 { check_reach(table, start) }
   table
+}
+
+// Compares the places in reach with single lookups, at limits on both sides of some of the answers.
+fn check_reach(table: Table, start: Size) {
+  var all = List<Arrival>(), limits: List<u32> = [0, 3600, no]
+  for place in 0..table.place_count() {
+    seconds = table.time(start, place) else continue
+    all.push(Arrival { place, seconds })
+    if place % 16 == 1 and seconds > 0 { limits.extend([seconds - 1, seconds]) }
+  }
+
+  for limit in limits {
+    expect table.reachable_within(start, limit) == all.filter(arrival => arrival.seconds <= limit)
+  }
 }
 
 fn table_by(size: Size, time: fn(Int, Int) -> u32) -> List<u32> {
@@ -31,6 +46,12 @@ test "with no tolerance, the answers are exact" {
   table = checked([0, 300, no, 420, 0, no, 900, 610, 0], 3, 0)
   expect table.time(0, 1) == 300 and table.time(1, 0) == 420
   expect table.time(0, 2) is none and table.time(2, 0) == 900
+}
+
+test "the places in reach include the start, and those just at the limit" {
+  table = checked([0, 3601, 3600, no, 0, no, 10, 20, 0], 3, 0)
+  expect table.reachable_within(0, 3600).map(arrival => arrival.place) == [0, 2]
+  expect table.reachable_within(1, no) == [Arrival { place: 1, seconds: 0 }]
 }
 
 test "a table may have no places, or one" {

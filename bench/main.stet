@@ -28,6 +28,7 @@ fn main() -> u8 {
   Console.print("open: {Clock.monotonic() - opened}, with {table.hubs().size} hubs")
 
   time_lookups(table)
+  for limit in [u32(900), 3600] { time_reach(table, limit) }
   if not keeps_promise(table, times) { return refuse("an answer breaks the promise") }
   if bits_per_pair > most_bits { return refuse("the file is too large") }
   0
@@ -46,6 +47,15 @@ fn time_lookups(table: Table) {
   for (start, end) in journeys { total += table.time(start, end) else 0 }
   nanos = (Clock.monotonic() - started).micros() * 1000 / journeys.size
   Console.print("one journey: {nanos} ns, for a mean of {total / journeys.size} s")
+}
+
+fn time_reach(table: Table, limit: u32) {
+  size = table.place_count()
+  var total = 0
+  started = Clock.monotonic()
+  for start in 0..size { total += table.reachable_within(start, limit).size }
+  micros = (Clock.monotonic() - started).micros() / size
+  Console.print("all within {limit} s: {micros} us, for a mean of {total / size} places")
 }
 
 fn keeps_promise(table: Table, times: [u32]) -> Bool {

@@ -126,6 +126,7 @@ pub type File {
   layout: Layout,
   unit: Int,
   legs: List<legs.Stored>,
+  order: List<u32>,
   // Where each place is in the order.
   positions: List<u32>,
   index_at: Int,
@@ -151,7 +152,7 @@ pub fn open(take bytes: List<u8>) -> File fails Unreadable {
   entry_width = input.next_width(Int(place_count > 0), bits.max_width)
   layout = Layout { hub_count, base_width, step: full_step(tolerance) }
 
-  positions = read_positions(edit input, place_count)
+  (order, positions) = read_order(edit input, place_count)
   hubs = List.filled_by(hub_count, _ => Size(input.next(place_width(place_count))))
   if hubs.any(place => place >= place_count) { fail :damaged }
 
@@ -178,6 +179,7 @@ pub fn open(take bytes: List<u8>) -> File fails Unreadable {
     layout,
     unit,
     legs: all_legs,
+    order,
     positions,
     index_at,
     entry_width,
@@ -185,18 +187,20 @@ pub fn open(take bytes: List<u8>) -> File fails Unreadable {
   }
 }
 
-fn read_positions(edit input: Input, place_count: Int) -> List<u32> fails Unreadable {
+// Returns the place at each position, and the position of each place.
+fn read_order(edit input: Input, place_count: Int) -> (List<u32>, List<u32>) fails Unreadable {
   width = place_width(place_count)
   order_at = input.skip(place_count, width)
   unseen = u32(place_count)
-  var positions = List.filled(place_count, unseen)
+  var order = List<u32>(), positions = List.filled(place_count, unseen)
   for position in 0..place_count {
     place = bits.read(input.bytes, order_at + position * width, width)
     if positions.get(place) != unseen { fail :damaged }
     positions[place] = u32(position)
+    order.push(u32(place))
   }
 
-  positions
+  (order, positions)
 }
 
 // Reads fields in order, up to the bit `end`.
@@ -234,12 +238,62 @@ pub fn File.time(self, start: Size, end: Size) -> u32? {
   var quickest = Int.max_value()
   for index in 0..record.route_count {
     route = record.route(index)
-    to_hub = @legs[row / side].to_hub(@bytes, route.hub, row % side)
-    from_hub = @legs[column / side].from_hub(@bytes, route.hub, column % side)
+    to_hub = @legs[row / side].to_hubs.leg(@bytes, route.hub, row % side)
+    from_hub = @legs[column / side].from_hubs.leg(@bytes, route.hub, column % side)
     quickest = min(quickest, route.base + (to_hub + from_hub) * @unit)
   }
 
   promise.to_seconds(quickest - correction)
+}
+
+// Returns the time to each place, or `unreachable`. That may also stand for a time over `limit`.
+pub simd fn File.times_from(self, start: Size, limit: u32) -> List<u32> {
+  require start < @place_count()
+  claim result.size == @place_count()
+
+  var times = List.filled(@place_count(), promise.unreachable)
+  position = Int(@positions[start])
+  (own_group, member) = (position / side, position % side)
+  for group, far_legs in @legs {
+    (record, is_mirrored) = @record(own_group, group)
+    if record.route_count == 0 { continue }
+
+    // In a mirrored record, this place is at the end of each route.
+    own_side = if is_mirrored { @legs[own_group].from_hubs } else { @legs[own_group].to_hubs }
+    far_side = if is_mirrored { far_legs.to_hubs } else { far_legs.from_hubs }
+
+    var routes = [tile.Route { hub: 0, base: 0 }; tile.max_routes], soonest = Int.max_value()
+    for index, edit route in routes[..record.route_count] {
+      route = record.route(index)
+      route.base += own_side.leg(@bytes, route.hub, member) * @unit
+      soonest = min(soonest, route.base)
+    }
+
+    if promise.to_seconds(soonest - record.correction_limit()) > limit { continue }
+
+    var quickest = [Int.max_value(); side]
+    for route in routes[..record.route_count] {
+      far_side.each_leg(@bytes, route.hub, (other, leg) => {
+        quickest[other] = min(quickest[other], route.base + leg * @unit)
+      })
+    }
+
+    var answers = [promise.unreachable; side]
+    if is_mirrored {
+      record.each_in_column(member, (row, less) => {
+        answers[row] = promise.to_seconds(quickest[row] - less)
+      })
+    } else {
+      record.each_in_row(member, (column, less) => {
+        answers[column] = promise.to_seconds(quickest[column] - less)
+      })
+    }
+
+    for other, place in @order[group * side..].first_items(side) { times[place] = answers[other] }
+  }
+
+  times[start] = 0
+  times
 }
 
 // Returns the record for a tile, and whether its rows and columns are swapped.

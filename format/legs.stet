@@ -66,7 +66,9 @@ pub fn GroupLegs.write(self, edit out: Writer) {
 }
 
 // Where a group's legs are in a file, in bits.
-pub data Stored { width: Width, to_hubs_at: Int, from_hubs_at: Int, end: Int }
+pub data Stored { to_hubs: Runs, from_hubs: Runs, end: Int }
+
+pub type Runs { at: Int, width: Width }
 
 // Returns none unless the bits from `at` to `end` start with legs that are safe to read.
 pub fn Stored.at(bytes: [u8], at: Int, end: Int, hub_count: Int, unit: Int) -> Stored? {
@@ -79,13 +81,18 @@ pub fn Stored.at(bytes: [u8], at: Int, end: Int, hub_count: Int, unit: Int) -> S
   is_shared = bits.read(bytes, at + 6, 1) == 1
   from_hubs_at = if is_shared { to_hubs_at } else { to_hubs_at + size }
   if from_hubs_at + size > end { return none }
-  Stored { width, to_hubs_at, from_hubs_at, end: from_hubs_at + size }
+  Stored {
+    to_hubs: Runs { at: to_hubs_at, width },
+    from_hubs: Runs { at: from_hubs_at, width },
+    end: from_hubs_at + size,
+  }
 }
 
-pub inline fn Stored.to_hub(self, bytes: [u8], hub: Int, member: Int) -> Int {
-  bits.read(bytes, @to_hubs_at + (hub * side + member) * @width, @width)
+pub inline fn Runs.leg(self, bytes: [u8], hub: Int, member: Int) -> Int {
+  bits.read(bytes, @at + (hub * side + member) * @width, @width)
 }
 
-pub inline fn Stored.from_hub(self, bytes: [u8], hub: Int, member: Int) -> Int {
-  bits.read(bytes, @from_hubs_at + (hub * side + member) * @width, @width)
+// Calls `visit` with each member of the group and its leg.
+pub inline fn Runs.each_leg(self, bytes: [u8], hub: Int, visit: fn(Int, Int)) {
+  for member in 0..side { visit(member, @leg(bytes, hub, member)) }
 }

@@ -140,8 +140,48 @@ pub inline fn Record.route(self, index: Int) -> Route {
 pub inline fn Record.correction(self, row: Int, column: Int) -> Int? {
   if @route_count == 0 { return none }
   (at, width) = @row(row)
-  steps = bits.read(@bytes, at + column * width, width)
+  @correction_at(at + column * width, width)
+}
+
+inline fn Record.correction_at(self, at: Int, width: Width) -> Int? {
+  steps = bits.read(@bytes, at, width)
   if @has_gaps and width > 0 and steps == all_ones(width) { none } else { steps * @step }
+}
+
+// Returns a number of seconds that no correction in the record is over.
+pub inline fn Record.correction_limit(self) -> Int {
+  // Once the planes are narrowed to the widest rows, the next one gives the next bit of their
+  // width.
+  var widest_rows = all_ones(side), width = 0
+  for index in reverse 0..@plane_count {
+    wider_rows = widest_rows & bits.read(@bytes, @planes_at + index * side, side)
+    if wider_rows != 0 { (widest_rows, width) = (wider_rows, width | (1 << index)) }
+  }
+
+  all_ones(width) * @step
+}
+
+// Calls `visit` with the column and correction of each journey in a row that can be made.
+pub inline fn Record.each_in_row(self, row: Int, visit: fn(Int, Int)) {
+  (at, width) = @row(row)
+  for column in 0..side {
+    if @correction_at(at + column * width, width) is some(seconds) { visit(column, seconds) }
+  }
+}
+
+// Calls `visit` with the row and correction of each journey in a column that can be made.
+pub inline fn Record.each_in_column(self, column: Int, visit: fn(Int, Int)) {
+  var widths = [0; side]
+  for index in 0..@plane_count {
+    plane = bits.read(@bytes, @planes_at + index * side, side)
+    for row, edit width in widths { width |= ((plane >> row) & 1) << index }
+  }
+
+  var at = @planes_at + @plane_count * side
+  for row, width in widths {
+    if @correction_at(at + column * width, width) is some(seconds) { visit(row, seconds) }
+    at += side * width
+  }
 }
 
 // Returns where a row starts, and its width. Row 16 starts where the record ends.

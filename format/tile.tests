@@ -43,7 +43,16 @@ test "a record reads back as it was written" (
   expect List.filled_by(record.route_count, i => record.route(i)) == routes
   for cell, steps in tile.corrections {
     expect record.correction(cell / side, cell % side) == steps.map(n => n * step)
+    expect (steps else 0) * step <= record.correction_limit()
   }
+
+  var by_rows: [Int?; cells] = [none; cells], by_columns: [Int?; cells] = [none; cells]
+  for line in 0..side {
+    record.each_in_row(line, (column, less) => { by_rows[line * side + column] = less / step })
+    record.each_in_column(line, (row, less) => { by_columns[row * side + line] = less / step })
+  }
+
+  expect by_rows == tile.corrections and by_columns == tile.corrections
 }
 
 test "a record is unsound if it names a missing hub, or could overflow" (is_hub: Bool) {
