@@ -3,7 +3,6 @@
 // This is the hot loop of shrinking, and works in floats, 16 rows at a time. It only proposes: a
 // poor choice makes a larger file, and never a wrong answer.
 
-import arrays
 import ../format/bits
 import ../format/legs { GroupLegs, Run }
 import ../format/tile { Layout, max_routes, side }
@@ -25,7 +24,11 @@ pub fn Reach.of(legs: GroupLegs, unit: Int) -> Reach {
   }
 }
 
-fn in_seconds(run: Run, unit: Int) -> Lanes { arrays.map(run, leg => F32(Int(leg) * unit)) }
+fn in_seconds(run: Run, unit: Int) -> Lanes {
+  var lanes = [F32(0); side]
+  for member, leg in run { lanes[member] = F32(Int(leg) * unit) }
+  lanes
+}
 
 // A tile's windows. Where there's none, any time will do.
 pub data Sketch { lows: Sheet, highs: Sheet }
