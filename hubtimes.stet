@@ -3,6 +3,7 @@
 
 pub module
 
+import parallel
 import ./format/file { File }
 import ./format/promise
 import ./shrinking/shrinker
@@ -29,13 +30,34 @@ pub type Unreadable = file.Unreadable
 // Returns a file whose every answer is within `tolerance` seconds of the table's. The time from
 // place a to place b is `times[a * place_count + b]`.
 pub fn shrink(times: [u32], place_count: Size, tolerance: u32) -> List<u8> fails BadTable {
+  claim fails
+    == (times.size != place_count * place_count or any place in 0..place_count {
+      times[place * place_count + place] > tolerance
+        or times[place * place_count + place] == unreachable
+    })
+
+  claim if succeeds { keeps_promise(result, times, place_count, tolerance) }
+
   if place_count.checked_mul(place_count) != times.size { fail :not_square }
   for place in 0..place_count {
     own_time = times[place * place_count + place]
     if not promise.is_kept(own_time, 0, tolerance) { fail :far_from_itself(place) }
   }
 
-  shrinker.shrink(times, place_count, tolerance)
+  // A file is made once and trusted by many apps, so it's worth reading all of it back.
+  bytes = shrinker.shrink(times, place_count, tolerance)
+  if not keeps_promise(bytes, times, place_count, tolerance) {
+    panic("a bug in hubtimes made a file that breaks its promise")
+  }
+
+  bytes
+}
+
+fn keeps_promise(bytes: [u8], times: [u32], place_count: Size, tolerance: u32) -> Bool {
+  require times.size == place_count * place_count
+
+  table = Table.open(copy bytes) catch _ { return false }
+  table.place_count() == place_count and table.tolerance() == tolerance and table.is_true_to(times)
 }
 
 // A shrunken table that's ready for questions.
@@ -77,4 +99,46 @@ pub fn Table.reachable_within(self, start: Size, limit: u32) -> List<Arrival> {
   }
 
   arrivals
+}
+
+fn Table.is_true_to(self, times: [u32]) -> Bool {
+  spec size = @place_count()
+
+  require times.size == @place_count() * @place_count()
+  claim if result {
+    every start in 0..size {
+      every end in 0..size {
+        is_fair_answer(@time(start, end), times[start * size + end], @tolerance())
+      }
+    }
+  }
+
+  rows = parallel.filled_by(@place_count(), start => @is_row_true_to(times, start))
+  rows.all(is_true => is_true)
+}
+
+fn Table.is_row_true_to(self, times: [u32], start: Size) -> Bool {
+  spec size = @place_count()
+
+  require times.size == @place_count() * @place_count(), start < @place_count()
+  claim result == every end in 0..size {
+    is_fair_answer(@time(start, end), times[start * size + end], @tolerance())
+  }
+
+  for end in 0..@place_count() {
+    original = times[start * @place_count() + end]
+    if not promise.is_kept(original, @time(start, end), @tolerance()) { return false }
+  }
+
+  true
+}
+
+// This says what a traveler needs, apart from the code that checks it: a possible journey gets a
+// time that's neither too early nor too late, and an impossible one gets none.
+spec fn is_fair_answer(answer: u32?, original: u32, tolerance: u32) -> Bool {
+  match answer {
+    some(seconds) =>
+      original != unreachable and original - tolerance <= seconds <= original + tolerance
+    none => original == unreachable
+  }
 }

@@ -153,3 +153,15 @@ test "returns that are just within sharing keep the promise" (
   times = two_way_city(40, (_, _) => u32(rng.below(2 * Int(tolerance) + 1)))
   _ = checked(times, 40, tolerance)
 }
+
+test "the check at the end of shrinking rejects a file that's wrong for the table" {
+  bytes = shrink([0, 100, no, 0], 2, 0)
+  expect keeps_promise(bytes, [0, 100, no, 0], 2, 0)
+  for other in [[u32(0), 101, no, 0], [0, 99, no, 0], [0, no, no, 0], [0, 100, 100, 0]] {
+    expect not keeps_promise(bytes, other, 2, 0)
+  }
+
+  expect not keeps_promise(bytes, [0, 100, no, 0], 2, 1)
+  expect not keeps_promise(bytes, [0], 1, 0)
+  expect not keeps_promise(bytes[1..], [0, 100, no, 0], 2, 0)
+}
