@@ -72,6 +72,8 @@ pub type Runs { at: Int, width: Width }
 
 // Returns none unless the bits from `at` to `end` start with legs that are safe to read.
 pub fn Stored.at(bytes: [u8], at: Int, end: Int, hub_count: Int, unit: Int) -> Stored? {
+  require 0 <= at, end <= (bytes.size - bits.padding) * 8
+
   to_hubs_at = at + 7
   if to_hubs_at > end { return none }
   width = bits.read(bytes, at, 6)

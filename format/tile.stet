@@ -198,6 +198,8 @@ inline fn Record.row(self, row: Int) -> (Int, Int) {
 
 // Whether the bits from `at` to `end` start with a record that's safe to read.
 pub fn is_sound(bytes: [u8], at: Int, end: Int, layout: Layout) -> Bool {
+  require 0 <= at, end <= (bytes.size - bits.padding) * 8
+
   if at + head_width > end { return false }
   record = Record.at(bytes, at, layout)
   if record.planes_at + record.plane_count * side > end or record.row(side).0 > end { return false }
