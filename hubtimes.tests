@@ -165,3 +165,8 @@ test "the check at the end of shrinking rejects a file that's wrong for the tabl
   expect not keeps_promise(bytes, [0], 1, 0)
   expect not keeps_promise(bytes[1..], [0, 100, no, 0], 2, 0)
 }
+
+test "failures explain themselves" {
+  expect "{BadTable.far_from_itself(4)}" == "the time from place 4 to itself is over the tolerance"
+  expect "{Unreadable.unknown_version(9)}" == "the table has format 9, and only 1 can be read"
+}
