@@ -2,7 +2,7 @@
 
 import hubtimes { Table }
 import random
-import ../demo/city { Kind }
+import ../../demo/city { Kind }
 
 const usage = "usage: bench driving|transit PLACES TOLERANCE [MOST_BITS_PER_PAIR]"
 
