@@ -14,3 +14,12 @@
 4. The way back never borrows the time of the way there, if that would break the promise.
 5. The places listed as within reach are exactly those whose own answers are within my limit.
 6. A damaged file is refused, and no file can crash my app.
+
+## Other rules
+- A time is a whole number of seconds, up to 2^32 - 2. The next number means unreachable.
+- A place's time to itself may be anything up to the tolerance in the table, and is then answered as 0.
+- The tolerance applies both ways, so an answer can be early, and two near places can be 0 s apart.
+- The two directions stay separate where sharing would keep the promise but make the file larger. Sharing is decided for a whole tile, so one pair that can't share keeps its tile separate.
+- The same table and tolerance give the same bytes, on any number of cores.
+- A file has at most 255 hubs, and has none if a trial on some of its tiles shows no saving.
+- A table may have no places, or one.
