@@ -37,6 +37,23 @@ pub fn travel_times(kind: Kind, place_count: Size, seed: Int = 1) -> List<u32> {
   times
 }
 
+// A rougher table, as a city might publish it. Traffic doubles the time of a drive, and a ride
+// waits up to two minutes for the timetable. One place in 2,000 can't be reached, and neither can
+// one other pair in 10,000.
+pub fn published_times(kind: Kind, place_count: Size, seed: Int = 1) -> List<u32> {
+  var times = travel_times(kind, place_count, seed)
+  parallel.each_index(place_count, start => {
+    var rng = random.stream(seed, start)
+    for end, edit time in times.chunk(start, place_count) {
+      if end == start or time == hubtimes.unreachable { continue }
+      time += if kind is :driving { time } else { u32(rng.below(121)) }
+      if end % 2000 == 19 or rng.below(10_000) == 0 { time = hubtimes.unreachable }
+    }
+  })
+
+  times
+}
+
 fn Streets.add_streets(edit self, kind: Kind) {
   for y in 0..@side {
     for x in 0..@side {
