@@ -4,7 +4,7 @@
 pub module
 
 import parallel
-import ./format/file { File }
+import ./format/v1/file { File }
 import ./format/promise
 import ./shrinking/shrinker
 

@@ -1,3 +1,4 @@
+import crc
 import random
 import ./demo/city
 
@@ -164,6 +165,30 @@ test "the check at the end of shrinking rejects a file that's wrong for the tabl
   expect not keeps_promise(bytes, [0, 100, no, 0], 2, 1)
   expect not keeps_promise(bytes, [0], 1, 0)
   expect not keeps_promise(bytes[1..], [0, 100, no, 0], 2, 0)
+}
+
+const old_driving: [u8] = embed "format/v1/samples/driving.hubt"
+const old_transit: [u8] = embed "format/v1/samples/transit.hubt"
+
+fn checksum_of_answers(table: Table) -> u32 {
+  var answers = List<u8>()
+  for start in 0..table.place_count() {
+    for end in 0..table.place_count() { answers.put_le32(table.time(start, end) else no) }
+    if start % 7 == 0 { check_reach(table, start) }
+  }
+
+  crc.crc32(0, answers)
+}
+
+// The checksums were taken with the program that wrote these files.
+test "files of version 1 give the answers that they always did" {
+  driving = Table.open(copy old_driving)
+  expect checksum_of_answers(driving) == 0x657e08f9
+  expect driving.hubs() == [18, 19, 7] and driving.tolerance() == 12
+
+  transit = Table.open(copy old_transit)
+  expect checksum_of_answers(transit) == 0x52df2fd5
+  expect transit.hubs() == [22, 68, 70] and transit.tolerance() == 30
 }
 
 test "failures explain themselves" {

@@ -1,9 +1,9 @@
 // Works out the bases and corrections that bring every journey of a tile into its window. Unlike
 // the choice of routes, this is exact.
 
-import ../format/legs { Run }
+import ../format/v1/legs { Run }
 import ../format/promise { Step }
-import ../format/tile { Route, Tile, cells, side }
+import ../format/v1/tile { Route, Tile, cells, side }
 import ./grid { Targets }
 
 // The legs of a tile's rows to a hub, and those of its columns from it.

@@ -5,7 +5,7 @@
 // along the direction in which those differ most, and cut in two. Then each half gets new
 // landmarks.
 
-import ../format/tile { side }
+import ../format/v1/tile { side }
 import ./grid { longest_time }
 
 const landmark_count = 16

@@ -3,7 +3,7 @@
 import parallel
 import random
 import ../format/bits { Width, Writer }
-import ../format/legs
+import ../format/v1/legs
 import ./grid { Grid }
 import ./network { Network, group_legs }
 import ./routing { Reach, Sheet, Sketch }

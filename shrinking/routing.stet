@@ -4,8 +4,8 @@
 // poor choice makes a larger file, and never a wrong answer.
 
 import ../format/bits
-import ../format/legs { GroupLegs, Run }
-import ../format/tile { Layout, max_routes, side }
+import ../format/v1/legs { GroupLegs, Run }
+import ../format/v1/tile { Layout, max_routes, side }
 import ./grid { Targets }
 
 // A number of seconds for each place in a group.

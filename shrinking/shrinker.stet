@@ -2,7 +2,7 @@
 
 import parallel
 import ../format/bits
-import ../format/file { Contents }
+import ../format/v1/file { Contents }
 import ./grid { Grid, longest_time }
 import ./grouping
 import ./hub_choice

@@ -1,18 +1,7 @@
-import ../demo/city
-import ../shrinking/shrinker
+// This has 52 places, a tolerance of 12, and returns that take about as long as the way there.
+const sample: [u8] = embed "samples/driving.hubt"
 
-fn sample_file() -> List<u8> {
-  size = 52
-  var times = city.travel_times(:driving, size)
-  for start in 0..size {
-    for end in 0..start {
-      times[start * size + end] = times[end * size + start] + u32(end % 3)
-    }
-  }
-
-  times[3 * size + 40] = promise.unreachable
-  shrinker.shrink(times, size, 12)
-}
+fn sample_file() -> List<u8> { copy sample }
 
 test "the sample has hubs, a gap, and both shared and separate records" {
   file = open(sample_file())

@@ -12,9 +12,9 @@
 //   checksum  the CRC-64 of all the bytes before it
 
 import crc
-import ./bits { Width, Writer }
+import ../bits { Width, Writer }
 import ./legs { GroupLegs }
-import ./promise
+import ../promise
 import ./tile { Layout, Record, side }
 
 const magic = "HUBT"

@@ -9,8 +9,8 @@
 //   runs     the legs to each hub, starting with hub 0
 //   runs     the legs from each hub, unless they're shared
 
-import ./bits { Width, Writer }
-import ./promise { unreachable }
+import ../bits { Width, Writer }
+import ../promise { unreachable }
 import ./tile { side }
 
 // A leg is in units of this many seconds. Rounding both legs of a journey then uses up at most half

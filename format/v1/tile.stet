@@ -14,8 +14,8 @@
 // A row that the routes explain has a width of 0, and so takes no room. Keeping the widths in
 // planes lets a reader add up those above a row by counting bits.
 
-import ./bits { Width, Writer }
-import ./promise { Step }
+import ../bits { Width, Writer }
+import ../promise { Step }
 
 pub const side = 16
 pub const cells = side * side
