@@ -1,92 +1,147 @@
 // Orders the places so that each group of 16 is close together. The journeys of a tile then tend to
 // go the same way, and a few hubs explain them all.
 //
-// There's no map, so a place is described by its times to a few landmarks. The places are sorted
-// along the direction in which those differ most, and cut in two. Then each half gets new
-// landmarks.
+// There's no map, so a place is described by its times to some landmarks. The places are sorted
+// along the direction in which those differ most, and cut in two, and then so is each part.
 
+import parallel
+import ../format/promise { unreachable }
 import ../format/v1/tile { side }
-import ./grid { longest_time }
 
-const landmark_count = 16
-const direction_rounds = 8
+const landmark_count = 64
+const direction_rounds = 4
 
-type Profile = [F64; landmark_count]
+// About this many places are enough to find a direction.
+const max_voters = 256
+
+type Profile = [F32; landmark_count]
 
 pub fn order_places(times: [u32], place_count: Size) -> List<Int> {
   var order = List.filled_by(place_count, place => place)
-  var unsorted: List<(Int, Int)> = [(0, place_count)]
-  while unsorted.pop() is some((start, end)) {
-    // Sorting goes on inside a group, so that the rows which need corrections are alike.
-    if end - start <= 2 { continue }
-    sort_along_spread(edit order[start..end], times, place_count)
-    middle = start + half_of(end - start)
-    unsorted.extend([(start, middle), (middle, end)])
-  }
+  if place_count <= side { return order }
 
-  order
-}
+  profiles = parallel.filled_by(place_count, place => profile_of(times, place_count, place))
+  var bounds: List<Int> = [0, place_count]
+  loop {
+    cuts = parallel.map_parts(edit order, bounds, (_, edit places) => cut(edit places, profiles))
+    if cuts.all(at => at is none) { return order }
 
-// No group may straddle a cut.
-fn half_of(size: Int) -> Int {
-  if size > side { (size / side).ceil_div(2) * side } else { size / 2 }
-}
-
-fn sort_along_spread(edit places: [Int], times: [u32], place_count: Size) {
-  profiles = centered_profiles(places, times, place_count)
-  direction = widest_direction(profiles)
-  var keyed = List.filled_by(places.size, i => (dot(profiles[i], direction), places[i]))
-  keyed.sort_by(pair => pair.0)
-  for i, (_, place) in keyed { places[i] = place }
-}
-
-fn centered_profiles(places: [Int], times: [u32], place_count: Size) -> List<Profile> {
-  var profiles = List.filled(places.size, [0.0; landmark_count])
-  for k in 0..landmark_count {
-    landmark = places[k * places.size / landmark_count]
-    outward = places.map(place => times[landmark * place_count + place])
-    back = places.map(place => times[place * place_count + landmark])
-
-    // A place that can't be reached counts as far away, but not so far as to drown out the rest.
-    far = 2.0 * F64(max(longest_time(outward), longest_time(back))) + 1.0
-    var total = 0.0
-    for i, edit profile in profiles {
-      profile[k] = min(F64(outward[i]), far) + min(F64(back[i]), far)
-      total += profile[k]
+    var finer: List<Int> = [0]
+    for part, at in cuts {
+      if at is some(size) { finer.push(bounds[part] + size) }
+      finer.push(bounds[part + 1])
     }
 
-    for edit profile in profiles { profile[k] -= total / F64(places.size) }
+    bounds = finer
+  }
+}
+
+simd fn profile_of(times: [u32], place_count: Size, place: Int) -> Profile {
+  var outward = [u32(0); landmark_count], back = [u32(0); landmark_count]
+  for k in 0..landmark_count {
+    landmark = k * place_count / landmark_count
+    outward[k] = times[place * place_count + landmark]
+    back[k] = times[landmark * place_count + place]
+  }
+
+  // Where one way is impossible, the other stands in for it. A landmark that's cut off both ways
+  // counts as far away, but not so far as to drown out the rest.
+  var profile = [F32(0); landmark_count], longest = F32(0)
+  for k in 0..landmark_count {
+    (quicker, slower) = (min(outward[k], back[k]), max(outward[k], back[k]))
+    profile[k] = F32(quicker) + F32(if slower == unreachable { quicker } else { slower })
+    if quicker != unreachable and profile[k] > longest { longest = profile[k] }
+  }
+
+  far = 2.0 * longest + 1.0
+  for k in 0..landmark_count {
+    profile[k] = if profile[k] < far { profile[k] } else { far }
   }
 
   // Being slow to get in and out of says nothing about where a place is.
-  for edit profile in profiles {
-    mean = dot(profile, [1.0 / F64(landmark_count); landmark_count])
-    for edit time in profile { time -= mean }
-  }
-
-  profiles
+  mean = dot(profile, [1.0 / F32(landmark_count); landmark_count])
+  for k in 0..landmark_count { profile[k] -= mean }
+  profile
 }
 
-// Finds the first principal component, by power iteration.
-fn widest_direction(profiles: [Profile]) -> Profile {
-  var direction = profiles.max_by(profile => dot(profile, profile)) else panic("there are places")
+// Sorts the places, and returns how many of them go in the first part. A group stays whole.
+simd fn cut(edit places: [Int], profiles: [Profile]) -> Int? {
+  if places.size <= side { return none }
+
+  direction = widest_direction(places, profiles)
+  var keyed = List<(Int, Int)>()
+  for place in places {
+    keyed.push((dot(profiles[place], direction).to_int() else panic("times are finite"), place))
+  }
+
+  keyed.sort_by_int(pair => pair.0)
+  for i, (_, place) in keyed { places[i] = place }
+  cleanest_cut(keyed.map(pair => F64(pair.0)))
+}
+
+// Finds the first principal component, by power iteration. It has a length of 1, or else 0.
+inline fn widest_direction(places: [Int], profiles: [Profile]) -> Profile {
+  count = min(places.size, max_voters)
+  var voters = List.filled_by(count, i => profiles[places[i * places.size / count]])
+  var total = [F32(0); landmark_count]
+  for voter in voters {
+    for k in 0..landmark_count { total[k] += voter[k] }
+  }
+
+  var direction = [F32(0); landmark_count], furthest = F32(-1)
+  for edit voter in voters {
+    for k in 0..landmark_count { voter[k] -= total[k] * (1.0 / F32(count)) }
+    distance = dot(voter, voter)
+    if distance > furthest { (direction, furthest) = (copy voter, distance) }
+  }
+
   for _ in 0..direction_rounds {
-    length = dot(direction, direction).sqrt()
-    if length == 0.0 { break }
-    var next = [0.0; landmark_count]
-    for profile in profiles {
-      weight = dot(profile, direction) / length
-      for k in 0..landmark_count { next[k] += weight * profile[k] }
+    along = normalized(direction)
+    direction = [F32(0); landmark_count]
+    for voter in voters {
+      // Without the division, the longest times would overflow an F32.
+      weight = dot(voter, along) / (furthest.sqrt() + 1.0)
+      for k in 0..landmark_count { direction[k] += weight * voter[k] }
     }
-
-    direction = next
   }
 
-  direction
+  normalized(direction)
 }
 
-fn dot(a: Profile, b: Profile) -> F64 {
-  var sum = 0.0
-  for k in 0..landmark_count { sum += a[k] * b[k] }
-  sum
+// Returns the cut that best separates the sorted keys, such as one along a river. Neither part is
+// much under an eighth of the whole, so that there are few rounds.
+fn cleanest_cut(keys: [F64]) -> Int {
+  total = keys.sum()
+  var before = 0.0, best = side, best_score = -1.0
+  for at in side..keys.size by side {
+    before += keys[at - side..at].sum()
+    if min(at, keys.size - at) + side < keys.size / 8 { continue }
+    after = total - before
+    score = before * before / F64(at) + after * after / F64(keys.size - at)
+    if score > best_score { (best, best_score) = (at, score) }
+  }
+
+  best
+}
+
+inline fn normalized(profile: Profile) -> Profile {
+  length = dot(profile, profile).sqrt()
+  var scaled = profile
+  if length > 0.0 {
+    for k in 0..landmark_count { scaled[k] /= length }
+  }
+
+  scaled
+}
+
+// Adds by halves, so that most of the work is vector instructions.
+inline fn dot(a: Profile, b: Profile) -> F32 {
+  var sums = [F32(0); 16], eight = [F32(0); 8], four = [F32(0); 4]
+  for block in 0..landmark_count / 16 {
+    for k in 0..16 { sums[k] += a[block * 16 + k] * b[block * 16 + k] }
+  }
+
+  for k in 0..8 { eight[k] = sums[k] + sums[k + 8] }
+  for k in 0..4 { four[k] = eight[k] + eight[k + 4] }
+  (four[0] + four[2]) + (four[1] + four[3])
 }
