@@ -4,6 +4,7 @@
 pub module
 
 import parallel
+import ./format/envelope
 import ./format/v1/file { File }
 import ./format/promise
 import ./shrinking/shrinker
@@ -25,7 +26,7 @@ BadTable is Shown {
 }
 
 // Why `Table.open` refused a file: `wrong_format`, `unknown_version(u8)` or `damaged`.
-pub type Unreadable = file.Unreadable
+pub type Unreadable = envelope.Unreadable
 
 // Returns a file whose every answer is within `tolerance` seconds of the table's. The time from
 // place a to place b is `times[a * place_count + b]`.

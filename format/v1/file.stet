@@ -11,37 +11,21 @@
 //   records   see tile.stet, and then zeros to fill a byte
 //   checksum  the CRC-64 of all the bytes before it
 
-import crc
 import ../bits { Width, Writer }
+import ../envelope { Unreadable, place_width, with_checksum }
 import ./legs { GroupLegs }
 import ../promise
 import ./tile { Layout, Record, side }
 
-const magic = "HUBT"
 const version = 1
-const checksum_size = 8
 
 // A time with its tolerance fits in this many bits, and so does a route's base.
 const max_base_width = 33
-
-pub type Unreadable = wrong_format | unknown_version(u8) | damaged
-
-Unreadable is Shown {
-  fn text(self) -> Text {
-    match self {
-      :wrong_format => "this isn't a shrunken table of travel times"
-      :unknown_version(number) => "the table has format {number}, and only {version} can be read"
-      :damaged => "the table is damaged or incomplete"
-    }
-  }
-}
 
 pub fn group_count(place_count: Int) -> Int { place_count.ceil_div(side) }
 
 // A step is as long as a window, so that no correction can jump over one.
 pub fn full_step(tolerance: u32) -> promise.Step { 2 * Int(tolerance) + 1 }
-
-fn place_width(place_count: Int) -> Width { bits.width_for(max(place_count - 1, 1)) }
 
 // The records for the journeys from one group to another, and back.
 pub type Records = one(Writer) | two(Writer, Writer)
@@ -68,9 +52,7 @@ pub fn write(contents: Contents) -> List<u8> {
   entry_width = bits.width_for(records.size() * 2)
   place_count = contents.order.size
 
-  var out = Writer.new()
-  for byte in magic.bytes { out.put(Int(byte), 8) }
-  out.put(version, 8)
+  var out = envelope.start(version)
   out.put(place_count, 32)
   out.put(Int(contents.tolerance), 32)
   out.put(contents.hubs.size, 8)
@@ -112,12 +94,6 @@ fn indexed(all_records: [List<Records>]) -> (List<Int>, Writer) {
   (index, joined)
 }
 
-// The checksum also serves as the padding that `bits.read` needs.
-pub fn with_checksum(take body: List<u8>) -> List<u8> {
-  body.put_le64(crc.crc64(0, body))
-  body
-}
-
 // The tiles stay packed in `bytes`. Only what's small is unpacked beside them.
 pub type File {
   bytes: List<u8>,
@@ -136,25 +112,16 @@ pub type File {
 
 // Checks all that a lookup will rely on, since anyone can give a forged file a good checksum.
 pub fn open(take bytes: List<u8>) -> File fails Unreadable {
-  if not bytes.starts_with(magic) { fail :wrong_format }
-  found_version = bytes.get(magic.size) else fail :damaged
-  if found_version != version { fail :unknown_version(found_version) }
-
-  body_size = bytes.size - checksum_size
-  checksum = bytes.le64(body_size) else fail :damaged
-  if checksum != crc.crc64(0, bytes[..body_size]) { fail :damaged }
-
-  var input = Input { bytes, at: (magic.size + 1) * 8, end: body_size * 8 }
+  var input = envelope.open(bytes, version)
   place_count = input.next(32)
   tolerance = u32(input.next(32))
   hub_count = input.next(8)
-  base_width = input.next_width(0, max_base_width)
-  entry_width = input.next_width(Int(place_count > 0), bits.max_width)
+  base_width = input.next_within(6, 0, max_base_width)
+  entry_width = input.next_within(6, Int(place_count > 0), bits.max_width)
   layout = Layout { hub_count, base_width, step: full_step(tolerance) }
 
-  (order, positions) = read_order(edit input, place_count)
-  hubs = List.filled_by(hub_count, _ => Size(input.next(place_width(place_count))))
-  if hubs.any(place => place >= place_count) { fail :damaged }
+  (order, positions) = input.next_order(place_count)
+  hubs = input.next_places(hub_count, place_count)
 
   unit = legs.unit_for(tolerance)
   var all_legs = List<legs.Stored>()
@@ -185,42 +152,6 @@ pub fn open(take bytes: List<u8>) -> File fails Unreadable {
     entry_width,
     records_at,
   }
-}
-
-// Returns the place at each position, and the position of each place.
-fn read_order(edit input: Input, place_count: Int) -> (List<u32>, List<u32>) fails Unreadable {
-  width = place_width(place_count)
-  order_at = input.skip(place_count, width)
-  unseen = u32(place_count)
-  var order = List<u32>(), positions = List.filled(place_count, unseen)
-  for position in 0..place_count {
-    place = bits.read(input.bytes, order_at + position * width, width)
-    if positions.get(place) != unseen { fail :damaged }
-    positions[place] = u32(position)
-    order.push(u32(place))
-  }
-
-  (order, positions)
-}
-
-// Reads fields in order, up to the bit `end`.
-type Input { bytes: [u8], at: Int, end: Int }
-
-// Passes over some fields, and returns where they start.
-fn Input.skip(edit self, count: Int, width: Int) -> Int fails Unreadable {
-  if count * width > @end - @at { fail :damaged }
-  replace(edit @at, @at + count * width)
-}
-
-fn Input.next(edit self, width: Width) -> Int fails Unreadable {
-  at = @skip(1, width)
-  bits.read(@bytes, at, width)
-}
-
-fn Input.next_width(edit self, least: Width, most: Width) -> Width fails Unreadable {
-  width = @next(6)
-  if width < least or width > most { fail :damaged }
-  width
 }
 
 pub fn File.place_count(self) -> Size { @positions.size }
