@@ -1,0 +1,285 @@
+// A shrunken table. The places are put in an order, and each 16 in a row are a group. There's a
+// tile for the journeys from each group to each group, and a group's row of tiles is a strip.
+// Inside the envelope (envelope.stet), these are packed by bits:
+//
+//   header    the number of places (32 bits), the tolerance (32), the unit (16), the number of hubs
+//             (8), whether legs are wide (1) and shared (1), and the power of 2 that's a block (6)
+//   order     the number of the place at each position
+//   hubs      the number of the place that each hub is
+//   strips    the blocks that each strip's records take (16), and then zeros up to a 16th byte
+//
+// and these by bytes:
+//
+//   legs      see legs.stet
+//   index     an entry for each tile, strip by strip. See tile.stet
+//   records   strip by strip, each in whole blocks. See digits.stet
+//
+// One journey costs a miss in the cache for its entry, and another for its digit. A processor
+// overlaps those of as many journeys as fit in its window of instructions, so each instruction that
+// `time` saves makes it about 1% faster.
+
+import hint
+import parallel
+import ./digits { side }
+import ./envelope { Unreadable, place_width }
+import ./legs { Legs, Unit, leg_size }
+import ./promise
+import ./tile { Entry, Meaning, Tile, entry_size }
+
+pub const version = 2
+
+// Any table has at most 2^24 groups, and a record at most 2^10 bytes.
+const max_block_power = 20
+
+pub fn group_count(place_count: Int) -> Int { place_count.ceil_div(side) }
+
+// Each tile's `record_at` is in `records`, which may also have some that no tile uses.
+pub data Strip { tiles: List<Tile>, records: List<u8> }
+
+// A block is a power of 2.
+fn blocks_for(size: Int, block_power: Int) -> Int { (size + (1 << block_power) - 1) >> block_power }
+
+fn Strip.block_count(self, block_power: Int) -> Int {
+  @tiles.sum(one => blocks_for(one.record_size(), block_power))
+}
+
+pub data Contents { tolerance: u32, order: [Int], hubs: [Int], legs: read Legs, strips: [Strip] }
+
+pub fn write(contents: Contents) -> List<u8> {
+  (strips, is_wide) = (contents.strips, contents.legs.is_wide)
+  (block_power, block_counts) = smallest_block(strips)
+  var bytes = header_of(contents, block_power, block_counts)
+  bytes.grow_to(bytes.size.round_up(16), 0)
+  contents.legs.write(edit bytes)
+
+  index_at = bytes.size
+  row_size = strips.size * entry_size(is_wide)
+  var bounds: List<Int> = [index_at + strips.size * row_size]
+  for group, count in block_counts { bounds.push(bounds[group] + (count << block_power)) }
+
+  var whole = List.filled(bounds[strips.size] + envelope.checksum_size, u8(0))
+  whole.truncate(bounds[strips.size])
+  whole[..index_at].copy_from(bytes)
+  row_bounds = List.filled_by(strips.size + 1, group => index_at + group * row_size)
+  parallel.parts(edit whole, row_bounds, (group, edit row) => {
+    strips[group].write_entries(edit row, block_power, is_wide)
+  })
+
+  parallel.parts(edit whole, bounds, (group, edit out) => {
+    strips[group].write_records(edit out, block_power)
+  })
+
+  envelope.with_checksum(whole)
+}
+
+// Returns the least power at which 16 bits can count each strip's blocks, and those counts.
+fn smallest_block(strips: [Strip]) -> (Int, List<Int>) {
+  for power in 2..=max_block_power {
+    counts = parallel.map(strips, strip => strip.block_count(power))
+    if counts.all(count => count <= 0xFFFF) { return (power, counts) }
+  }
+
+  panic("a strip has more records than its blocks can count")
+}
+
+fn header_of(contents: Contents, block_power: Int, block_counts: [Int]) -> List<u8> {
+  place_count = contents.order.size
+  var out = envelope.start(version)
+  out.put(place_count, 32)
+  out.put(Int(contents.tolerance), 32)
+  out.put(contents.legs.unit, 16)
+  out.put(contents.hubs.size, 8)
+  out.put(Int(contents.legs.is_wide), 1)
+  out.put(Int(contents.legs.is_shared()), 1)
+  out.put(block_power, 6)
+  for place in contents.order { out.put(place, place_width(place_count)) }
+  for place in contents.hubs { out.put(place, place_width(place_count)) }
+  for count in block_counts { out.put(count, 16) }
+  out.finish()
+}
+
+fn Strip.write_entries(self, edit row: [u8], block_power: Int, is_wide: Bool) {
+  var block = 0
+  for column, one in @tiles {
+    one.write_entry(edit row.chunk(column, entry_size(is_wide)), u16(block), is_wide)
+    block += blocks_for(one.record_size(), block_power)
+  }
+}
+
+fn Strip.write_records(self, edit out: [u8], block_power: Int) {
+  var block = 0
+  for one in @tiles {
+    size = one.record_size()
+    out[block << block_power..][..size].copy_from(@records[one.record_at..][..size])
+    block += blocks_for(size, block_power)
+  }
+}
+
+// No file that fits in memory is this large, and sums of a few of these can't overflow.
+type Offset = Size
+
+// Where a journey finds what it needs of the place that it starts at, and of the one it ends at.
+// The two `entry_at`s add up to where its entry is, and the two `cell`s to its cell.
+data Start { entry_at: Offset, legs_at: Offset, records_at: Offset, cell: u8 }
+data End { entry_at: Offset, legs_at: Offset, cell: u8 }
+
+// The tiles stay packed in `bytes`. Only what's small is unpacked beside them.
+pub type File {
+  bytes: List<u8>,
+  pub readonly tolerance: u32,
+  pub readonly hubs: List<Size>,
+  unit: Unit,
+  is_wide: Bool,
+  block_size: u32,
+  meanings: [Meaning; 256],
+  order: List<u32>,
+  starts: List<Start>,
+  ends: List<End>,
+} where starts.size == ends.size
+
+// Checks all that a lookup will rely on, since anyone can give a forged file a good checksum.
+pub fn open(take bytes: List<u8>) -> File fails Unreadable {
+  var input = envelope.open(bytes, version)
+  place_count = input.next(32)
+  tolerance = u32(input.next(32))
+  unit = input.next_within(16, 1, legs.max_unit)
+  hub_count = input.next_within(8, 0, legs.max_hubs)
+  (is_wide, is_shared) = (input.next(1) == 1, input.next(1) == 1)
+  block_size = 1 << input.next_within(6, 0, max_block_power)
+  (order, positions) = input.next_order(place_count)
+  hubs = input.next_places(hub_count, place_count)
+
+  groups = group_count(place_count)
+  strip_sizes = List.filled_by(groups, _ => input.next(16) * block_size)
+  _ = input.skip(input.at.round_up(16 * 8) - input.at, 1)
+
+  run_size = side * leg_size(is_wide)
+  run_count = if hub_count == 0 { 1 } else { groups * hub_count }
+  to_hubs_at = input.skip(run_count, run_size * 8) / 8
+  from_hubs_at = if is_shared { to_hubs_at } else { input.skip(run_count, run_size * 8) / 8 }
+  index_at = input.skip(groups * groups, entry_size(is_wide) * 8) / 8
+  records_at = strip_sizes.map(size => input.skip(size, 8) / 8)
+  if input.at != input.end { fail :damaged }
+
+  var meanings = [Meaning {}; 256]
+  for kind, edit meaning in meanings { meaning = tile.meaning_of(u8(kind), tolerance) }
+
+  row_size = groups * entry_size(is_wide)
+  last_run = max(hub_count - 1, 0) * run_size
+  verdicts = parallel.filled_by(groups, group => {
+    limits = Limits { group, last_run, block_size: u32(block_size), strip_size: strip_sizes[group] }
+    limits.allow(bytes[index_at + group * row_size..][..row_size + 1], meanings, is_wide)
+  })
+
+  if verdicts.has(false) { fail :damaged }
+
+  starts = positions.map(position => {
+    (group, member) = (Int(position) / side, Int(position) % side)
+    Start {
+      entry_at: index_at + group * row_size,
+      legs_at: to_hubs_at + group * hub_count * run_size + member * leg_size(is_wide),
+      records_at: records_at[group],
+      cell: u8(member * side),
+    }
+  })
+
+  ends = positions.map(position => {
+    (group, member) = (Int(position) / side, Int(position) % side)
+    End {
+      entry_at: group * entry_size(is_wide),
+      legs_at: from_hubs_at + group * hub_count * run_size + member * leg_size(is_wide),
+      cell: u8(member),
+    }
+  })
+
+  File {
+    bytes,
+    tolerance,
+    hubs,
+    unit,
+    is_wide,
+    block_size: u32(block_size),
+    meanings,
+    order,
+    starts,
+    ends,
+  }
+}
+
+// What the entries of a group's strip may point at.
+data Limits { group: Size, last_run: Int, block_size: u32, strip_size: Int }
+
+// `row` has the entries, and a byte to spare. This has no branch that depends on them.
+fn Limits.allow(self, row: [u8], meanings: [Meaning; 256], is_wide: Bool) -> Bool {
+  var last_run = 0, records_end = 0, last_mirrored = -1, are_known = true
+  for column in 0..row.size / entry_size(is_wide) {
+    entry = Entry.at(row, column * entry_size(is_wide))
+    meaning = meanings[Int(entry.kind())]
+    size = meaning.record_size
+    are_known &= meaning.is_known
+    last_run = max(last_run, max(entry.first_run(), entry.second_run()))
+    records_end = max(records_end, Int(size != 0) * Int(entry.block()) * @block_size + size)
+    last_mirrored = if entry.kind() == tile.mirrored { column } else { last_mirrored }
+  }
+
+  // Only a tile below the diagonal may be mirrored, so that its mirror image isn't.
+  are_known and last_run <= @last_run and records_end <= @strip_size and last_mirrored < @group
+}
+
+pub fn File.place_count(self) -> Size { @starts.size }
+
+pub inline fn File.time(self, start: Size, end: Size) -> u32? {
+  require start < @place_count(), end < @place_count()
+  claim if start == end { result == 0 }
+
+  if start == end { return 0 }
+  (from, to) = (@starts[start], @ends[end])
+  entry = Entry.at(@bytes, from.entry_at + to.entry_at)
+  cell = from.cell | to.cell
+  units = if @is_wide {
+    @quickest(entry, from, to, true)
+  } else {
+    @quickest(entry, from, to, false)
+  }
+
+  var estimate = units * @unit
+  kind = entry.kind()
+  if kind < tile.first_corrected {
+    if entry.lists_gap(cell) { return none }
+  } else {
+    shape = digits.Shape.of(Int(kind >> 3)) else return @time_without_routes(start, end)
+    meaning = @meanings[Int(kind)]
+    digit = digits.read(@bytes, @record_at(entry, from), shape, meaning.levels, Int(cell))
+    if digit == meaning.gap { return none }
+    estimate += digit * meaning.step
+  }
+
+  promise.to_seconds(estimate)
+}
+
+// Returns the units that a journey's quicker route takes.
+inline fn File.quickest(self, entry: Entry, from: Start, to: End, is_wide: Bool) -> Int {
+  first = Int(legs.read(@bytes, from.legs_at + entry.first_run(), is_wide))
+    + legs.read(@bytes, to.legs_at + entry.first_run(), is_wide)
+  second = Int(legs.read(@bytes, from.legs_at + entry.second_run(), is_wide))
+    + legs.read(@bytes, to.legs_at + entry.second_run(), is_wide)
+  min(first, second + entry.lag(is_wide)) + entry.base()
+}
+
+inline fn File.record_at(self, entry: Entry, from: Start) -> Int {
+  from.records_at + Int(entry.block()) * @block_size
+}
+
+fn File.time_without_routes(self, start: Size, end: Size) -> u32? {
+  require start < @place_count(), end < @place_count()
+
+  hint.no_inline()
+  (from, to) = (@starts[start], @ends[end])
+  entry = Entry.at(@bytes, from.entry_at + to.entry_at)
+
+  // allow(may-not-terminate): `open` has checked that a mirror image isn't itself mirrored.
+  if entry.kind() == tile.mirrored { return @time(end, start) }
+  if entry.kind() == tile.impossible { return none }
+  seconds = @bytes.load_le32(@record_at(entry, from) + Int(from.cell | to.cell) * 4)
+  if seconds == promise.unreachable { none } else { seconds }
+}

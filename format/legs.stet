@@ -1,0 +1,50 @@
+// A leg is the rounded time from a place to a hub, or from a hub to a place.
+//
+// A group's 16 legs for one hub are a run. They count from the quickest of them, and the rest of
+// the way is in the base of each route that uses them, so a leg usually fits in a byte. If it
+// doesn't, the file's legs are wide, and take two.
+//
+// Each group's runs to the hubs come first, and then each group's runs from them, unless those are
+// the same. A file without hubs has just one run of zeros, which every route uses.
+
+import ./digits { side }
+
+pub const max_hubs = 32
+
+// The seconds that legs and bases are counted in.
+pub const max_unit = 4096
+
+pub type Unit = Int where 1 <= it <= max_unit
+
+pub type Run = [u16; side]
+
+// Each list has `hub_count` runs for each group.
+pub data Legs {
+  unit: Unit,
+  is_wide: Bool,
+  hub_count: Int,
+  to_hubs: List<Run>,
+  from_hubs: List<Run>,
+}
+
+pub inline fn leg_size(is_wide: Bool) -> Int { 1 + Int(is_wide) }
+
+pub fn Legs.is_shared(self) -> Bool { @to_hubs == @from_hubs }
+
+pub fn Legs.write(self, edit out: List<u8>) {
+  if @hub_count == 0 { out.grow_by(side * leg_size(@is_wide), 0) }
+  write_runs(edit out, @to_hubs, @is_wide)
+  if not @is_shared() { write_runs(edit out, @from_hubs, @is_wide) }
+}
+
+fn write_runs(edit out: List<u8>, runs: [Run], is_wide: Bool) {
+  for run in runs {
+    for leg in run {
+      if is_wide { out.put_le16(leg) } else { out.push(u8(leg)) }
+    }
+  }
+}
+
+pub inline fn read(bytes: [u8], at: Int, is_wide: Bool) -> u16 {
+  if is_wide { bytes.load_le16(at) } else { bytes[at] }
+}
