@@ -18,6 +18,8 @@
 // overlaps those of as many journeys as fit in its window of instructions, so each instruction that
 // `time` saves makes it about 1% faster.
 
+part rows
+
 import hint
 import parallel
 import ./digits { side }
@@ -132,6 +134,9 @@ pub type File {
   is_wide: Bool,
   block_size: u32,
   meanings: [Meaning; 256],
+  from_hubs_at: Offset,
+  group_legs_size: u16,
+  // The last group is filled out with the number after the last place's.
   order: List<u32>,
   starts: List<Start>,
   ends: List<End>,
@@ -200,7 +205,9 @@ pub fn open(take bytes: List<u8>) -> File fails Unreadable {
     is_wide,
     block_size: u32(block_size),
     meanings,
-    order,
+    from_hubs_at,
+    group_legs_size: u16(hub_count * run_size),
+    order: order + List.filled(groups * side - place_count, u32(place_count)),
     starts,
     ends,
   }

@@ -102,3 +102,129 @@ test "a strip with many records gets larger blocks" {
   tiles = List.filled(300, Tile { kind: tile.exact }) + [Tile { kind: tile.kind_for(2, false, 0) }]
   expect smallest_block([Strip { tiles, records: [] }]) == (3, [300 * 128 + 7])
 }
+
+// A forged file may say anything, but it has to agree with itself, and mustn't cause a panic.
+fn check_rows(file: File, starts: [Int], limit: u32) {
+  for start in starts {
+    if start >= file.place_count() { continue }
+    for end, seconds in file.times_from(start, limit) {
+      answer = file.time(start, end) else promise.unreachable
+      expect seconds == answer or (answer > limit and seconds == promise.unreachable)
+    }
+  }
+}
+
+const every_place: List<Int> = List.filled_by(40, place => place)
+
+test "rows agree with single journeys, in each kind of tile" {
+  file = open(every_kind(each(false, true)))
+  check_rows(file, every_place, each(0, 199, 200, 205, 206, 230, promise.unreachable))
+}
+
+test "a failure says what's wrong with the file" {
+  var bytes = every_kind(false)
+  expect open(copy "from,to,seconds".bytes) fails :wrong_format
+  expect open(bytes + [0]) fails :damaged
+  bytes[4] = 3
+  expect open(bytes) fails :unknown_version(3)
+}
+
+test "a file with any bit flipped is refused" {
+  bytes = every_kind(false)
+  for bit in 0..bytes.size * 8 {
+    var changed = bytes
+    changed[bit / 8] ^= u8(1) << (bit % 8)
+    expect open(changed) fails _
+  }
+}
+
+fn resealed(bytes: [u8]) -> List<u8> {
+  envelope.with_checksum(copy bytes[..bytes.size - envelope.checksum_size])
+}
+
+test "a file that's cut short is refused, even with a good checksum" {
+  bytes = every_kind(false)
+  for size in 0..bytes.size {
+    expect open(copy bytes[..size]) fails _
+    if size >= envelope.checksum_size { expect open(resealed(bytes[..size])) fails _ }
+  }
+}
+
+fn try_forgery(bytes: [u8], starts: [Int], limit: u32) {
+  file = open(resealed(bytes)) catch _ { return }
+  check_rows(file, starts, limit)
+}
+
+test "a file that's forged at any one bit is safe to read" {
+  set_time_limit(120s)
+  bytes = every_kind(each(false, true))
+  for bit in 0..(bytes.size - envelope.checksum_size) * 8 {
+    var changed = copy bytes
+    changed[bit / 8] ^= u8(1) << (bit % 8)
+    try_forgery(changed, [bit % 16, 16 + bit % 16, 32 + bit % 8], promise.unreachable)
+  }
+}
+
+// The index ends where the 1,260 bytes of records start.
+test "a file with any byte in its index is safe to read" {
+  set_time_limit(120s)
+  is_wide = each(false, true)
+  bytes = every_kind(is_wide)
+  index_end = bytes.size - envelope.checksum_size - 1260
+  expect bytes[index_end - 5 * entry_size(is_wide)] == tile.exact
+  for at in index_end - 9 * entry_size(is_wide)..index_end {
+    for byte in 0..256 {
+      var changed = copy bytes
+      changed[at] = u8(byte)
+      try_forgery(changed, [3, 20, 39], 220)
+    }
+  }
+}
+
+test "a file that's forged in many places is safe to read" (
+  changes: List<(u16, u8)>,
+  is_wide: Bool,
+  limit: u32,
+) {
+  var bytes = every_kind(is_wide)
+  for (at, byte) in changes { bytes[Int(at) % bytes.size] = byte }
+  try_forgery(bytes, every_place, limit)
+}
+
+// Returns a file of two places, in which each number is as large as it can be.
+fn largest_file(levels: Int) -> List<u8> {
+  shape = digits.shape_for(levels)
+  var records = List<u8>()
+  digits.write(edit records, shape, [[u32(levels - 1); side]; side])
+  routes = Routes { base: i16.max_value(), lag: u16.max_value() }
+  runs: List<legs.Run> = [[u16.max_value(); side]]
+  all_legs = Legs {
+    unit: legs.max_unit,
+    is_wide: true,
+    hub_count: 1,
+    to_hubs: runs,
+    from_hubs: runs,
+  }
+
+  strip = Strip { tiles: [Tile { kind: tile.kind_for(shape, false, 0), routes }], records }
+  write(Contents {
+    tolerance: u32.max_value(),
+    order: [0, 1],
+    hubs: [0],
+    legs: all_legs,
+    strips: [strip],
+  })
+}
+
+test "a kind whose times could overflow is refused" {
+  file = open(largest_file(1024))
+  expect file.time(0, 1) == u32((2 * 65535 + 32767) * 4096 + (1023 << 20))
+  check_rows(file, [0, 1], promise.unreachable)
+  expect open(largest_file(2048)) fails :damaged
+}
+
+test "a header can't make a small file take much memory" {
+  var bytes = every_kind(false)
+  bytes.store_le32(5, 0xFFFF_FFFF)
+  expect open(resealed(bytes)) fails :damaged
+}
