@@ -3,9 +3,11 @@
 
 pub module
 
+import masks
 import parallel
 import ./format/envelope
-import ./format/v1/file { File }
+import ./format/file { File }
+import ./format/v1/file as v1
 import ./format/promise
 import ./shrinking/shrinker
 
@@ -62,27 +64,48 @@ fn keeps_promise(bytes: [u8], times: [u32], place_count: Size, tolerance: u32) -
 }
 
 // A shrunken table that's ready for questions.
-pub type Table { file: File }
+pub type Table { file: AnyFile }
 
-// Takes the bytes that `shrink` returned.
+type AnyFile = current(File) | first(v1.File)
+
+// Takes the bytes that `shrink` returned, in this version of the package or an earlier one.
 pub fn Table.open(take bytes: List<u8>) -> Table fails Unreadable {
-  Table { file: file.open(bytes) }
+  is_first = envelope.version_of(bytes) == v1.version
+  Table { file: if is_first { :first(v1.open(bytes)) } else { :current(file.open(bytes)) } }
 }
 
-pub fn Table.place_count(self) -> Size { @file.place_count() }
+pub inline fn Table.place_count(self) -> Size {
+  match @file {
+    :current(opened) => opened.place_count()
+    :first(opened) => opened.place_count()
+  }
+}
 
 // The most seconds by which an answer can differ from the original.
-pub fn Table.tolerance(self) -> u32 { @file.tolerance }
+pub fn Table.tolerance(self) -> u32 {
+  match @file {
+    :current(opened) => opened.tolerance
+    :first(opened) => opened.tolerance
+  }
+}
 
 // The places that journeys are routed through.
-pub fn Table.hubs(self) -> [Size] { @file.hubs }
+pub fn Table.hubs(self) -> [Size] {
+  match @file {
+    :current(opened) => opened.hubs
+    :first(opened) => opened.hubs
+  }
+}
 
 // Returns the seconds that a journey takes, or none if it can't be made.
-pub fn Table.time(self, start: Size, end: Size) -> u32? {
+pub inline fn Table.time(self, start: Size, end: Size) -> u32? {
   require start < @place_count(), end < @place_count()
   claim if start == end { result == 0 }
 
-  @file.time(start, end)
+  match @file {
+    :current(opened) => opened.time(start, end)
+    :first(opened) => opened.time(start, end)
+  }
 }
 
 pub data Arrival { place: Size, seconds: u32 }
@@ -94,28 +117,71 @@ pub fn Table.reachable_within(self, start: Size, limit: u32) -> List<Arrival> {
   require start < @place_count()
   claim every arrival in result { arrival.place < @place_count() and arrival.seconds <= limit }
 
+  arrivals_within(@times_from(start, limit), min(limit, promise.max_seconds))
+}
+
+// Returns the time to each place, or `unreachable`. That may also stand for a time over `limit`.
+fn Table.times_from(self, start: Size, limit: u32) -> List<u32> {
+  require start < @place_count()
+  claim result.size == @place_count()
+
+  match @file {
+    :current(opened) => opened.times_from(start, limit)
+    :first(opened) => opened.times_from(start, limit)
+  }
+}
+
+simd fn arrivals_within(times: [u32], limit: u32) -> List<Arrival> {
+  tested claim every arrival in result { arrival.place < times.size and arrival.seconds <= limit }
+
+  var blocks = List.filled(times.size / 64, u64(0)), count = 0
+  for block, edit found in blocks {
+    part = times[block * 64..][..64]
+    found = masks.bitmask_x64(k => part[k] <= limit)
+    count += found.count_ones()
+  }
+
   var arrivals = List<Arrival>()
-  for place, seconds in @file.times_from(start, limit) {
-    if seconds != unreachable and seconds <= limit { arrivals.push(Arrival { place, seconds }) }
+  arrivals.reserve_exact(count + times.size % 64)
+  for block, found in blocks {
+    var left = found
+    while left != 0 {
+      place = block * 64 + masks.first_set_bit(left)
+      arrivals.push(Arrival { place, seconds: times[place] })
+      left = masks.clear_first_set_bit(left)
+    }
+  }
+
+  for place in blocks.size * 64..times.size {
+    if times[place] <= limit { arrivals.push(Arrival { place, seconds: times[place] }) }
   }
 
   arrivals
 }
 
+// This reads whole rows, as `reachable_within` does, since that's ten times as fast as `time`.
 fn Table.is_true_to(self, times: [u32]) -> Bool {
-  spec size = @place_count()
-
   require times.size == @place_count() * @place_count()
   claim if result {
-    every start in 0..size {
-      every end in 0..size {
-        is_fair_answer(@time(start, end), times[start * size + end], @tolerance())
-      }
-    }
+    every start in 0..@place_count() { @is_row_true_to(times, start) }
   }
 
-  rows = parallel.filled_by(@place_count(), start => @is_row_true_to(times, start))
-  rows.all(is_true => is_true)
+  // In this order, a row finds the tiles of the one before it still in the cache.
+  order = match @file {
+    :current(opened) => opened.places_in_order()
+    :first(opened) => opened.places_in_order()
+  }
+
+  verdicts = parallel.map(order, start => @is_row_true_to(times, start))
+  var is_true = List.filled(@place_count(), false)
+  for position, start in order {
+    invariant is_true.size == @place_count()
+    invariant every place in 0..is_true.size { not is_true[place] or @is_row_true_to(times, place) }
+
+    is_true[start] = verdicts[position]
+  }
+
+  is_true.all(verdict => verdict)
 }
 
 fn Table.is_row_true_to(self, times: [u32], start: Size) -> Bool {
@@ -123,23 +189,37 @@ fn Table.is_row_true_to(self, times: [u32], start: Size) -> Bool {
 
   require times.size == @place_count() * @place_count(), start < @place_count()
   claim result == every end in 0..size {
-    is_fair_answer(@time(start, end), times[start * size + end], @tolerance())
+    is_fair_answer(@times_from(start, unreachable)[end], times[start * size + end], @tolerance())
   }
 
-  for end in 0..@place_count() {
-    original = times[start * @place_count() + end]
-    if not promise.is_kept(original, @time(start, end), @tolerance()) { return false }
+  originals = times[start * @place_count()..][..@place_count()]
+  are_kept(originals, @times_from(start, unreachable), @tolerance())
+}
+
+simd fn are_kept(originals: [u32], answers: [u32], tolerance: u32) -> Bool {
+  require originals.size == answers.size
+  claim result
+    == every end in 0..originals.size { is_fair_answer(answers[end], originals[end], tolerance) }
+
+  var is_broken = false
+  for end, original in originals {
+    invariant is_broken == any before in 0..end {
+      not is_fair_answer(answers[before], originals[before], tolerance)
+    }
+
+    (low, high) = (min(original, answers[end]), max(original, answers[end]))
+    is_broken |= high - low > if high == unreachable { 0 } else { tolerance }
   }
 
-  true
+  not is_broken
 }
 
 // This says what a traveler needs, apart from the code that checks it: a possible journey gets a
 // time that's neither too early nor too late, and an impossible one gets none.
-spec fn is_fair_answer(answer: u32?, original: u32, tolerance: u32) -> Bool {
-  match answer {
-    some(seconds) =>
-      original != unreachable and original - tolerance <= seconds <= original + tolerance
-    none => original == unreachable
+spec fn is_fair_answer(answer: u32, original: u32, tolerance: u32) -> Bool {
+  if answer == unreachable {
+    original == unreachable
+  } else {
+    original != unreachable and original - tolerance <= answer <= original + tolerance
   }
 }

@@ -55,6 +55,13 @@ test "the places in reach include the start, and those just at the limit" {
   expect table.reachable_within(1, no) == [Arrival { place: 1, seconds: 0 }]
 }
 
+test "arrivals are the times within the limit, in order" (pool: List<u32>, size: u8, limit: u32) {
+  var rng = random.new(size)
+  times = List.filled_by(Int(size), _ => rng.choice(pool) else limit)
+  all = List.filled_by(times.size, place => Arrival { place, seconds: times[place] })
+  expect arrivals_within(times, limit) == all.filter(arrival => arrival.seconds <= limit)
+}
+
 test "a table may have no places, or one" {
   _ = checked([], 0, 30)
   _ = checked([0], 1, 30)
@@ -193,5 +200,5 @@ test "files of version 1 give the answers that they always did" {
 
 test "failures explain themselves" {
   expect "{BadTable.far_from_itself(4)}" == "the time from place 4 to itself is over the tolerance"
-  expect "{Unreadable.unknown_version(9)}" == "the table has format 9, and only 1 can be read"
+  expect "{Unreadable.unknown_version(9)}" == "the table has format 9, and only 1 and 2 can be read"
 }

@@ -14,7 +14,7 @@ Unreadable is Shown {
   fn text(self) -> Text {
     match self {
       :wrong_format => "this isn't a shrunken table of travel times"
-      :unknown_version(number) => "the table has format {number}, and only 1 can be read"
+      :unknown_version(number) => "the table has format {number}, and only 1 and 2 can be read"
       :damaged => "the table is damaged or incomplete"
     }
   }

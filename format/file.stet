@@ -235,6 +235,8 @@ fn Limits.allow(self, row: [u8], meanings: [Meaning; 256], is_wide: Bool) -> Boo
 
 pub fn File.place_count(self) -> Size { @starts.size }
 
+pub fn File.places_in_order(self) -> [u32] { @order[..@place_count()] }
+
 pub inline fn File.time(self, start: Size, end: Size) -> u32? {
   require start < @place_count(), end < @place_count()
   claim if start == end { result == 0 }

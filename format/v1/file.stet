@@ -11,13 +11,14 @@
 //   records   see tile.stet, and then zeros to fill a byte
 //   checksum  the CRC-64 of all the bytes before it
 
+import hint
 import ../bits { Width, Writer }
 import ../envelope { Unreadable, place_width, with_checksum }
 import ./legs { GroupLegs }
 import ../promise
 import ./tile { Layout, Record, side }
 
-const version = 1
+pub const version = 1
 
 // A time with its tolerance fits in this many bits, and so does a route's base.
 const max_base_width = 33
@@ -156,10 +157,13 @@ pub fn open(take bytes: List<u8>) -> File fails Unreadable {
 
 pub fn File.place_count(self) -> Size { @positions.size }
 
+pub fn File.places_in_order(self) -> [u32] { @order }
+
 pub fn File.time(self, start: Size, end: Size) -> u32? {
   require start < @place_count(), end < @place_count()
   claim if start == end { result == 0 }
 
+  hint.no_inline()
   if start == end { return 0 }
   var row = Int(@positions[start]), column = Int(@positions[end])
   (record, is_mirrored) = @record(row / side, column / side)
