@@ -6,7 +6,7 @@
 
 import parallel
 import ../format/promise { unreachable }
-import ../format/v1/tile { side }
+import ../format/digits { side }
 
 const landmark_count = 64
 const direction_rounds = 4

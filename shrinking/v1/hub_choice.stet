@@ -2,8 +2,8 @@
 
 import parallel
 import random
-import ../format/bits { Width, Writer }
-import ../format/v1/legs
+import ../../format/bits { Width, Writer }
+import ../../format/v1/legs
 import ./grid { Grid }
 import ./network { Network, group_legs }
 import ./routing { Reach, Sheet, Sketch }

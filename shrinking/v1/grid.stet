@@ -1,8 +1,8 @@
 // The original table, seen with its places in a new order and cut into tiles.
 
-import ../format/v1/file
-import ../format/promise { Target, unreachable }
-import ../format/v1/tile { cells, side }
+import ../../format/v1/file
+import ../../format/promise { Target, unreachable }
+import ../../format/v1/tile { cells, side }
 
 pub data Grid { times: [u32], order: [Int], tolerance: u32 }
 

@@ -1,5 +1,5 @@
-import ../format/promise
-import ../format/v1/tile { cells }
+import ../../format/promise
+import ../../format/v1/tile { cells }
 
 const layout = Layout { hub_count: 3, base_width: 12, step: 21 }
 

@@ -1,10 +1,10 @@
 // Turns a table into a file.
 
 import parallel
-import ../format/bits
-import ../format/v1/file { Contents }
+import ../../format/bits
+import ../../format/v1/file { Contents }
 import ./grid { Grid, longest_time }
-import ./grouping
+import ../grouping
 import ./hub_choice
 import ./network { Network }
 

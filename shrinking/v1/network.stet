@@ -1,10 +1,10 @@
 // Some hubs, with every group's legs to and from them.
 
 import parallel
-import ../format/v1/file { Records }
-import ../format/v1/legs { GroupLegs }
-import ../format/bits { Width, Writer }
-import ../format/v1/tile { Layout, side }
+import ../../format/v1/file { Records }
+import ../../format/v1/legs { GroupLegs }
+import ../../format/bits { Width, Writer }
+import ../../format/v1/tile { Layout, side }
 import ./fitting { Way }
 import ./grid { Grid, Targets, shared_targets }
 import ./routing { Reach, Sketch }

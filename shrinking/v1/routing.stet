@@ -3,9 +3,9 @@
 // This is the hot loop of shrinking, and works in floats, 16 rows at a time. It only proposes: a
 // poor choice makes a larger file, and never a wrong answer.
 
-import ../format/bits
-import ../format/v1/legs { GroupLegs, Run }
-import ../format/v1/tile { Layout, max_routes, side }
+import ../../format/bits
+import ../../format/v1/legs { GroupLegs, Run }
+import ../../format/v1/tile { Layout, max_routes, side }
 import ./grid { Targets }
 
 // A number of seconds for each place in a group.
