@@ -56,6 +56,8 @@ pub inline fn probes_of(times: Sheet, unit: Int) -> Probes {
 // which it's too quick for none. That's 0 for a journey that can't be made.
 pub type Excess = [Lanes; probe_count]
 
+pub fn no_excess() -> Excess { [[0.0; max_hubs]; probe_count] }
+
 pub inline fn find_excess(edit excess: Excess, probes: Probes, starts: Reach, ends: Reach) {
   var bases = [-F32.infinity(); max_hubs]
   for column in 0..side {

@@ -11,7 +11,7 @@ fn excess_for(time: fn(Int, Int) -> u32) -> Excess {
     for member in 0..side { runs[hub][member] = u16(leg(hub, member)) }
   }
 
-  var excess = [[F32(0); max_hubs]; probe_count]
+  var excess = no_excess()
   find_excess(edit excess, probes_of(times, 1), reach_of(runs), reach_of(runs))
   excess
 }

@@ -1,0 +1,205 @@
+// Some hubs, with every group's legs to and from them.
+
+import masks
+import parallel
+import ../format/digits { side }
+import ../format/legs { Legs, Run, Unit }
+import ../format/promise { unreachable }
+import ../format/tile { Tile }
+import ./fitting { Precision, Targets, Way }
+import ./grid { Grid }
+import ./routing { Excess, Reach, smaller }
+
+// A hub may stand for the whole group that it's in. Its times are then the mean of that group's,
+// which evens out the waits that a timetable adds to each single one.
+pub data Hub { place: Int, whole_group: Int? }
+
+// Each member's time to or from a hub, counted from the quickest of them.
+pub type Spread = [F32; side]
+
+pub inline fn Hub.spread_to(self, grid: Grid, group: Int) -> Spread {
+  @spread(grid, group, place => grid.times_to(group, place))
+}
+
+pub inline fn Hub.spread_from(self, grid: Grid, group: Int) -> Spread {
+  @spread(grid, group, place => grid.times_from(place, group))
+}
+
+// A place that has no way to the hub gets 0. That's safe, since digits are worked out against
+// whatever the legs say.
+inline fn Hub.spread(self, grid: Grid, group: Int, times_for: fn(Int) -> [u32; side]) -> Spread {
+  var totals = [F32(0); side], count = 0
+  if @whole_group is some(own) and own != group {
+    for place in grid.places(own) {
+      times = times_for(place)
+      if masks.bitmask_x16(k => times[k] == unreachable) != 0 { continue }
+      for k in 0..side { totals[k] += F32(times[k]) }
+      count += 1
+    }
+  }
+
+  if count == 0 {
+    times = times_for(@place)
+    for k in 0..side {
+      totals[k] = if times[k] == unreachable { F32.infinity() } else { F32(times[k]) }
+    }
+  }
+
+  var quickest = F32.infinity()
+  for total in totals { quickest = smaller(quickest, total) }
+  for k in 0..side {
+    totals[k] = if totals[k] < F32.infinity() {
+      (totals[k] - quickest) / F32(max(count, 1))
+    } else {
+      0.0
+    }
+  }
+
+  totals
+}
+
+pub inline fn rounded(spread: Spread, unit: Unit, max_leg: u16) -> Run {
+  var run = [u16(0); side]
+  for k in 0..side {
+    run[k] = u16((spread[k] / F32(unit) + 0.5).to_int_clamped(0, max_leg))
+  }
+
+  run
+}
+
+pub type Network { tolerance: u32, pub readonly legs: Legs, starts: List<Reach>, ends: List<Reach> }
+
+// The unit is no less than `finest_unit`.
+pub fn Network.new(grid: Grid, hubs: [Hub], tolerance: u32, finest_unit: Unit) -> Network {
+  outward = parallel.filled_by(grid.group_count(), group => spreads_to(grid, group, hubs)).flatten()
+  back = parallel.filled_by(grid.group_count(), group => spreads_from(grid, group, hubs)).flatten()
+
+  // Legs take a byte, if nearly all of them fit when rounding uses up at most half of a step.
+  narrow_unit = max((usual_longest(outward) / 255.0).ceil().to_int_clamped(), finest_unit)
+  is_wide = narrow_unit > max(min(Int(tolerance) / 2, legs.max_unit), finest_unit)
+  unit = if is_wide { finest_unit } else { Unit(narrow_unit) }
+  max_leg: u16 = if is_wide { fitting.max_leg } else { 255 }
+
+  // Legs that are nearly the same both ways are stored once. Digits make up any difference.
+  to_hubs = parallel.map(outward, spread => rounded(spread, unit, max_leg))
+  from_hubs = if are_alike(outward, back, F32(tolerance) / 2.0) {
+    to_hubs
+  } else {
+    parallel.map(back, spread => rounded(spread, unit, max_leg))
+  }
+
+  Network {
+    tolerance,
+    starts: parallel.filled_by(
+      grid.group_count(),
+      group => routing.reach_of(to_hubs.chunk(group, hubs.size)),
+    ),
+    ends: parallel.filled_by(
+      grid.group_count(),
+      group => routing.reach_of(from_hubs.chunk(group, hubs.size)),
+    ),
+    legs: Legs { unit, is_wide, hub_count: hubs.size, to_hubs, from_hubs },
+  }
+}
+
+pub simd fn spreads_to(grid: Grid, group: Int, hubs: [Hub]) -> List<Spread> {
+  hubs.map(hub => hub.spread_to(grid, group))
+}
+
+pub simd fn spreads_from(grid: Grid, group: Int, hubs: [Hub]) -> List<Spread> {
+  hubs.map(hub => hub.spread_from(grid, group))
+}
+
+// Returns a time that only one spread in 50 goes over.
+fn usual_longest(spreads: [Spread]) -> F32 {
+  var longest = spreads.map(spread => {
+    var most = F32(0)
+    for seconds in spread { most = routing.larger(most, seconds) }
+    most.to_int_clamped()
+  })
+
+  longest.sort_by_int(seconds => seconds)
+  if longest.is_empty() { 0.0 } else { F32(longest[longest.size * 49 / 50]) }
+}
+
+// Whether nine in ten spreads are that close to the way back, for every member.
+fn are_alike(outward: [Spread], back: [Spread], margin: F32) -> Bool {
+  var unlike_count = 0
+  for i, spread in outward {
+    var is_unlike = false
+    for k in 0..side { is_unlike |= (spread[k] - back[i][k]).abs() > margin }
+    unlike_count += Int(is_unlike)
+  }
+
+  unlike_count * 10 <= outward.size
+}
+
+// Drops all but the first `count` hubs.
+pub fn Network.keep_hubs(edit self, count: Int) {
+  old_count = @legs.hub_count
+  if count == old_count { return }
+  @legs.hub_count = count
+  @legs.to_hubs = @legs.to_hubs.chunks(old_count).list().flat_map(runs => copy runs[..count])
+  @legs.from_hubs = @legs.from_hubs.chunks(old_count).list().flat_map(runs => copy runs[..count])
+  if count == 0 { @legs.is_wide = false }
+}
+
+// A tile, as the groups of its rows and its columns.
+pub data Between { rows: Int, columns: Int }
+
+// Makes tiles, one after another, with the first `hub_count` hubs of a network.
+pub type Tiler { network: read Network, hub_count: Int, excess: Excess, pub records: List<u8> }
+
+pub fn Tiler.new(network: Network, hub_count: Int) -> Tiler {
+  Tiler { network, hub_count, excess: routing.no_excess(), records: [] }
+}
+
+// Returns none if the targets are for both ways, and can't be met.
+pub simd fn Tiler.tile(edit self, targets: Targets, between: Between) -> Tile? {
+  if @hub_count == 0 { return @fit(targets, between, 0, 0) }
+
+  unit = @network.legs.unit
+  probes = routing.probes_of(targets.slower, unit)
+  routing.find_excess(
+    edit @excess,
+    probes,
+    @network.starts[between.rows],
+    @network.ends[between.columns],
+  )
+  (best, worst) = routing.best_with(@excess, none, @hub_count)
+  if worst * F32(unit) <= 2.0 * F32(@network.tolerance) {
+    size = @records.size
+    alone = @fit(targets, between, best, best)
+    if @records.size == size { return alone }
+    @records.truncate(size)
+  }
+
+  (first, second) = routing.best_pair(@excess, best, @hub_count)
+  @fit(targets, between, first, second)
+}
+
+inline fn Tiler.fit(
+  edit self,
+  targets: Targets,
+  between: Between,
+  first: Int,
+  second: Int,
+) -> Tile? {
+  all_legs = @network.legs
+  max_lag: u16 = if all_legs.is_wide { 0xFFFF } else { 0xFF }
+  precision = Precision { tolerance: @network.tolerance, unit: all_legs.unit, max_lag }
+  fitting.fit(targets, @way(between, first), @way(between, second), precision, edit @records)
+}
+
+inline fn Tiler.way(self, between: Between, hub: Int) -> Way {
+  if @hub_count == 0 {
+    return Way { hub: 0, to_hub: [0; side], from_hub: [0; side] }
+  }
+
+  all_legs = @network.legs
+  Way {
+    hub: u8(hub),
+    to_hub: all_legs.to_hubs[between.rows * all_legs.hub_count + hub],
+    from_hub: all_legs.from_hubs[between.columns * all_legs.hub_count + hub],
+  }
+}
