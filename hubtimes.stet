@@ -9,7 +9,7 @@ import ./format/envelope
 import ./format/file { File }
 import ./format/v1/file as v1
 import ./format/promise
-import ./shrinking/v1/shrinker
+import ./shrinking/shrinker
 
 // In a table, this stands for a journey that can't be made.
 pub const unreachable: u32 = promise.unreachable

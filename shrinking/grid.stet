@@ -25,6 +25,8 @@ pub fn Grid.group_count(self) -> Int { @groups.size }
 // Only the last group can be short.
 pub fn Grid.places(self, group: Int) -> [Int] { @order[group * side..].first_items(side) }
 
+pub fn Grid.place(self, group: Int, member: Int) -> Int { @groups[group][member] }
+
 pub inline fn Grid.time(self, start: Int, end: Int) -> u32 { @times[start * @order.size + end] }
 
 pub inline fn Grid.times_to(self, group: Int, end: Int) -> [u32; side] {

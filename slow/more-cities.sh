@@ -2,6 +2,6 @@
 # Like test/full-size.sh, for cities that take longer. Set PROGRAM to the built benchmark.
 set -e
 
-"$PROGRAM" driving 5000 0 1.2
-"$PROGRAM" transit 5000 30 1.15
-"$PROGRAM" transit 15000 30 0.85
+"$PROGRAM" driving 5000 0 2.05
+"$PROGRAM" transit 5000 30 2.05
+"$PROGRAM" transit 15000 30 1.65

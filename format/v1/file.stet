@@ -1,4 +1,6 @@
-// A shrunken table. The places are put in an order, and each 16 in a row are a group. There's a
+// A shrunken table of version 1, which is still read but no longer written.
+//
+// The places are put in an order, and each 16 in a row are a group. There's a
 // tile for the journeys from each group to each group. Everything is packed by bits:
 //
 //   header    "HUBT", the version (8 bits), the number of places (32), the tolerance (32), the
@@ -12,9 +14,9 @@
 //   checksum  the CRC-64 of all the bytes before it
 
 import hint
-import ../bits { Width, Writer }
-import ../envelope { Unreadable, place_width, with_checksum }
-import ./legs { GroupLegs }
+import ../bits { Width }
+import ../envelope { Unreadable }
+import ./legs
 import ../promise
 import ./tile { Layout, Record, side }
 
@@ -23,77 +25,10 @@ pub const version = 1
 // A time with its tolerance fits in this many bits, and so does a route's base.
 const max_base_width = 33
 
-pub fn group_count(place_count: Int) -> Int { place_count.ceil_div(side) }
+fn group_count(place_count: Int) -> Int { place_count.ceil_div(side) }
 
 // A step is as long as a window, so that no correction can jump over one.
-pub fn full_step(tolerance: u32) -> promise.Step { 2 * Int(tolerance) + 1 }
-
-// The records for the journeys from one group to another, and back.
-pub type Records = one(Writer) | two(Writer, Writer)
-
-pub fn Records.size(self) -> Int {
-  match self {
-    :one(both) => both.size()
-    :two(there, back) => there.size() + back.size()
-  }
-}
-
-pub data Contents {
-  tolerance: u32,
-  layout: Layout,
-  order: [Int],
-  hubs: [Int],
-  legs: [GroupLegs],
-  // Each group has a list, for itself and then each later group.
-  records: [List<Records>],
-}
-
-pub fn write(contents: Contents) -> List<u8> {
-  (index, records) = indexed(contents.records)
-  entry_width = bits.width_for(records.size() * 2)
-  place_count = contents.order.size
-
-  var out = envelope.start(version)
-  out.put(place_count, 32)
-  out.put(Int(contents.tolerance), 32)
-  out.put(contents.hubs.size, 8)
-  out.put(contents.layout.base_width, 6)
-  out.put(entry_width, 6)
-  for place in contents.order { out.put(place, place_width(place_count)) }
-  for place in contents.hubs { out.put(place, place_width(place_count)) }
-  for group in contents.legs { group.write(edit out) }
-  for entry in index { out.put(entry, entry_width) }
-  out.append(records)
-  with_checksum(out.finish())
-}
-
-// Joins the records, and returns each tile's index entry too.
-fn indexed(all_records: [List<Records>]) -> (List<Int>, Writer) {
-  groups = all_records.size
-  var index = List.filled(groups * groups, 0), joined = Writer.new()
-  for first, row in all_records {
-    for i, records in row {
-      second = first + i
-      entry = joined.size() * 2
-      match records {
-        :one(both) => {
-          index[second * groups + first] = entry + 1
-          joined.append(both)
-        }
-        :two(there, back) => {
-          index[second * groups + first] = entry + there.size() * 2
-          joined.append(there)
-          joined.append(back)
-        }
-      }
-
-      // This comes last, so that a group's journeys within itself aren't mirrored.
-      index[first * groups + second] = entry
-    }
-  }
-
-  (index, joined)
-}
+fn full_step(tolerance: u32) -> promise.Step { 2 * Int(tolerance) + 1 }
 
 // The tiles stay packed in `bytes`. Only what's small is unpacked beside them.
 pub type File {

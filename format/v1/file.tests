@@ -1,4 +1,5 @@
-import ../envelope { checksum_size }
+import ../bits { Writer }
+import ../envelope { checksum_size, with_checksum }
 
 // This has 52 places, a tolerance of 12, and returns that take about as long as the way there.
 const sample: [u8] = embed "samples/driving.hubt"

@@ -9,8 +9,7 @@
 //   runs     the legs to each hub, starting with hub 0
 //   runs     the legs from each hub, unless they're shared
 
-import ../bits { Width, Writer }
-import ../promise { unreachable }
+import ../bits { Width }
 import ./tile { side }
 
 // A leg is in units of this many seconds. Rounding both legs of a journey then uses up at most half
@@ -19,51 +18,6 @@ pub fn unit_for(tolerance: u32) -> Int { max(Int(tolerance) / 2, 1) }
 
 // No leg comes to 2 to this power in seconds.
 const max_leg_width = 36
-
-pub type Run = [u32; side]
-
-// A place that has no way to the hub gets a leg of 0. That's safe, since corrections are worked out
-// against whatever the legs say.
-pub fn rounded_run(times: [u32], unit: Int) -> Run {
-  var run = [u32(0); side]
-  quickest = times.min() else return run
-  for i, time in times {
-    if time != unreachable { run[i] = u32((Int(time - quickest) + unit / 2) / unit) }
-  }
-
-  run
-}
-
-// Each list has a run for each hub.
-pub data GroupLegs { to_hubs: List<Run>, from_hubs: List<Run> }
-
-// Returns the most units by which a leg to a hub differs from the leg back.
-pub fn GroupLegs.widest_difference(self) -> Int {
-  var widest = 0
-  for hub, run in @to_hubs {
-    for member, leg in run {
-      widest = max(widest, (Int(leg) - @from_hubs[hub][member]).abs())
-    }
-  }
-
-  widest
-}
-
-pub fn GroupLegs.write(self, edit out: Writer) {
-  is_shared = @to_hubs == @from_hubs
-  runs = if is_shared { @to_hubs } else { @to_hubs + @from_hubs }
-  var longest = u32(0)
-  for run in runs {
-    for leg in run { longest = max(longest, leg) }
-  }
-
-  width = bits.width_for(longest)
-  out.put(width, 6)
-  out.put(Int(is_shared), 1)
-  for run in runs {
-    for leg in run { out.put(Int(leg), width) }
-  }
-}
 
 // Where a group's legs are in a file, in bits.
 pub data Stored { to_hubs: Runs, from_hubs: Runs, end: Int }

@@ -14,11 +14,10 @@
 // A row that the routes explain has a width of 0, and so takes no room. Keeping the widths in
 // planes lets a reader add up those above a row by counting bits.
 
-import ../bits { Width, Writer }
+import ../bits { Width }
 import ../promise { Step }
 
 pub const side = 16
-pub const cells = side * side
 pub const max_routes = 7
 
 const head_width = 8
@@ -38,59 +37,6 @@ fn Layout.hub_width(self) -> Width { bits.width_for(@hub_count) }
 pub fn Layout.route_width(self) -> Int { @hub_width() + @base_width }
 
 fn Layout.step_width(self) -> Width { bits.width_for(@step - 1) }
-
-// The corrections go row by row, and have none for a journey that can't be made.
-pub data Tile { routes: List<Route>, step: Step, corrections: [Int?; cells] }
-
-pub fn Tile.record(self, layout: Layout) -> Writer {
-  var out = Writer.new()
-  if @routes.is_empty() {
-    out.put(0, head_width)
-    return out
-  }
-
-  has_gaps = @corrections.any(correction => correction is none)
-  var widths = [0; side]
-  for row in 0..side {
-    widths[row] = row_width(@corrections[row * side..][..side], has_gaps)
-  }
-
-  plane_count = bits.width_for(widths.max() else 0)
-  has_own_step = @step != layout.step
-
-  out.put(@routes.size, 3)
-  out.put(plane_count, 3)
-  out.put(Int(has_gaps), 1)
-  out.put(Int(has_own_step), 1)
-  if has_own_step { out.put(@step - 1, layout.step_width()) }
-  for route in @routes {
-    out.put(route.hub, layout.hub_width())
-    out.put(route.base, layout.base_width)
-  }
-
-  for plane in 0..plane_count {
-    for width in widths { out.put((width >> plane) & 1, 1) }
-  }
-
-  for row, width in widths {
-    if width == 0 { continue }
-    for correction in @corrections[row * side..][..side] {
-      out.put(correction else all_ones(width), width)
-    }
-  }
-
-  out
-}
-
-fn row_width(corrections: [Int?], has_gaps: Bool) -> Width {
-  var largest = 0, is_needed = false
-  for correction in corrections {
-    largest = max(largest, correction else 0)
-    is_needed |= correction != 0
-  }
-
-  if is_needed { bits.width_for(largest + Int(has_gaps)) } else { 0 }
-}
 
 fn all_ones(width: Width) -> Int { (1 << width) - 1 }
 

@@ -1,0 +1,192 @@
+// Decides which places become hubs, and how many, by trying them on a sample of the tiles.
+
+import parallel
+import random
+import ../format/digits { Sheet, side }
+import ../format/legs { Unit, max_hubs }
+import ./fitting { Targets }
+import ./grid { Grid }
+import ./network { Between, Hub, Network, Tiler }
+import ./routing { Excess, Lanes, Probes, Reach, probe_count, smaller }
+
+// There are up to this many places to choose from, and as many whole groups. Four times as many
+// make a file about 1% smaller.
+const max_candidates = 128
+
+const max_samples = 512
+
+// The sample's rows come from this many groups, and so do its columns.
+const max_sample_groups = 64
+
+// Returns the places that explain the most, best first. It stops short if no other would help.
+pub fn rank(grid: Grid, tolerance: u32, unit: Unit) -> List<Hub> {
+  candidates = candidates_for(grid)
+  blocks = candidates.chunks(max_hubs).list()
+  group_count = min(grid.group_count(), max_sample_groups)
+  row_groups = List.filled_by(group_count, i => i * grid.group_count() / group_count)
+  column_groups =
+    List.filled_by(group_count, i => (2 * i + 1) * grid.group_count() / (2 * group_count))
+  starts = parallel.map(
+    row_groups,
+    group => blocks.map(block => reach_of(network.spreads_to(grid, group, block), unit)),
+  )
+  ends = parallel.map(
+    column_groups,
+    group => blocks.map(block => reach_of(network.spreads_from(grid, group, block), unit)),
+  )
+
+  var samples = parallel.map(sample_tiles(group_count, seed: 1), between => {
+    Sample.of(grid.sheet(row_groups[between.rows], column_groups[between.columns]), between, unit)
+  })
+
+  // An excess that's well inside the tolerance is about as good as none.
+  slack = F32(tolerance) / F32(2 * unit) * F32(probe_count)
+  var hubs = List<Hub>()
+  while hubs.size < max_hubs {
+    gains =
+      parallel.filled_by(blocks.size, block => gains_from(samples, starts, ends, block, slack))
+    var best: Int? = none, best_gain = F32(0)
+    for number, candidate in candidates {
+      gain = gains[number / max_hubs][number % max_hubs]
+      if gain > best_gain and hubs.all(hub => hub.place != candidate.place) {
+        (best, best_gain) = (number, gain)
+      }
+    }
+
+    number = best else break
+    hubs.push(candidates[number])
+    samples.parallel_chunks(
+      64,
+      (_, edit some_samples) => add_hub(edit some_samples, starts, ends, number),
+    )
+  }
+
+  hubs
+}
+
+// The order keeps neighbors together, so these are spread over the whole city.
+fn candidates_for(grid: Grid) -> List<Hub> {
+  place_count = min(grid.order.size, max_candidates)
+  group_count = min(grid.group_count(), max_candidates)
+  places = List.filled_by(place_count, i => {
+    Hub { place: grid.order[i * grid.order.size / place_count], whole_group: none }
+  })
+
+  groups = List.filled_by(group_count, i => {
+    group = (2 * i + 1) * grid.group_count() / (2 * group_count)
+    Hub { place: grid.places(group)[grid.places(group).size / 2], whole_group: group }
+  })
+
+  places + groups
+}
+
+fn reach_of(spreads: [network.Spread], unit: Unit) -> Reach {
+  routing.reach_of(spreads.map(spread => network.rounded(spread, unit, fitting.max_leg)))
+}
+
+fn sample_tiles(group_count: Int, seed: Int) -> List<Between> {
+  if group_count * group_count <= max_samples {
+    return List.filled_by(group_count * group_count, i => Between {
+      rows: i / group_count,
+      columns: i % group_count,
+    })
+  }
+
+  var rng = random.new(seed)
+  List.filled_by(max_samples, _ => Between {
+    rows: rng.below(group_count),
+    columns: rng.below(group_count),
+  })
+}
+
+// A tile, and how far the hubs so far overshoot its times.
+data Sample { between: Between, probes: Probes, excess: Probes }
+
+// With no hubs, every journey is taken to be as slow as the slowest.
+fn Sample.of(times: Sheet, between: Between, unit: Unit) -> Sample {
+  probes = routing.probes_of(times, unit)
+  var slowest = F32(0), excess = [F32(0); probe_count]
+  for probe in probes { slowest = routing.larger(slowest, probe) }
+  for k, probe in probes {
+    if probe >= 0.0 { excess[k] = slowest - probe }
+  }
+
+  Sample { between, probes, excess }
+}
+
+inline fn Sample.find_excess(
+  self,
+  edit excess: Excess,
+  starts: [List<Reach>],
+  ends: [List<Reach>],
+  block: Int,
+) {
+  routing.find_excess(
+    edit excess,
+    @probes,
+    starts[@between.rows][block],
+    ends[@between.columns][block],
+  )
+}
+
+// Returns how much each candidate in a block would help. Halving a large correction saves no more
+// room than halving a small one, so the square roots keep the worst tiles from deciding everything.
+simd fn gains_from(
+  samples: [Sample],
+  starts: [List<Reach>],
+  ends: [List<Reach>],
+  block: Int,
+  slack: F32,
+) -> Lanes {
+  var gains = [F32(0); max_hubs], excess = routing.no_excess()
+  for sample in samples {
+    sample.find_excess(edit excess, starts, ends, block)
+    var before = slack, after = [slack; max_hubs]
+    for probe, so_far in sample.excess {
+      before += so_far
+      for hub in 0..max_hubs { after[hub] += smaller(excess[probe][hub], so_far) }
+    }
+
+    root = before.sqrt()
+    for hub in 0..max_hubs { gains[hub] += root - after[hub].sqrt() }
+  }
+
+  gains
+}
+
+simd fn add_hub(edit samples: [Sample], starts: [List<Reach>], ends: [List<Reach>], number: Int) {
+  var excess = routing.no_excess()
+  for edit sample in samples {
+    sample.find_excess(edit excess, starts, ends, number / max_hubs)
+    for probe, edit so_far in sample.excess {
+      so_far = smaller(so_far, excess[probe][number % max_hubs])
+    }
+  }
+}
+
+const counts_to_try = [0, 1, 2, 3, 4, 6, 8, 12, 16, 24, max_hubs]
+
+// Returns how many of a network's hubs make the smallest file. A hub's legs take room, so that's
+// none if the times follow no pattern.
+pub fn best_count(grid: Grid, all_hubs: Network) -> Int {
+  // Hubs look better than they are on the tiles that they were chosen for, so these are others.
+  tiles = sample_tiles(grid.group_count(), seed: 2)
+  sheets = parallel.map(tiles, between => grid.sheet(between.rows, between.columns))
+  all_legs = all_hubs.legs
+  hub_size = side * legs.leg_size(all_legs.is_wide) * if all_legs.is_shared() { 1 } else { 2 }
+
+  var counts = counts_to_try.map(count => min(count, all_legs.hub_count))
+  counts.dedup()
+  sizes = parallel.map(counts, count => {
+    var tiler = Tiler.new(all_hubs, count)
+    for i, between in tiles {
+      own_cells = grid.own_cells(between.rows, between.columns)
+      _ = tiler.tile(Targets { quicker: sheets[i], slower: sheets[i], own_cells }, between)
+    }
+
+    // This is the size of a strip, times the number of tiles that were tried.
+    tiler.records.size * grid.group_count() + count * hub_size * tiles.size
+  })
+
+  counts[sizes.find_min_by(size => size) else panic("there's always a count of 0")]
+}

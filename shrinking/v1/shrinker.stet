@@ -1,31 +1,0 @@
-// Turns a table into a file.
-
-import parallel
-import ../../format/bits
-import ../../format/v1/file { Contents }
-import ./grid { Grid, longest_time }
-import ../grouping
-import ./hub_choice
-import ./network { Network }
-
-pub fn shrink(times: [u32], place_count: Size, tolerance: u32) -> List<u8> {
-  order = grouping.order_places(times, place_count)
-  grid = Grid { times, order, tolerance }
-  base_width = bits.width_for(longest_time(times) + tolerance)
-  hubs = hub_choice.choose(grid, base_width)
-  network = Network.new(grid, hubs, base_width)
-
-  groups = grid.group_count()
-  records = parallel.filled_by(groups, first => {
-    List.filled_by(groups - first, i => network.records(grid, first, first + i))
-  })
-
-  file.write(Contents {
-    tolerance,
-    layout: network.layout,
-    order,
-    hubs,
-    legs: network.legs,
-    records,
-  })
-}
