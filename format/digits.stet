@@ -59,24 +59,34 @@ const packings: List<Packing> = List.filled_by(shape_count, packing_of)
 // the front of a 32-bit fraction.
 data Slot { byte: u32, mask: u32, multiplier: u32 }
 
-fn all_slots() -> [[Slot; cells]; shape_count] {
-  var found = [[Slot { byte: 0, mask: 0, multiplier: 0 }; cells]; shape_count]
-  for shape, packing in packings {
-    width = Int(packing.half_width) / if is_fractional(shape) { 1 } else { 8 }
-    for cell, edit slot in found[shape] {
-      at = width * if is_fractional(shape) { cell / 8 } else { cell }
-      slot = Slot {
-        byte: u32(at / 8),
-        mask: u32(((1 << width) - 1) << (at % 8)),
-        multiplier: u32.wrap(Int(packing.powers[cell % side]) << (32 - width - at % 8)),
-      }
-    }
+fn slot_for(shape: Int, cell: Int) -> Slot {
+  packing = packings[shape]
+  width = Int(packing.half_width) / if is_fractional(shape) { 1 } else { 8 }
+  at = width * if is_fractional(shape) { cell / 8 } else { cell }
+  Slot {
+    byte: u32(at / 8),
+    mask: u32(((1 << width) - 1) << (at % 8)),
+    multiplier: u32.wrap(Int(packing.powers[cell % side]) << (32 - width - at % 8)),
   }
+}
 
+fn all_slots() -> [Slot; shape_count * cells] {
+  var found = [slot_for(0, 0); shape_count * cells]
+  for i, edit slot in found { slot = slot_for(i / cells, i % cells) }
   found
 }
 
 const slots = all_slots()
+
+type FirstSlot = Int where 0 <= it <= (shape_count - 1) * cells
+type Levels = Int where 1 <= it <= max_levels
+
+// What `read` needs to know of a shape.
+pub type Reading { first_slot: FirstSlot, levels: Levels }
+
+pub fn reading_of(shape: Shape) -> Reading {
+  Reading { first_slot: shape * cells, levels: levels(shape) }
+}
 
 pub fn is_fractional(shape: Shape) -> Bool { shape < fraction_levels.size }
 
@@ -94,11 +104,10 @@ pub fn shape_for(least_levels: Int) -> Shape {
 }
 
 // Reads a digit of the record that starts at byte `at`. Eight bytes have to follow the record.
-// `level_count` is the shape's.
-pub inline fn read(bytes: [u8], at: Int, shape: Shape, level_count: u32, cell: Cell) -> u32 {
-  slot = slots[shape][cell]
+pub inline fn read(bytes: [u8], at: Int, reading: Reading, cell: Cell) -> Int {
+  slot = slots[reading.first_slot + cell]
   fraction = (bytes.load_le32(at + slot.byte) & slot.mask) *% slot.multiplier
-  u32((u64(fraction) * level_count) >> 32)
+  (Int(fraction) * reading.levels) >> 32
 }
 
 // Reads a whole row of a fractional shape.

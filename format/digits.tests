@@ -13,7 +13,7 @@ fn check_round_trip(shape: Shape, digit: fn() -> Int) {
   bytes = written(shape, digits)
   for cell in 0..cells {
     (row, column) = (cell / side, cell % side)
-    expect read(bytes, 1, shape, levels(shape), cell) == digits[column][row]
+    expect read(bytes, 1, reading_of(shape), cell) == digits[column][row]
     if is_fractional(shape) {
       expect read_row(bytes, 1, shape, row)[column] == digits[column][row]
     }

@@ -33,6 +33,8 @@ pub const version = 2
 // Any table has at most 2^24 groups, and a record at most 2^10 bytes.
 const max_block_power = 20
 
+type BlockSize = Int where 1 <= it <= 1 << max_block_power
+
 pub fn group_count(place_count: Int) -> Int { place_count.ceil_div(side) }
 
 // Each tile's `record_at` is in `records`, which may also have some that no tile uses.
@@ -125,6 +127,10 @@ type Offset = Size
 data Start { entry_at: Offset, legs_at: Offset, records_at: Offset, cell: u8 }
 data End { entry_at: Offset, legs_at: Offset, cell: u8 }
 
+// Any byte for a hub leads to a leg within this many bytes of a place's first, so lookups need no
+// guard on it. A small file is padded to make that so.
+const legs_span = 256 * side * 2
+
 // The tiles stay packed in `bytes`. Only what's small is unpacked beside them.
 pub type File {
   bytes: List<u8>,
@@ -132,15 +138,21 @@ pub type File {
   pub readonly hubs: List<Size>,
   unit: Unit,
   is_wide: Bool,
-  block_size: u32,
+  block_size: BlockSize,
   meanings: [Meaning; 256],
   from_hubs_at: Offset,
   group_legs_size: u16,
   // The last group is filled out with the number after the last place's.
   order: List<u32>,
+  row_size: Size,
   starts: List<Start>,
   ends: List<End>,
-} where starts.size == ends.size
+}
+  where starts.size == ends.size,
+    starts.all(
+      from => from.legs_at + legs_span <= bytes.size and from.entry_at + row_size + 9 <= bytes.size
+    ),
+    ends.all(to => to.legs_at + legs_span <= bytes.size and to.entry_at <= row_size)
 
 // Checks all that a lookup will rely on, since anyone can give a forged file a good checksum.
 pub fn open(take bytes: List<u8>) -> File fails Unreadable {
@@ -170,9 +182,9 @@ pub fn open(take bytes: List<u8>) -> File fails Unreadable {
   for kind, edit meaning in meanings { meaning = tile.meaning_of(u8(kind), tolerance) }
 
   row_size = groups * entry_size(is_wide)
-  last_run = max(hub_count - 1, 0) * run_size
+  last_hub = max(hub_count - 1, 0)
   verdicts = parallel.filled_by(groups, group => {
-    limits = Limits { group, last_run, block_size: u32(block_size), strip_size: strip_sizes[group] }
+    limits = Limits { group, last_hub, block_size: u32(block_size), strip_size: strip_sizes[group] }
     limits.allow(bytes[index_at + group * row_size..][..row_size + 1], meanings, is_wide)
   })
 
@@ -197,40 +209,42 @@ pub fn open(take bytes: List<u8>) -> File fails Unreadable {
     }
   })
 
+  bytes.grow_to(index_at + groups * row_size + legs_span, 0)
   File {
     bytes,
     tolerance,
     hubs,
     unit,
     is_wide,
-    block_size: u32(block_size),
+    block_size,
     meanings,
     from_hubs_at,
     group_legs_size: u16(hub_count * run_size),
     order: order + List.filled(groups * side - place_count, u32(place_count)),
+    row_size,
     starts,
     ends,
   }
 }
 
 // What the entries of a group's strip may point at.
-data Limits { group: Size, last_run: Int, block_size: u32, strip_size: Int }
+data Limits { group: Size, last_hub: Int, block_size: u32, strip_size: Int }
 
 // `row` has the entries, and a byte to spare. This has no branch that depends on them.
 fn Limits.allow(self, row: [u8], meanings: [Meaning; 256], is_wide: Bool) -> Bool {
-  var last_run = 0, records_end = 0, last_mirrored = -1, are_known = true
+  var last_hub = 0, records_end = 0, last_mirrored = -1, are_known = true
   for column in 0..row.size / entry_size(is_wide) {
     entry = Entry.at(row, column * entry_size(is_wide))
     meaning = meanings[Int(entry.kind())]
     size = meaning.record_size
     are_known &= meaning.is_known
-    last_run = max(last_run, max(entry.first_run(), entry.second_run()))
+    last_hub = max(last_hub, max(entry.first_hub(), entry.second_hub()))
     records_end = max(records_end, Int(size != 0) * Int(entry.block()) * @block_size + size)
     last_mirrored = if entry.kind() == tile.mirrored { column } else { last_mirrored }
   }
 
   // Only a tile below the diagonal may be mirrored, so that its mirror image isn't.
-  are_known and last_run <= @last_run and records_end <= @strip_size and last_mirrored < @group
+  are_known and last_hub <= @last_hub and records_end <= @strip_size and last_mirrored < @group
 }
 
 pub fn File.place_count(self) -> Size { @starts.size }
@@ -244,7 +258,6 @@ pub inline fn File.time(self, start: Size, end: Size) -> u32? {
   if start == end { return 0 }
   (from, to) = (@starts[start], @ends[end])
   entry = Entry.at(@bytes, from.entry_at + to.entry_at)
-  cell = from.cell | to.cell
   units = if @is_wide {
     @quickest(entry, from, to, true)
   } else {
@@ -252,13 +265,13 @@ pub inline fn File.time(self, start: Size, end: Size) -> u32? {
   }
 
   var estimate = units * @unit
-  kind = entry.kind()
+  (kind, cell) = (entry.kind(), from.cell | to.cell)
   if kind < tile.first_corrected {
     if entry.lists_gap(cell) { return none }
   } else {
-    shape = digits.Shape.of(Int(kind >> 3)) else return @time_without_routes(start, end)
+    if kind >= tile.mirrored { return @time_without_routes(start, end) }
     meaning = @meanings[Int(kind)]
-    digit = digits.read(@bytes, @record_at(entry, from), shape, meaning.levels, Int(cell))
+    digit = digits.read(@bytes, @record_at(entry, from), meaning.reading, Int(cell))
     if digit == meaning.gap { return none }
     estimate += digit * meaning.step
   }
@@ -268,10 +281,11 @@ pub inline fn File.time(self, start: Size, end: Size) -> u32? {
 
 // Returns the units that a journey's quicker route takes.
 inline fn File.quickest(self, entry: Entry, from: Start, to: End, is_wide: Bool) -> Int {
-  first = Int(legs.read(@bytes, from.legs_at + entry.first_run(), is_wide))
-    + legs.read(@bytes, to.legs_at + entry.first_run(), is_wide)
-  second = Int(legs.read(@bytes, from.legs_at + entry.second_run(), is_wide))
-    + legs.read(@bytes, to.legs_at + entry.second_run(), is_wide)
+  (to_hubs, from_hubs) = (@bytes[from.legs_at..][..legs_span], @bytes[to.legs_at..][..legs_span])
+  first_run = entry.first_hub() * side * leg_size(is_wide)
+  second_run = entry.second_hub() * side * leg_size(is_wide)
+  first = Int(legs.read(to_hubs, first_run, is_wide)) + legs.read(from_hubs, first_run, is_wide)
+  second = Int(legs.read(to_hubs, second_run, is_wide)) + legs.read(from_hubs, second_run, is_wide)
   min(first, second + entry.lag(is_wide)) + entry.base()
 }
 

@@ -22,7 +22,7 @@ fn three_places() -> List<u8> {
   }
 
   // The tile has four levels and gaps. Its routes take 60 units and 62.
-  bytes.extend([3 * 8 + 4, 0, 2, 0, 0, 60, 0, 2])
+  bytes.extend([3 * 8 + 4, 0, 1, 0, 0, 60, 0, 2])
 
   // The third row's first journey is 2 steps of 21 seconds slower, and its second is a gap.
   var record = List.filled(64, u8(0))

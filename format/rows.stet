@@ -61,8 +61,10 @@ inline fn File.groups_in_reach(self, from: Start, most_units: Int, is_wide: Bool
 }
 
 inline fn File.soonest(self, entry: Entry, own_legs_at: Offset, is_wide: Bool) -> Int {
-  first = Int(legs.read(@bytes, own_legs_at + entry.first_run(), is_wide))
-  second = Int(legs.read(@bytes, own_legs_at + entry.second_run(), is_wide))
+  first =
+    Int(legs.read(@bytes, own_legs_at + entry.first_hub() * side * leg_size(is_wide), is_wide))
+  second =
+    Int(legs.read(@bytes, own_legs_at + entry.second_hub() * side * leg_size(is_wide), is_wide))
   min(first, second + entry.lag(is_wide)) + entry.base()
 }
 
@@ -88,8 +90,8 @@ inline fn File.answers(
   line: Line,
   is_wide: Bool,
 ) -> [u32; side] {
-  first = @route(line, entry.first_run(), 0, is_wide)
-  second = @route(line, entry.second_run(), entry.lag(is_wide), is_wide)
+  first = @route(line, entry.first_hub() * side * leg_size(is_wide), 0, is_wide)
+  second = @route(line, entry.second_hub() * side * leg_size(is_wide), entry.lag(is_wide), is_wide)
   (kind, base, unit) = (entry.kind(), i32(entry.base()), i32(@unit))
   var estimates = [i32(0); side], answers = [u32(0); side]
   for k in 0..side { estimates[k] = (min(first[k], second[k]) + base) * unit }
@@ -111,12 +113,12 @@ inline fn File.answers(
     found = digits.read_row(@bytes, record_at, shape, Int(line.first_cell) / side)
   } else {
     for k in 0..side {
-      found[k] = digits.read(@bytes, record_at, shape, meaning.levels, Int(line.cell(k)))
+      found[k] = u32(digits.read(@bytes, record_at, meaning.reading, Int(line.cell(k))))
     }
   }
 
   for k in 0..side {
-    seconds = u32(max(estimates[k] + i32(found[k] * meaning.step), 0))
+    seconds = u32(max(estimates[k] + i32(found[k] * u32(meaning.step)), 0))
     answers[k] = if found[k] == meaning.gap { promise.unreachable } else { seconds }
   }
 

@@ -5,7 +5,7 @@
 // read:
 //
 //   1 byte    the kind
-//   2 bytes   for each route, where its hub's run is in a group's legs, in words of 8 bytes
+//   2 bytes   the number of each route's hub
 //   2 bytes   where the record is in its strip, in blocks
 //   2 bytes   the base, in units, with a sign
 //   1 byte    the lag of the second route, in units. If legs are wide, so is this
@@ -14,7 +14,7 @@
 // which says how long a step is. A gap is a journey that can't be made, and has the highest digit.
 // Shape 0 has no record, so it can list two cells that are gaps in place of where that would be.
 
-import ./digits { Shape }
+import ./digits { Reading, Shape }
 
 // These kinds have no routes. A mirrored tile is answered by the tile for the way back. An exact
 // one's record has each time as it is, in 32 bits. In an impossible one, no journey can be made.
@@ -33,11 +33,12 @@ const gaps_bit: u8 = 4
 pub const max_correction = 1 << 30
 const max_step = 1 << 20
 
+pub type Step = Int where 1 <= it <= max_step
 pub type Pace = Int where 0 <= it < 4
 
 // At pace 0 a step is as long as the range of answers that keep the promise, so that none can jump
 // over it. Two journeys that share an answer have a narrower range, and need a shorter step.
-pub fn step_for(tolerance: u32, pace: Pace) -> Int {
+pub fn step_for(tolerance: u32, pace: Pace) -> Step {
   max(min(2 * Int(tolerance) + 1, max_step) * [8, 7, 5, 3][pace] / 8, 1)
 }
 
@@ -51,9 +52,9 @@ pub inline fn has_gaps(kind: u8) -> Bool { kind & gaps_bit != 0 }
 pub data Meaning {
   is_known: Bool = false,
   record_size: u16 = 0,
-  levels: u32 = 0,
+  reading: Reading = digits.reading_of(0),
   gap: u32 = 0,
-  step: u32 = 0,
+  step: Step = 1,
 }
 
 pub fn meaning_of(kind: u8, tolerance: u32) -> Meaning {
@@ -63,9 +64,9 @@ pub fn meaning_of(kind: u8, tolerance: u32) -> Meaning {
   Meaning {
     is_known: Int(levels) * step <= max_correction,
     record_size,
-    levels,
+    reading: digits.reading_of(shape),
     gap: if has_gaps(kind) { levels - 1 } else { levels },
-    step: u32(step),
+    step,
   }
 }
 
@@ -86,9 +87,8 @@ pub inline fn entry_size(is_wide: Bool) -> Int { 8 + Int(is_wide) }
 pub fn Tile.write_entry(self, edit entry: [u8], block: u16, is_wide: Bool) {
   require entry.size == entry_size(is_wide)
 
-  run_words: u8 = if is_wide { 4 } else { 2 }
   entry[0] = @kind
-  (entry[1], entry[2]) = (@routes.first_hub * run_words, @routes.second_hub * run_words)
+  (entry[1], entry[2]) = (@routes.first_hub, @routes.second_hub)
   if @kind < first_corrected { entry[3..5].copy_from(@gaps) } else { entry.store_le16(3, block) }
   entry.store_le16(5, u16.wrap(@routes.base))
   if is_wide { entry.store_le16(7, @routes.lag) } else { entry[7] = u8(@routes.lag) }
@@ -105,9 +105,8 @@ pub inline fn Entry.at(bytes: [u8], at: Int) -> Entry {
 
 pub inline fn Entry.kind(self) -> u8 { @bytes[0] }
 
-// These two say how many bytes into a group's legs the route's run is.
-pub inline fn Entry.first_run(self) -> Int { Int(@bytes[1]) * 8 }
-pub inline fn Entry.second_run(self) -> Int { Int(@bytes[2]) * 8 }
+pub inline fn Entry.first_hub(self) -> Int { @bytes[1] }
+pub inline fn Entry.second_hub(self) -> Int { @bytes[2] }
 
 pub inline fn Entry.block(self) -> u16 { @bytes.load_le16(3) }
 
