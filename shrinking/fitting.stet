@@ -6,6 +6,7 @@ import ../format/digits { Sheet, side }
 import ../format/legs { Run, Unit }
 import ../format/promise { unreachable }
 import ../format/tile { Pace, Routes, Tile }
+import ./lanes { fold }
 
 // A longer leg is cut short, so that the lowest base that a tile can need fits in its entry.
 pub const max_leg = 8191
@@ -243,12 +244,4 @@ inline fn outer_gaps(targets: Targets) -> [u8; 2] {
   }
 
   found
-}
-
-// Joins the lanes by halves, so that the first rounds are vector instructions.
-inline fn fold<T: Plain + Copy>(lanes: [T; side], join: fn(T, T) -> T) -> T {
-  var eight = [lanes[0]; 8], four = [lanes[0]; 4]
-  for k in 0..8 { eight[k] = join(lanes[k], lanes[k + 8]) }
-  for k in 0..4 { four[k] = join(eight[k], eight[k + 4]) }
-  join(join(four[0], four[2]), join(four[1], four[3]))
 }

@@ -7,7 +7,7 @@ import ../format/legs { Unit, max_hubs }
 import ./fitting { Targets }
 import ./grid { Grid }
 import ./network { Between, Hub, Network, Tiler }
-import ./routing { Excess, Lanes, Probes, Reach, probe_count, smaller }
+import ./routing { Excess, PerProbe, Probes, Reach, probe_count }
 
 // There are up to this many places to choose from, and as many whole groups. Four times as many
 // make a file about 1% smaller.
@@ -40,7 +40,7 @@ pub fn rank(grid: Grid, tolerance: u32, unit: Unit) -> List<Hub> {
   })
 
   // An excess that's well inside the tolerance is about as good as none.
-  slack = F32(tolerance) / F32(2 * unit) * F32(probe_count)
+  slack = F32(tolerance) / F32(unit) * F32(probe_count)
   var hubs = List<Hub>()
   while hubs.size < max_hubs {
     gains =
@@ -99,34 +99,24 @@ fn sample_tiles(group_count: Int, seed: Int) -> List<Between> {
   })
 }
 
-// A tile, and how far the hubs so far overshoot its times.
-data Sample { between: Between, probes: Probes, excess: Probes }
-
-// With no hubs, every journey is taken to be as slow as the slowest.
-fn Sample.of(times: Sheet, between: Between, unit: Unit) -> Sample {
-  probes = routing.probes_of(times, unit)
-  var slowest = F32(0), excess = [F32(0); probe_count]
-  for probe in probes { slowest = routing.larger(slowest, probe) }
-  for k, probe in probes {
-    if probe >= 0.0 { excess[k] = slowest - probe }
-  }
-
-  Sample { between, probes, excess }
+// A tile, and how well the hubs so far explain it. Its `anchor` is the excess of the best of them
+// alone, and its `pair_score` that of the best that was seen beside an anchor. Using them all would
+// favor hubs whose times are noisy, since one or another of them suits any journey by chance.
+data Sample {
+  between: Between,
+  probes: Probes,
+  anchor: PerProbe,
+  anchor_score: u32,
+  pair_score: u32,
 }
 
-inline fn Sample.find_excess(
-  self,
-  edit excess: Excess,
-  starts: [List<Reach>],
-  ends: [List<Reach>],
-  block: Int,
-) {
-  routing.find_excess(
-    edit excess,
-    @probes,
-    starts[@between.rows][block],
-    ends[@between.columns][block],
-  )
+// With no hubs, a tile has one route, whose legs have no length.
+simd fn Sample.of(times: Sheet, between: Between, unit: Unit) -> Sample {
+  probes = routing.probes_of(times, unit)
+  var excess = Excess.new()
+  excess.find(probes, routing.reach_of([]), routing.reach_of([]))
+  score = excess.scores_with(probes.ceilings).of(0)
+  Sample { between, probes, anchor: excess.of(0, probes), anchor_score: score, pair_score: score }
 }
 
 // Returns how much each candidate in a block would help. Halving a large correction saves no more
@@ -137,29 +127,37 @@ simd fn gains_from(
   ends: [List<Reach>],
   block: Int,
   slack: F32,
-) -> Lanes {
-  var gains = [F32(0); max_hubs], excess = routing.no_excess()
+) -> [F32; max_hubs] {
+  var gains = [F32(0); max_hubs], excess = Excess.new()
   for sample in samples {
-    sample.find_excess(edit excess, starts, ends, block)
-    var before = slack, after = [slack; max_hubs]
-    for probe, so_far in sample.excess {
-      before += so_far
-      for hub in 0..max_hubs { after[hub] += smaller(excess[probe][hub], so_far) }
+    excess.find(
+      sample.probes,
+      starts[sample.between.rows][block],
+      ends[sample.between.columns][block],
+    )
+    scores = excess.scores_with(sample.anchor)
+    before = (F32(sample.pair_score) + slack).sqrt()
+    for hub in 0..max_hubs {
+      gains[hub] += before - (F32(min(scores.of(hub), sample.pair_score)) + slack).sqrt()
     }
-
-    root = before.sqrt()
-    for hub in 0..max_hubs { gains[hub] += root - after[hub].sqrt() }
   }
 
   gains
 }
 
 simd fn add_hub(edit samples: [Sample], starts: [List<Reach>], ends: [List<Reach>], number: Int) {
-  var excess = routing.no_excess()
+  (block, hub) = (number / max_hubs, number % max_hubs)
+  var excess = Excess.new()
   for edit sample in samples {
-    sample.find_excess(edit excess, starts, ends, number / max_hubs)
-    for probe, edit so_far in sample.excess {
-      so_far = smaller(so_far, excess[probe][number % max_hubs])
+    excess.find(
+      sample.probes,
+      starts[sample.between.rows][block],
+      ends[sample.between.columns][block],
+    )
+    sample.pair_score = min(sample.pair_score, excess.scores_with(sample.anchor).of(hub))
+    alone = excess.scores_with(sample.probes.ceilings).of(hub)
+    if alone < sample.anchor_score {
+      (sample.anchor, sample.anchor_score) = (excess.of(hub, sample.probes), alone)
     }
   }
 }

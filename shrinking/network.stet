@@ -8,7 +8,8 @@ import ../format/promise { unreachable }
 import ../format/tile { Tile }
 import ./fitting { Precision, Targets, Way }
 import ./grid { Grid }
-import ./routing { Excess, Reach, smaller }
+import ./lanes { fold, larger, smaller }
+import ./routing { Excess, Reach }
 
 // A hub may stand for the whole group that it's in. Its times are then the mean of that group's,
 // which evens out the waits that a timetable adds to each single one.
@@ -45,8 +46,7 @@ inline fn Hub.spread(self, grid: Grid, group: Int, times_for: fn(Int) -> [u32; s
     }
   }
 
-  var quickest = F32.infinity()
-  for total in totals { quickest = smaller(quickest, total) }
+  quickest = fold(totals, smaller)
   for k in 0..side {
     totals[k] = if totals[k] < F32.infinity() {
       (totals[k] - quickest) / F32(max(count, 1))
@@ -112,12 +112,7 @@ pub simd fn spreads_from(grid: Grid, group: Int, hubs: [Hub]) -> List<Spread> {
 
 // Returns a time that only one spread in 50 goes over.
 fn usual_longest(spreads: [Spread]) -> F32 {
-  var longest = spreads.map(spread => {
-    var most = F32(0)
-    for seconds in spread { most = routing.larger(most, seconds) }
-    most.to_int_clamped()
-  })
-
+  var longest = spreads.map(spread => fold(spread, larger).to_int_clamped())
   longest.sort_by_int(seconds => seconds)
   if longest.is_empty() { 0.0 } else { F32(longest[longest.size * 49 / 50]) }
 }
@@ -151,7 +146,7 @@ pub data Between { rows: Int, columns: Int }
 pub type Tiler { network: read Network, hub_count: Int, excess: Excess, pub records: List<u8> }
 
 pub fn Tiler.new(network: Network, hub_count: Int) -> Tiler {
-  Tiler { network, hub_count, excess: routing.no_excess(), records: [] }
+  Tiler { network, hub_count, excess: Excess.new(), records: [] }
 }
 
 // Returns none if the targets are for both ways, and can't be met.
@@ -160,21 +155,17 @@ pub simd fn Tiler.tile(edit self, targets: Targets, between: Between) -> Tile? {
 
   unit = @network.legs.unit
   probes = routing.probes_of(targets.slower, unit)
-  routing.find_excess(
-    edit @excess,
-    probes,
-    @network.starts[between.rows],
-    @network.ends[between.columns],
-  )
-  (best, worst) = routing.best_with(@excess, none, @hub_count)
-  if worst * F32(unit) <= 2.0 * F32(@network.tolerance) {
+  @excess.find(probes, @network.starts[between.rows], @network.ends[between.columns])
+  scores = @excess.scores_with(probes.ceilings)
+  best = scores.best(u32(@hub_count))
+  if Int(scores.worst[best]) * unit <= 2 * Int(@network.tolerance) {
     size = @records.size
     alone = @fit(targets, between, best, best)
     if @records.size == size { return alone }
     @records.truncate(size)
   }
 
-  (first, second) = routing.best_pair(@excess, best, @hub_count)
+  (first, second) = @excess.best_pair(probes, best, u32(@hub_count))
   @fit(targets, between, first, second)
 }
 

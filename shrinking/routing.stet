@@ -1,24 +1,27 @@
 // Chooses the two hubs that a tile's routes go through.
 //
-// This is the hot loop of shrinking. It works in floats, with a hub in each lane, and looks at just
+// This is the hot loop of shrinking. It has a hub in each 16-bit lane, and looks at just
 // a quarter of the journeys. It only proposes: a poor choice makes a larger file, and never a wrong
 // answer.
 
-import masks
 import ../format/digits { Member, Sheet, side }
-import ../format/legs { Run, max_hubs }
+import ../format/legs { Run, Unit, max_hubs }
 import ../format/promise { unreachable }
+import ./fitting { max_leg }
+import ./lanes { fold }
 
 // A number of units for each hub.
-pub type Lanes = [F32; max_hubs]
+pub type Lanes = [u16; max_hubs]
+
+type Leg = u16 where it <= max_leg
 
 // For each place in a group, its leg for each hub.
-pub type Reach = [[u16; max_hubs]; side]
+pub type Reach = [[Leg; max_hubs]; side]
 
 pub fn reach_of(runs: [Run]) -> Reach {
   require runs.size <= max_hubs
 
-  var reach = [[u16(0); max_hubs]; side]
+  var reach: Reach = [[0; max_hubs]; side]
   for hub, run in runs {
     for member, leg in run { reach[member][hub] = leg }
   }
@@ -30,99 +33,120 @@ pub fn reach_of(runs: [Run]) -> Reach {
 const per_column = 4
 pub const probe_count = side * per_column
 
-// A number of units for each journey that's looked at.
-pub type Probes = [F32; probe_count]
-
 inline fn row_of(column: Member, turn: Int) -> Member { (column + turn * per_column) % side }
 
-// A journey that can't be made gets minus infinity, so that no route is too quick for it.
-pub inline fn probes_of(times: Sheet, unit: Int) -> Probes {
-  var picked = [u32(0); probe_count], probes = [F32(0); probe_count]
+// A journey that's this many units slower than a tile's quickest, or more, is hopeless to explain.
+const max_span = 1 << 14
+
+// A number of units for each journey that's looked at.
+pub type PerProbe = [u16; probe_count]
+
+// Each time is raised by enough that any two legs can be taken off it. A journey that can't be made
+// is so much quicker than the rest that it sets no base, and has a ceiling of 0 on its excess.
+pub data Probes { times: [ProbeTime; probe_count], ceilings: PerProbe }
+
+type ProbeTime = u16 where it >= 2 * max_leg
+
+pub inline fn probes_of(times: Sheet, unit: Unit) -> Probes {
+  var picked = [u32(0); probe_count]
   for column in 0..side {
     for turn in 0..per_column {
-      picked[column * per_column + turn] = times[column][row_of(column, turn)]
+      picked[turn * side + column] = times[column][row_of(column, turn)]
     }
   }
 
-  per_second = 1.0 / F32(unit)
+  var least = [unreachable; side]
+  for turn in 0..per_column {
+    for k in 0..side { least[k] = min(least[k], picked[turn * side + k]) }
+  }
+
+  quickest = fold(least, (a, b) => min(a, b))
+  (most_seconds, inverse) = (u32((max_span - 1) * unit), u32((1 << 18) / unit))
+  var probes = Probes { times: [2 * max_leg; probe_count], ceilings: [0; probe_count] }
   for k in 0..probe_count {
-    probes[k] = if picked[k] == unreachable { -F32.infinity() } else { F32(picked[k]) * per_second }
+    units = u16((min(picked[k].saturating_sub(quickest), most_seconds) * inverse) >> 18)
+    probes.times[k] = if picked[k] == unreachable { 2 * max_leg } else { units + 4 * max_leg }
+    probes.ceilings[k] = if picked[k] == unreachable { 0 } else { 0xFFFF }
   }
 
   probes
 }
 
 // For each probe and hub, by how much the hub's route overshoots, when its base is the least at
-// which it's too quick for none. That's 0 for a journey that can't be made.
-pub type Excess = [Lanes; probe_count]
+// which it's too quick for none.
+pub type Excess { needs: [Lanes; probe_count], bases: Lanes }
 
-pub fn no_excess() -> Excess { [[0.0; max_hubs]; probe_count] }
+pub fn Excess.new() -> Excess {
+  Excess { needs: [[0; max_hubs]; probe_count], bases: [0; max_hubs] }
+}
 
-pub inline fn find_excess(edit excess: Excess, probes: Probes, starts: Reach, ends: Reach) {
-  var bases = [-F32.infinity(); max_hubs]
-  for column in 0..side {
-    for turn in 0..per_column {
-      probe = column * per_column + turn
+pub inline fn Excess.find(edit self, probes: Probes, starts: Reach, ends: Reach) {
+  var bases = [u16(0); max_hubs]
+  for turn in 0..per_column {
+    for column in 0..side {
+      probe = turn * side + column
       for hub in 0..max_hubs {
-        both_legs = i32(starts[row_of(column, turn)][hub]) + i32(ends[column][hub])
-        excess[probe][hub] = probes[probe] - F32(both_legs)
-        bases[hub] = larger(bases[hub], excess[probe][hub])
+        need = probes.times[probe] - starts[row_of(column, turn)][hub] - ends[column][hub]
+        @needs[probe][hub] = need
+        bases[hub] = max(bases[hub], need)
       }
     }
   }
 
-  for probe in 0..probe_count {
-    is_possible = probes[probe] >= 0.0
-    for hub in 0..max_hubs {
-      excess[probe][hub] = if is_possible { bases[hub] - excess[probe][hub] } else { 0.0 }
-    }
-  }
+  @bases = bases
 }
 
-// Returns the best hub to go with `other`, or to go alone, and the most that they overshoot by.
-pub inline fn best_with(excess: Excess, other: Int?, hub_count: Int) -> (Int, F32) {
-  var sums = [F32(0); max_hubs], worst = [F32(0); max_hubs]
+// Returns the excess of one hub's route.
+pub inline fn Excess.of(self, hub: Int, probes: Probes) -> PerProbe {
+  var found = [u16(0); probe_count]
+  for probe in 0..probe_count { found[probe] = @needs[probe][hub] }
   for probe in 0..probe_count {
-    so_far = if other is some(hub) { excess[probe][hub] } else { F32.infinity() }
+    found[probe] = min(@bases[hub].saturating_sub(found[probe]), probes.ceilings[probe])
+  }
+
+  found
+}
+
+// For each hub, the sum and the worst of what's left of an excess once its route is added.
+pub data Scores { sums: Lanes, worst: Lanes }
+
+pub inline fn Excess.scores_with(self, so_far: PerProbe) -> Scores {
+  var sums = [u16(0); max_hubs], worst = [u16(0); max_hubs]
+  for probe in 0..probe_count {
     for hub in 0..max_hubs {
-      left = smaller(excess[probe][hub], so_far)
-      sums[hub] += left
-      worst[hub] = larger(worst[hub], left)
+      left = min(@bases[hub].saturating_sub(@needs[probe][hub]), so_far[probe])
+      sums[hub] = sums[hub].saturating_add(left)
+      worst[hub] = max(worst[hub], left)
     }
   }
 
-  // The worst journey sets a tile's levels, but the mean says more about those that weren't probed.
-  var scores = [F32(0); max_hubs]
+  Scores { sums, worst }
+}
+
+// The worst journey sets a tile's levels, but the mean says more about those that weren't probed.
+pub inline fn Scores.of(self, hub: Int) -> u32 { u32(@sums[hub]) + u32(@worst[hub]) * probe_count }
+
+pub inline fn Scores.best(self, hub_count: u32) -> Int {
+  var keys = [u32(0); max_hubs], halves = [u32(0); side]
   for hub in 0..max_hubs {
-    score = sums[hub] + worst[hub] * F32(probe_count)
-    scores[hub] = if hub < hub_count { score } else { F32.infinity() }
+    keys[hub] = if u32(hub) < hub_count { @of(hub) * max_hubs + u32(hub) } else { u32.max_value() }
   }
 
-  least = least_of(scores)
-  best = masks.bitmask_x32(hub => scores[hub] == least).trailing_zeros()
-  (best, worst[best])
+  for k in 0..side { halves[k] = min(keys[k], keys[k + side]) }
+  Int(fold(halves, (a, b) => min(a, b)) % max_hubs)
 }
 
 // Returns the best two hubs, given the best one. That's often a compromise, so it's chosen again.
-pub inline fn best_pair(excess: Excess, best_alone: Int, hub_count: Int) -> (Int, Int) {
-  (second, _) = best_with(excess, best_alone, hub_count)
-  (first, _) = best_with(excess, second, hub_count)
+pub inline fn Excess.best_pair(
+  self,
+  probes: Probes,
+  best_alone: Int,
+  hub_count: u32,
+) -> (Int, Int) {
+  var first = best_alone, second = best_alone
+  for _ in 0..2 {
+    (first, second) = (@scores_with(@of(first, probes)).best(hub_count), first)
+  }
+
   (first, second)
-}
-
-inline fn least_of(lanes: Lanes) -> F32 {
-  var sixteen = [F32(0); 16], eight = [F32(0); 8], four = [F32(0); 4]
-  for k in 0..16 { sixteen[k] = smaller(lanes[k], lanes[k + 16]) }
-  for k in 0..8 { eight[k] = smaller(sixteen[k], sixteen[k + 8]) }
-  for k in 0..4 { four[k] = smaller(eight[k], eight[k + 4]) }
-  smaller(smaller(four[0], four[2]), smaller(four[1], four[3]))
-}
-
-// These two are one instruction each, since they needn't handle NaN as max and min do.
-pub inline fn larger(a: F32, b: F32) -> F32 {
-  if a > b { a } else { b }
-}
-
-pub inline fn smaller(a: F32, b: F32) -> F32 {
-  if a < b { a } else { b }
 }
