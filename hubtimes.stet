@@ -137,7 +137,7 @@ simd fn arrivals_within(times: [u32], limit: u32) -> List<Arrival> {
   var blocks = List.filled(times.size / 64, u64(0)), count = 0
   for block, edit found in blocks {
     part = times[block * 64..][..64]
-    found = masks.bitmask_x64(k => part[k] <= limit)
+    found = ~masks.bitmask_x64(k => part[k] > limit)
     count += found.count_ones()
   }
 

@@ -110,8 +110,28 @@ pub inline fn read(bytes: [u8], at: Int, reading: Reading, cell: Cell) -> Int {
   (Int(fraction) * reading.levels) >> 32
 }
 
+// Reads any 16 digits. Only the loads are done one at a time.
+pub inline fn read_each(
+  bytes: [u8],
+  at: Int,
+  reading: Reading,
+  cell_for: fn(Member) -> Cell,
+) -> [u32; side] {
+  var found = [u32(0); side]
+  for k in 0..side {
+    slot = slots[reading.first_slot + cell_for(k)]
+    found[k] = (bytes.load_le32(at + slot.byte) & slot.mask) *% slot.multiplier
+  }
+
+  for k in 0..side { found[k] = u32((Int(found[k]) * reading.levels) >> 32) }
+  found
+}
+
+type FewLevels = u32 where it <= 16
+pub type SmallDigit = u32 where it < 16
+
 // Reads a whole row of a fractional shape.
-pub inline fn read_row(bytes: [u8], at: Int, shape: Shape, row: Member) -> [u32; side] {
+pub inline fn read_row(bytes: [u8], at: Int, shape: Shape, row: Member) -> [SmallDigit; side] {
   packing = packings[shape]
   width = Int(packing.half_width)
   start = row * 2 * width
@@ -120,11 +140,11 @@ pub inline fn read_row(bytes: [u8], at: Int, shape: Shape, row: Member) -> [u32;
 
   // Dropping four bits makes room for the product. Only 16 levels use them, and lose no digit by
   // it.
-  level_count = u8(packing.levels)
-  var found = [u32(0); side]
+  level_count: FewLevels = packing.levels
+  var found: [SmallDigit; side] = [0; side]
   for k in 0..side {
     fraction = (if k < 8 { left } else { right }) *% packing.powers[k]
-    found[k] = ((fraction >> 4) *% u32(level_count)) >> 28
+    found[k] = ((fraction >> 4) * level_count) >> 28
   }
 
   found

@@ -21,6 +21,7 @@
 part rows
 
 import hint
+import masks
 import parallel
 import ./digits { side }
 import ./envelope { Unreadable, place_width }
@@ -149,6 +150,7 @@ pub type File {
   ends: List<End>,
 }
   where starts.size == ends.size,
+    order.all(place => place <= starts.size),
     starts.all(
       from => from.legs_at + legs_span <= bytes.size and from.entry_at + row_size + 9 <= bytes.size
     ),

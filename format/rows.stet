@@ -21,15 +21,14 @@ pub simd fn File.times_from(self, start: Size, limit: u32) -> List<u32> {
 }
 
 inline fn File.fill_in(self, edit times: [u32], start: Size, limit: u32, is_wide: Bool) {
-  require start < @place_count()
+  require start < @place_count(), times.size == @place_count() + 1
 
   from = @starts[start]
   most_units = Int(limit) / @unit
-  groups = @groups_in_reach(from, most_units, is_wide)
-  for i, group in groups {
-    if groups.get(i + prefetch_distance) is some(later) { @prefetch_row(from, later, is_wide) }
+  for group in @groups_in_reach(from, most_units, is_wide) {
+    first = Int(group) * side
+    if first + side > @order.size { panic("each group has its places") }
 
-    places = @order[Int(group) * side..][..side]
     entry = Entry.at(@bytes, from.entry_at + Int(group) * entry_size(is_wide))
     var answers = [promise.unreachable; side]
     if entry.kind() < tile.mirrored {
@@ -37,23 +36,39 @@ inline fn File.fill_in(self, edit times: [u32], start: Size, limit: u32, is_wide
       line = Line { own_legs_at: from.legs_at, far_legs_at, first_cell: from.cell, stride: 1 }
       answers = @answers(entry, @record_at(entry, from), line, is_wide)
     } else if entry.kind() != tile.impossible {
-      answers = @answers_without_routes(start, places, most_units)
+      answers = @answers_without_routes(start, @order[first..][..side], most_units)
     }
 
-    for member in 0..side { times[places[member]] = answers[member] }
+    for member in 0..side { times[@order[first + member]] = answers[member] }
   }
 }
 
-// Returns the groups that may have a place within that many units. Far legs and digits only add
-// time, so this needs just the entries.
+// Returns the groups that may have a place within that many units. Legs and digits only add time,
+// so the bases rule out most tiles, 16 at a time, and the start's own legs some more.
 inline fn File.groups_in_reach(self, from: Start, most_units: Int, is_wide: Bool) -> List<u32> {
-  var groups = List.filled(@order.size / side, u32(0)), count = 0
-  for group in 0..groups.size {
-    entry = Entry.at(@bytes, from.entry_at + group * entry_size(is_wide))
-    groups[count] = u32(group)
-    count += Int(
-      (@soonest(entry, from.legs_at, is_wide) <= most_units) | (entry.kind() >= tile.mirrored)
-    )
+  (size, total) = (entry_size(is_wide), @order.size / side)
+  highest_base = i16(min(most_units, Int(i16.max_value())))
+  var groups = List.filled(total, u32(0)), count = 0
+  for first in 0..total by 16 {
+    entries = @bytes[from.entry_at + first * size..][..16 * size + 1]
+    var hopeful =
+      u64(masks.bitmask_x16(k => tile.may_start_by(entries.load_le64(k * size), highest_base)))
+    hopeful &= (u64(1) << min(total - first, 16)) - 1
+    while hopeful != 0 {
+      k = masks.first_set_bit(hopeful)
+      hopeful = masks.clear_first_set_bit(hopeful)
+      entry = Entry.at(entries, k * size)
+      groups[count] = u32(first + k)
+      count += Int(
+        (@soonest(entry, from.legs_at, is_wide) <= most_units) | (entry.kind() >= tile.mirrored)
+      )
+
+      // Each record's row is in a line of its own, so they're all asked for before any is needed.
+      record_size = Int(@meanings[Int(entry.kind())].record_size)
+      @bytes.prefetch(
+        Int(record_size > 0) * (@record_at(entry, from) + ((record_size * from.cell) >> 8))
+      )
+    }
   }
 
   groups.truncate(count)
@@ -61,26 +76,19 @@ inline fn File.groups_in_reach(self, from: Start, most_units: Int, is_wide: Bool
 }
 
 inline fn File.soonest(self, entry: Entry, own_legs_at: Offset, is_wide: Bool) -> Int {
-  first =
-    Int(legs.read(@bytes, own_legs_at + entry.first_hub() * side * leg_size(is_wide), is_wide))
-  second =
-    Int(legs.read(@bytes, own_legs_at + entry.second_hub() * side * leg_size(is_wide), is_wide))
+  (own, run_size) = (@bytes[own_legs_at..][..legs_span], side * leg_size(is_wide))
+  first = Int(legs.read(own, entry.first_hub() * run_size, is_wide))
+  second = Int(legs.read(own, entry.second_hub() * run_size, is_wide))
   min(first, second + entry.lag(is_wide)) + entry.base()
-}
-
-// A record is far from the last one that was read, so it's asked for this many tiles ahead.
-const prefetch_distance = 16
-
-inline fn File.prefetch_row(self, from: Start, group: u32, is_wide: Bool) {
-  entry = Entry.at(@bytes, from.entry_at + Int(group) * entry_size(is_wide))
-  size = Int(@meanings[Int(entry.kind())].record_size)
-  @bytes.prefetch(@record_at(entry, from) + ((size * from.cell) >> 8))
 }
 
 // A place's 16 journeys in a tile. That's a row, or a column with a stride of 16.
 data Line { own_legs_at: Offset, far_legs_at: Offset, first_cell: u8, stride: u8 }
 
 inline fn Line.cell(self, member: digits.Member) -> u8 { @first_cell | (u8(member) * @stride) }
+
+// This range lets the arithmetic run in vectors with no guards.
+type Estimate = i32 where -(1 << 27) <= it < 3 << 28
 
 // The entry has to be of a kind that has routes.
 inline fn File.answers(
@@ -90,12 +98,9 @@ inline fn File.answers(
   line: Line,
   is_wide: Bool,
 ) -> [u32; side] {
-  first = @route(line, entry.first_hub() * side * leg_size(is_wide), 0, is_wide)
-  second = @route(line, entry.second_hub() * side * leg_size(is_wide), entry.lag(is_wide), is_wide)
-  (kind, base, unit) = (entry.kind(), i32(entry.base()), i32(@unit))
-  var estimates = [i32(0); side], answers = [u32(0); side]
-  for k in 0..side { estimates[k] = (min(first[k], second[k]) + base) * unit }
-
+  estimates = @estimates(entry, line, is_wide)
+  kind = entry.kind()
+  var answers = [u32(0); side]
   if kind < tile.first_corrected {
     for k in 0..side { answers[k] = u32(max(estimates[k], 0)) }
     if tile.has_gaps(kind) {
@@ -108,33 +113,37 @@ inline fn File.answers(
   }
 
   (shape, meaning) = (digits.Shape(Int(kind >> 3)), @meanings[Int(kind)])
-  var found = [u32(0); side]
   if line.stride == 1 and digits.is_fractional(shape) {
     found = digits.read_row(@bytes, record_at, shape, Int(line.first_cell) / side)
-  } else {
     for k in 0..side {
-      found[k] = u32(digits.read(@bytes, record_at, meaning.reading, Int(line.cell(k))))
+      seconds = u32(max(estimates[k] + i32(found[k]) * i32(meaning.step), 0))
+      answers[k] = if found[k] == meaning.gap { promise.unreachable } else { seconds }
     }
-  }
-
-  for k in 0..side {
-    seconds = u32(max(estimates[k] + i32(found[k] * u32(meaning.step)), 0))
-    answers[k] = if found[k] == meaning.gap { promise.unreachable } else { seconds }
+  } else {
+    found = digits.read_each(@bytes, record_at, meaning.reading, k => Int(line.cell(k)))
+    for k in 0..side {
+      seconds = u32(max(estimates[k] + Int(found[k]) * meaning.step, 0))
+      answers[k] = if found[k] == meaning.gap { promise.unreachable } else { seconds }
+    }
   }
 
   answers
 }
 
-// Returns the units that each journey takes by one route, apart from the base.
-inline fn File.route(self, line: Line, run: Int, lag: u16, is_wide: Bool) -> [i32; side] {
-  own = i32(legs.read(@bytes, line.own_legs_at + run, is_wide)) + i32(lag)
-  far_legs = @bytes[line.far_legs_at + run..][..side * leg_size(is_wide)]
-  var units = [i32(0); side]
+inline fn File.estimates(self, entry: Entry, line: Line, is_wide: Bool) -> [Estimate; side] {
+  run_size = side * leg_size(is_wide)
+  (own, far) = (@bytes[line.own_legs_at..][..legs_span], @bytes[line.far_legs_at..][..legs_span])
+  (first_run, second_run) = (entry.first_hub() * run_size, entry.second_hub() * run_size)
+  first = i32(entry.base()) + i32(legs.read(own, first_run, is_wide))
+  second = i32(entry.base()) + i32(legs.read(own, second_run, is_wide)) + i32(entry.lag(is_wide))
+  var estimates: [Estimate; side] = [0; side]
   for k in 0..side {
-    units[k] = own + i32(legs.read(far_legs, k * leg_size(is_wide), is_wide))
+    by_first = first + i32(legs.read(far, first_run + k * leg_size(is_wide), is_wide))
+    by_second = second + i32(legs.read(far, second_run + k * leg_size(is_wide), is_wide))
+    estimates[k] = min(by_first, by_second) * i32(@unit)
   }
 
-  units
+  estimates
 }
 
 // This is for a tile that's mirrored or exact. `places` are its columns.

@@ -121,3 +121,8 @@ pub inline fn Entry.lag(self, is_wide: Bool) -> u16 {
 pub inline fn Entry.lists_gap(self, cell: u8) -> Bool {
   (@bytes[3] == cell or @bytes[4] == cell) and has_gaps(@kind())
 }
+
+// Whether an entry, given as its first eight bytes, has no routes or a base that's at most that.
+pub inline fn may_start_by(entry: u64, highest_base: i16) -> Bool {
+  (Int(i16.wrap(entry >> 40)) <= Int(highest_base)) | ((entry & 0xFF) >= u64(mirrored))
+}

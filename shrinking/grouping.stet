@@ -8,11 +8,11 @@ import parallel
 import ../format/promise { unreachable }
 import ../format/digits { side }
 
-const landmark_count = 64
-const direction_rounds = 4
+const landmark_count = 128
+const direction_rounds = 8
 
 // About this many places are enough to find a direction.
-const max_voters = 256
+const max_voters = 1024
 
 type Profile = [F32; landmark_count]
 
