@@ -33,14 +33,14 @@ data Packing {
   half_width: u8,
   // The levels to the power of each column's place in its half.
   powers: [u32; side],
-  // Turns a half's digits, as a whole number, into its field times 2^32.
-  to_field: u64,
+  // A half's field is its digits as a whole number, plus this many 2^32nds of that.
+  stretch: u32,
 }
 
 fn packing_of(shape: Int) -> Packing {
   if shape >= fraction_levels.size {
     width = shape - fraction_levels.size + 5
-    return Packing { levels: 1 << width, half_width: u8(8 * width), powers: [1; side], to_field: 0 }
+    return Packing { levels: 1 << width, half_width: u8(8 * width), powers: [1; side], stretch: 0 }
   }
 
   levels = fraction_levels[shape]
@@ -49,8 +49,8 @@ fn packing_of(shape: Int) -> Packing {
   for column, edit power in powers { power = u32(levels.pow(column % 8)) }
 
   // Rounding this up adds under a twentieth to a field, and each shape has a fifth to spare.
-  to_field = u64(((i128(1) << (width + 32)) - 1) / levels.pow(8) + 1)
-  Packing { levels: u32(levels), half_width: u8(width), powers, to_field }
+  stretch = u32(((i128(1) << (width + 32)) - 1) / levels.pow(8) + 1 - (1 << 32))
+  Packing { levels: u32(levels), half_width: u8(width), powers, stretch }
 }
 
 const packings: List<Packing> = List.filled_by(shape_count, packing_of)
@@ -171,20 +171,28 @@ pub inline fn write(edit out: List<u8>, shape: Shape, digits: Sheet) {
   out.truncate(out.size - 8)
 }
 
-// Returns each row's field for the eight columns from `first`.
+// Returns each row's field for the eight columns from `first`. Joining the digits two by two keeps
+// each number in a range that needs no guard.
 inline fn fields_of(digits: Sheet, first: Int, packing: Packing) -> [u64; side] {
+  base: FewLevels = packing.levels
   var numbers = [u32(0); side], fields = [u64(0); side]
-  for column in 0..8 {
-    for row in 0..side {
-      numbers[row] = numbers[row] * packing.levels + digits[first + column][row]
-    }
+  for row in 0..side {
+    low = two_digits(digits, first + 4, row, base) * base * base
+      + two_digits(digits, first + 6, row, base)
+    high =
+      two_digits(digits, first, row, base) * base * base + two_digits(digits, first + 2, row, base)
+    numbers[row] = high * (base * base * base * base) + low
   }
 
   for row in 0..side {
-    fields[row] = (u64(numbers[row]) * packing.to_field + 0xFFFF_FFFF) >> 32
+    fields[row] = ((u64(numbers[row]) * u64(packing.stretch) + 0xFFFF_FFFF) >> 32) + numbers[row]
   }
 
   fields
+}
+
+inline fn two_digits(digits: Sheet, column: Int, row: Member, base: FewLevels) -> u32 {
+  SmallDigit(digits[column][row]) * base + SmallDigit(digits[column + 1][row])
 }
 
 // `pending` has the bits of the byte that `at` is in.

@@ -9,7 +9,7 @@
 
 import ./digits { side }
 
-pub const max_hubs = 32
+pub const max_hubs = 64
 
 // The seconds that legs and bases are counted in.
 pub const max_unit = 4096

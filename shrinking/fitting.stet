@@ -18,7 +18,7 @@ const too_long = 1 << 29
 const max_tolerance = 1 << 19
 
 // These ranges let the arithmetic run in vectors of i32.
-type LegTime = i32 where 0 <= it <= 1 << 27
+type LegTime = i32 where 0 <= it <= 1 << 28
 type Bound = i32 where -(1 << 30) <= it <= 1 << 30
 
 // What a tile has to say. If it also serves the way back, each cell has the quicker and the slower

@@ -13,7 +13,7 @@ import ./routing { Excess, PerProbe, Probes, Reach, probe_count }
 // make a file about 1% smaller.
 const max_candidates = 128
 
-const max_samples = 512
+const max_samples = 1024
 
 // The sample's rows come from this many groups, and so do its columns.
 const max_sample_groups = 64
@@ -162,7 +162,7 @@ simd fn add_hub(edit samples: [Sample], starts: [List<Reach>], ends: [List<Reach
   }
 }
 
-const counts_to_try = [0, 1, 2, 3, 4, 6, 8, 12, 16, 24, max_hubs]
+const counts_to_try = [0, 1, 2, 3, 4, 6, 8, 12, 16, 24, 32, 48, max_hubs]
 
 // Returns how many of a network's hubs make the smallest file. A hub's legs take room, so that's
 // none if the times follow no pattern.

@@ -127,13 +127,16 @@ pub inline fn Excess.scores_with(self, so_far: PerProbe) -> Scores {
 pub inline fn Scores.of(self, hub: Int) -> u32 { u32(@sums[hub]) + u32(@worst[hub]) * probe_count }
 
 pub inline fn Scores.best(self, hub_count: u32) -> Int {
-  var keys = [u32(0); max_hubs], halves = [u32(0); side]
+  var keys = [u32(0); max_hubs], least = [u32.max_value(); side]
   for hub in 0..max_hubs {
     keys[hub] = if u32(hub) < hub_count { @of(hub) * max_hubs + u32(hub) } else { u32.max_value() }
   }
 
-  for k in 0..side { halves[k] = min(keys[k], keys[k + side]) }
-  Int(fold(halves, (a, b) => min(a, b)) % max_hubs)
+  for part in 0..max_hubs / side {
+    for k in 0..side { least[k] = min(least[k], keys[part * side + k]) }
+  }
+
+  Int(fold(least, (a, b) => min(a, b)) % max_hubs)
 }
 
 // Returns the best two hubs, given the best one. That's often a compromise, so it's chosen again.
