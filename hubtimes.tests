@@ -104,6 +104,31 @@ test "a made-up city keeps the promise" {
   _ = checked(city.travel_times(each(city.Kind.all), 100), 100, each(0, 30))
 }
 
+test "a city with waits and gaps keeps the promise" {
+  _ = checked(city.published_times(each(city.Kind.all), 150), 150, each(3, 30))
+}
+
+type SomePlaces = Int where 17 <= it <= 70
+type Power = Int where 0 <= it <= 20
+
+// This reaches narrow and wide legs, every unit, and shared tiles of each kind.
+test "a city keeps the promise at any scale" (
+  size: SomePlaces,
+  scale: Power,
+  precision: Power,
+  is_two_way: Bool,
+  seed: u16,
+) {
+  var rng = random.new(seed)
+  times = city.published_times(if seed % 2 == 0 { :driving } else { :transit }, size, seed)
+  scaled = table_by(size, (start, end) => {
+    at = if is_two_way { min(start, end) * size + max(start, end) } else { start * size + end }
+    times[at].saturating_mul(u32(1) << scale)
+  })
+
+  _ = checked(scaled, size, u32(rng.below(((256 << scale) >> (precision / 2)) + 1)))
+}
+
 test "if every journey passes one place, that alone becomes a hub" {
   var rng = random.new(1)
   (outward, back) = (rng.bytes(96), rng.bytes(96))

@@ -1,4 +1,5 @@
-// The promise about one journey's time, and the arithmetic that keeps it.
+// The promise about one journey's time, and the plain arithmetic that keeps it. shrinking/fitting
+// does that arithmetic for whole tiles, in vectors, and its tests compare it with this.
 
 must not panic
 
@@ -10,7 +11,7 @@ pub const max_seconds = 0xFFFF_FFFE
 // An estimate, or a bound on one. It can stray outside the range of real times on either side.
 pub type Estimate = Int where -(1 << 48) <= it <= 1 << 48
 
-// The number of seconds that one unit of a correction takes off an estimate.
+// The number of seconds that one unit of a correction comes to.
 pub type Step = Int where 1 <= it <= 1 << 33
 
 // The estimates from `low` to `high`, inclusive.
@@ -68,14 +69,14 @@ pub fn Window.has(self, estimate: Int) -> Bool { @low <= estimate <= @high }
 
 pub fn Window.size(self) -> Int { @high - @low + 1 }
 
-// Returns how many steps to take off an estimate to bring it into the window.
-pub fn Window.steps_down(self, estimate: Estimate, step: Step) -> Int {
-  require estimate >= @low
-  require estimate <= @high or step <= @size()
-  claim result >= 0 and @has(estimate - result * step)
+// Returns how many steps to add to an estimate to bring it into the window.
+pub fn Window.steps_up(self, estimate: Estimate, step: Step) -> Int {
+  require estimate <= @high
+  require estimate >= @low or step <= @size()
+  claim result >= 0 and @has(estimate + result * step)
   claim (result == 0) == @has(estimate)
 
-  if estimate <= @high { 0 } else { (estimate - @high + step - 1) / step }
+  if estimate >= @low { 0 } else { (@low - estimate + step - 1) / step }
 }
 
 // A window can reach past the range of real times. The original is inside that range, so moving an

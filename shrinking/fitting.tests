@@ -15,6 +15,21 @@ fn sheet_by(time: fn(Int, Int) -> u32) -> Sheet {
   sheet
 }
 
+// Works out one journey from a tile's routes, with the plain arithmetic that's proved.
+fn Case.plain_answer(self, found: Tile, row: Int, column: Int) -> u32? {
+  tolerance = @precision.tolerance
+  there = promise.target_for(@there[column][row], tolerance)
+  both = promise.shared_target(there, promise.target_for(@back[column][row], tolerance))
+  :inside(window) = (both else panic("this pair can't be shared")) else return none
+
+  (first, second) = (@ways[Int(found.routes.first_hub)], @ways[Int(found.routes.second_hub)])
+  by_first = Int(first.to_hub[row]) + first.from_hub[column]
+  by_second = Int(second.to_hub[row]) + second.from_hub[column] + found.routes.lag
+  estimate = (min(by_first, by_second) + found.routes.base) * @precision.unit
+  step = tile.step_for(tolerance, Int(found.kind & 3))
+  promise.to_seconds(estimate + window.steps_up(estimate, step) * step)
+}
+
 // Fits the tile, writes it in a file, and compares each answer with the plain statement of what a
 // journey needs. Returns none if the tile can't serve both ways.
 fn Case.fitted(self) -> Tile? {
@@ -42,6 +57,11 @@ fn Case.fitted(self) -> Tile? {
     answer = opened.time(row, side + column)
     expect promise.is_kept(@there[column][row], answer, tolerance)
     expect promise.is_kept(@back[column][row], answer, tolerance)
+
+    // A tolerance over the limit is treated as the limit, and so gets other digits.
+    if found.kind < tile.mirrored and tolerance <= max_tolerance {
+      expect answer == @plain_answer(found, row, column)
+    }
   }
 
   found

@@ -1,22 +1,28 @@
 // Shrinks a made-up city, checks every answer against the original, and prints sizes and times.
 
-import hubtimes { Table }
+import hubtimes { Arrival, Table }
 import random
 import ../../demo/city { Kind }
 
-const usage = "usage: bench driving|transit PLACES TOLERANCE [MOST_BITS_PER_PAIR]"
+const usage = "usage: bench [published_]driving|transit PLACES TOLERANCE [MOST_BITS_PER_PAIR]"
 
 fn main() -> u8 {
   args = Env.args()
   if args.size < 3 or args.size > 4 { return refuse(usage) }
-  kind = Kind.from_name(args[0].utf8_lossy()) else return refuse(usage)
+  name = args[0].utf8_lossy()
+  kind = Kind.from_name(name.trim_prefix("published_")) else return refuse(usage)
   place_count = args[1].to_int() else return refuse(usage)
   tolerance = u32.of(args[2].to_int() else -1) else return refuse(usage)
   most_bits =
     (if args.size == 4 { args[3].to_float() } else { F64.infinity() }) else return refuse(usage)
   if place_count < 1 { return refuse(usage) }
 
-  times = city.travel_times(kind, place_count)
+  times = if name.starts_with("published_") {
+    city.published_times(kind, place_count)
+  } else {
+    city.travel_times(kind, place_count)
+  }
+
   started = Clock.monotonic()
   bytes = hubtimes.shrink(times, place_count, tolerance)
   bits_per_pair = F64(bytes.size * 8) / F64(times.size)
@@ -30,6 +36,10 @@ fn main() -> u8 {
   time_lookups(table)
   for limit in [u32(900), 3600] { time_reach(table, limit) }
   if not keeps_promise(table, times) { return refuse("an answer breaks the promise") }
+  if not lists_agree(table) {
+    return refuse("the places in reach differ from single journeys")
+  }
+
   if bits_per_pair > most_bits { return refuse("the file is too large") }
   0
 }
@@ -74,5 +84,21 @@ fn keeps_promise(table: Table, times: [u32]) -> Bool {
   }
 
   Console.print("mean error: {(F64(total_error) / F64(times.size)).to_fixed(1)} s")
+  true
+}
+
+fn lists_agree(table: Table) -> Bool {
+  for start in 0..table.place_count() by 13 {
+    var all = List<Arrival>()
+    for place in 0..table.place_count() {
+      if table.time(start, place) is some(seconds) { all.push(Arrival { place, seconds }) }
+    }
+
+    for limit in [u32(900), 1800, 3600] {
+      wanted = all.filter(arrival => arrival.seconds <= limit)
+      if table.reachable_within(start, limit) != wanted { return false }
+    }
+  }
+
   true
 }
