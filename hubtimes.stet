@@ -132,20 +132,32 @@ fn Table.times_from(self, start: Size, limit: u32) -> List<u32> {
 }
 
 simd fn arrivals_within(times: [u32], limit: u32) -> List<Arrival> {
-  tested claim every arrival in result { arrival.place < times.size and arrival.seconds <= limit }
+  claim every arrival in result { arrival.place < times.size and arrival.seconds <= limit }
 
   var blocks = List.filled(times.size / 64, u64(0)), count = 0
-  for block, edit found in blocks {
-    part = times[block * 64..][..64]
-    found = ~masks.bitmask_x64(k => part[k] > limit)
-    count += found.count_ones()
+  for block in 0..times.size / 64 {
+    invariant blocks.size == times.size / 64
+    invariant every earlier in 0..block {
+      marks_only_within(blocks[earlier], times, earlier, limit)
+    }
+
+    blocks[block] = mask_within(times, block, limit)
+    count += blocks[block].count_ones()
   }
 
   var arrivals = List<Arrival>()
   arrivals.reserve_exact(count + times.size % 64)
   for block, found in blocks {
+    invariant every arrival in arrivals { arrival.place < times.size and arrival.seconds <= limit }
+
     var left = found
     while left != 0 {
+      invariant every arrival in arrivals {
+        arrival.place < times.size and arrival.seconds <= limit
+      }
+
+      invariant marks_only_within(left, times, block, limit)
+
       place = block * 64 + masks.first_set_bit(left)
       arrivals.push(Arrival { place, seconds: times[place] })
       left = masks.clear_first_set_bit(left)
@@ -153,10 +165,24 @@ simd fn arrivals_within(times: [u32], limit: u32) -> List<Arrival> {
   }
 
   for place in blocks.size * 64..times.size {
+    invariant every arrival in arrivals { arrival.place < times.size and arrival.seconds <= limit }
+
     if times[place] <= limit { arrivals.push(Arrival { place, seconds: times[place] }) }
   }
 
   arrivals
+}
+
+// Returns a bit for each of a block's 64 times.
+inline fn mask_within(times: [u32], block: Size, limit: u32) -> u64 {
+  require block * 64 + 64 <= times.size
+  claim marks_only_within(result, times, block, limit)
+
+  ~masks.bitmask_x64(k => times[block * 64 + k] > limit)
+}
+
+spec fn marks_only_within(mask: u64, times: [u32], block: Int, limit: u32) -> Bool {
+  every k in 0..64 { not has_bit(mask, k) or times[block * 64 + k] <= limit }
 }
 
 // This reads whole rows, as `reachable_within` does, since that's ten times as fast as `time`.

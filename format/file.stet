@@ -295,14 +295,13 @@ inline fn File.record_at(self, entry: Entry, from: Start) -> Int {
   from.records_at + Int(entry.block()) * @block_size
 }
 
+// allow(may-not-terminate): `open` has checked that a mirror image isn't itself mirrored.
 fn File.time_without_routes(self, start: Size, end: Size) -> u32? {
   require start < @place_count(), end < @place_count()
 
   hint.no_inline()
   (from, to) = (@starts[start], @ends[end])
   entry = Entry.at(@bytes, from.entry_at + to.entry_at)
-
-  // allow(may-not-terminate): `open` has checked that a mirror image isn't itself mirrored.
   if entry.kind() == tile.mirrored { return @time(end, start) }
   if entry.kind() == tile.impossible { return none }
   seconds = @bytes.load_le32(@record_at(entry, from) + Int(from.cell | to.cell) * 4)
