@@ -20,7 +20,6 @@
 
 part rows
 
-import hint
 import masks
 import parallel
 import ./digits { side }
@@ -271,6 +270,7 @@ pub inline fn File.time(self, start: Size, end: Size) -> u32? {
   if kind < tile.first_corrected {
     if entry.lists_gap(cell) { return none }
   } else {
+    // allow(may-not-terminate): `open` has checked that a mirror image isn't itself mirrored.
     if kind >= tile.mirrored { return @time_without_routes(start, end) }
     meaning = @meanings[Int(kind)]
     digit = digits.read(@bytes, @record_at(entry, from), meaning.reading, Int(cell))
@@ -295,11 +295,9 @@ inline fn File.record_at(self, entry: Entry, from: Start) -> Int {
   from.records_at + Int(entry.block()) * @block_size
 }
 
-// allow(may-not-terminate): `open` has checked that a mirror image isn't itself mirrored.
 fn File.time_without_routes(self, start: Size, end: Size) -> u32? {
   require start < @place_count(), end < @place_count()
 
-  hint.no_inline()
   (from, to) = (@starts[start], @ends[end])
   entry = Entry.at(@bytes, from.entry_at + to.entry_at)
   if entry.kind() == tile.mirrored { return @time(end, start) }

@@ -155,7 +155,6 @@ simd fn File.answers_without_routes(
 ) -> [u32; side] {
   require start < @place_count(), places.size == side
 
-  hint.no_inline()
   var answers = [promise.unreachable; side]
   is_mirrored =
     Entry.at(@bytes, @starts[start].entry_at + @ends[places[0]].entry_at).kind() == tile.mirrored

@@ -49,25 +49,13 @@ pub simd fn fit(
   step = tile.step_for(precision.tolerance, pace)
   (lows, highs) = (bounds(targets.slower, -(1 << 30)), bounds(targets.quicker, 1 << 30))
 
-  // Each route is set just high enough to be too quick for no journey, so that it only counts where
-  // it explains the time better than the other.
   unit = precision.unit
-  var near = Seconds.of(first, unit), far = Seconds.of(second, unit)
-  var routes = Routes { first_hub: first.hub, second_hub: second.hub }
-  if first.hub != second.hub {
-    difference = far.most_left(lows) - near.most_left(lows)
-    if difference < 0 {
-      swap(edit near, edit far)
-      swap(edit routes.first_hub, edit routes.second_hub)
-    }
-
-    routes.lag =
-      u16(min((difference.abs() + unit / 2) / unit, min(Int(precision.max_lag), 2 * max_leg)))
-  }
+  (near, far, ordered) = routes_for(lows, first, second, precision)
+  var routes = ordered
 
   // Digits only add time, so the base mustn't make any journey too slow.
   (left, least, most) = left_over(lows, highs, near, far, LegTime(i32(Int(routes.lag) * unit)))
-  var base = min((least + tolerance).floor_div(unit), Int(i16.max_value()))
+  base = min((least + tolerance).floor_div(unit), Int(i16.max_value()))
   shortfall = most - tolerance - base * unit
   gap_count = survey.missing_count - targets.own_cells.sum(column => column.count_ones())
   if shortfall <= 0 and gap_count <= 2 {
@@ -86,22 +74,41 @@ pub simd fn fit(
   shape = digits.shape_for(levels)
   var steps = steps_for(left, Bound(i32(base * unit + tolerance - step + 1)), most, step)
   if gap_count > 0 {
-    gap = digits.levels(shape) - 1
-    for column in 0..side {
-      for row in 0..side {
-        steps[column][row] = if targets.slower[column][row] == unreachable {
-          gap
-        } else {
-          steps[column][row]
-        }
-      }
-    }
+    mark_gaps(edit steps, targets.slower, digits.levels(shape) - 1)
   }
 
   routes.base = i16(base)
   record_at = records.size
   digits.write(edit records, shape, steps)
   Tile { kind: tile.kind_for(shape, gap_count > 0, pace), routes, record_at }
+}
+
+// Sets each route just high enough to be too quick for no journey, so that it only counts where it
+// explains the time better than the other. Returns the legs of the lower one, then of the higher,
+// and the routes but for their base.
+inline fn routes_for(
+  lows: Bounds,
+  first: Way,
+  second: Way,
+  precision: Precision,
+) -> (Seconds, Seconds, Routes) {
+  unit = precision.unit
+  (one, other) = (Seconds.of(first, unit), Seconds.of(second, unit))
+  difference = if first.hub == second.hub { 0 } else { other.most_left(lows) - one.most_left(lows) }
+  lag = u16(min((difference.abs() + unit / 2) / unit, min(Int(precision.max_lag), 2 * max_leg)))
+  if difference < 0 {
+    (other, one, Routes { first_hub: second.hub, second_hub: first.hub, lag })
+  } else {
+    (one, other, Routes { first_hub: first.hub, second_hub: second.hub, lag })
+  }
+}
+
+inline fn mark_gaps(edit steps: Sheet, times: Sheet, gap: u32) {
+  for column in 0..side {
+    for row in 0..side {
+      steps[column][row] = if times[column][row] == unreachable { gap } else { steps[column][row] }
+    }
+  }
 }
 
 // A cell is missing if it's `unreachable`. One that's missing only one way has the widest

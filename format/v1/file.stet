@@ -13,7 +13,6 @@
 //   records   see tile.stet, and then zeros to fill a byte
 //   checksum  the CRC-64 of all the bytes before it
 
-import hint
 import ../bits { Width }
 import ../envelope { Unreadable }
 import ./legs
@@ -98,7 +97,6 @@ pub fn File.time(self, start: Size, end: Size) -> u32? {
   require start < @place_count(), end < @place_count()
   claim if start == end { result == 0 }
 
-  hint.no_inline()
   if start == end { return 0 }
   var row = Int(@positions[start]), column = Int(@positions[end])
   (record, is_mirrored) = @record(row / side, column / side)
