@@ -99,8 +99,21 @@ test "each kind of tile is read as it was written" (is_wide: Bool) {
 }
 
 test "a strip with many records gets larger blocks" {
-  tiles = List.filled(300, Tile { kind: tile.exact }) + [Tile { kind: tile.kind_for(2, false, 0) }]
-  expect smallest_block([Strip { tiles, records: [] }]) == (3, [300 * 128 + 7])
+  var records = List<u8>()
+  digits.write(edit records, digits.shape_for(3), [[2; side]; side])
+  records.put_le32s(List.filled_by(256, cell => cell), cell => u32(cell))
+  small = Tile { kind: tile.kind_for(digits.shape_for(3), false, 0) }
+  full = [small] + List.filled(256, Tile { kind: tile.exact, record_at: 52 }) + [small]
+  strips = [Strip { tiles: full, records }]
+    + List.filled(257, Strip { tiles: List.filled(258, Tile { kind: 0 }), records: [] })
+  expect smallest_block(strips[..1]) == (3, [256 * 128 + 2 * 7])
+
+  no_legs = Legs { unit: 1, is_wide: false, hub_count: 0, to_hubs: [], from_hubs: [] }
+  order = List.filled_by(258 * side, place => place)
+  file = open(write(Contents { tolerance: 4, order, hubs: [], legs: no_legs, strips }))
+  expect file.time(1, 2) == 18 and file.time(1, 257 * side) == 18
+  expect file.time(1, side + 2) == 0x12 and file.time(15, 256 * side + 15) == 0xFF
+  check_rows(file, [1, 20], promise.unreachable)
 }
 
 // A forged file may say anything, but it has to agree with itself, and mustn't cause a panic.
