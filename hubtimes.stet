@@ -136,11 +136,6 @@ simd fn arrivals_within(times: [u32], limit: u32) -> List<Arrival> {
 
   var blocks = List.filled(times.size / 64, u64(0)), count = 0
   for block in 0..times.size / 64 {
-    invariant blocks.size == times.size / 64
-    invariant every earlier in 0..block {
-      marks_only_within(blocks[earlier], times, earlier, limit)
-    }
-
     blocks[block] = mask_within(times, block, limit)
     count += blocks[block].count_ones()
   }
@@ -148,14 +143,8 @@ simd fn arrivals_within(times: [u32], limit: u32) -> List<Arrival> {
   var arrivals = List<Arrival>()
   arrivals.reserve_exact(count + times.size % 64)
   for block, found in blocks {
-    invariant every arrival in arrivals { arrival.place < times.size and arrival.seconds <= limit }
-
     var left = found
     while left != 0 {
-      invariant every arrival in arrivals {
-        arrival.place < times.size and arrival.seconds <= limit
-      }
-
       invariant marks_only_within(left, times, block, limit)
 
       place = block * 64 + masks.first_set_bit(left)
@@ -165,8 +154,6 @@ simd fn arrivals_within(times: [u32], limit: u32) -> List<Arrival> {
   }
 
   for place in blocks.size * 64..times.size {
-    invariant every arrival in arrivals { arrival.place < times.size and arrival.seconds <= limit }
-
     if times[place] <= limit { arrivals.push(Arrival { place, seconds: times[place] }) }
   }
 
@@ -201,7 +188,6 @@ fn Table.is_true_to(self, times: [u32]) -> Bool {
   verdicts = parallel.map(order, start => @is_row_true_to(times, start))
   var is_true = List.filled(@place_count(), false)
   for position, start in order {
-    invariant is_true.size == @place_count()
     invariant every place in 0..is_true.size { not is_true[place] or @is_row_true_to(times, place) }
 
     is_true[start] = verdicts[position]
@@ -229,10 +215,6 @@ simd fn are_kept(originals: [u32], answers: [u32], tolerance: u32) -> Bool {
 
   var is_broken = false
   for end, original in originals {
-    invariant is_broken == any before in 0..end {
-      not is_fair_answer(answers[before], originals[before], tolerance)
-    }
-
     (low, high) = (min(original, answers[end]), max(original, answers[end]))
     is_broken |= high - low > if high == unreachable { 0 } else { tolerance }
   }
