@@ -1,7 +1,8 @@
 # hubtimes
 A Stet package that shrinks a table of travel times between every pair of places. An app can ask the
 shrunken file for one journey, or for everything in reach, without expanding it. Each answer is
-within a tolerance that you choose. For 5,000 places and 30 seconds, 100 MB becomes 1 to 3.5 MB.
+within a tolerance that you choose. For 10,000 places and 30 seconds, 400 MB becomes 8 MB for
+driving, or 33 MB for transit with a timetable's waits.
 
 ## Using it
 Add the package with `stet add DIR local/hubtimes`, where DIR is this folder.
@@ -36,7 +37,7 @@ fn main() {
 | Call | What it does |
 |-|-|
 | `shrink(times, place_count, tolerance)` | Returns the file's bytes. It fails if the table isn't square, or a place's time to itself is unreachable or over the tolerance. A tolerance of 0 loses nothing. |
-| `Table.open(bytes)` | Checks a file and keeps it packed, with about 11 more bytes for each place. It fails if the file is damaged, or of another format. |
+| `Table.open(bytes)` | Checks a file and keeps it packed, with about 46 more bytes for each place. It fails if the file is damaged, or of another format. Files of version 1 still open, and give the same answers, but are slower to ask. |
 | `table.time(start, end)` | Returns the seconds, or none if the journey can't be made. |
 | `table.reachable_within(start, limit)` | Returns each place whose `time` is at most the limit, in order of their numbers. To miss none that the original had in reach, add the tolerance to the limit. |
 | `table.place_count()`, `tolerance()`, `hubs()` | Describe the file. |
@@ -48,47 +49,72 @@ Asking about a place that the table doesn't have is a panic, so check a user's n
 ## How it works
 1. Places are put in groups of 16 neighbors, judging by their times alone. The journeys from one group
    to another are a *tile*.
-2. Hubs are chosen one at a time, each the place that explains the most of what's left, for as long as
-   the file gets smaller. Each group stores its rounded times to and from them.
-3. Each tile names up to seven hubs, and a journey takes the quickest of those routes.
-4. Where that misses by more than the tolerance, a row of the tile gets packed corrections.
+2. Up to 64 hubs are chosen one at a time, each the place that explains the most of what's left, and
+   as many are kept as make the file smallest. Each group stores its rounded times to and from them.
+   Where times are noisy, those are means over the hub's whole group.
+3. Each tile names two hubs, and a journey takes the quicker of those routes.
+4. Where that misses by more than the tolerance, each journey of the tile gets a correction, packed as
+   a digit in the smallest base that will do.
 5. One tile serves both directions if that keeps the promise and saves room.
 
-format/ has the file's layout and its reader, starting at file.stet. shrinking/ has the writer,
-starting at shrinker.stet.
+format/ has the file's layout and its reader, starting at file.stet, and format/v1/ the reader for
+version 1. shrinking/ has the writer, starting at shrinker.stet.
 
 ## Sizes and times
-These are for made-up cities (demo/city.stet), and no real one has been tried. Shrinking used four
-cores of a recent Xeon, and questions one.
+These are for made-up cities (demo/city.stet), and no real one has been tried. The machine had four
+cores of a shared Xeon, whose times vary by a quarter from run to run. Shrinking and opening use all
+the cores, and questions one.
+
+The package is tuned for time first, on two cities of 10,000 places at a tolerance of 30 seconds. Both
+have a few impossible journeys, and each ride in the transit one waits up to two minutes. The figures
+in brackets are for version 1, timed in turns with these.
+
+| | Driving | Transit |
+|-|-:|-:|
+| Shrink | 0.44 s (4.4) | 0.59 s (10.1) |
+| Read and open the file 100 times | 0.27 s (1.3) | 1.2 s (5.7) |
+| 20 million random journeys | 1.4 s (4.1) | 3.3 s (9.4) |
+| All within 15, 30 and 60 minutes of each place | 0.50 s (3.8) | 0.36 s (5.1) |
+| File | 8.0 MB (5.9) | 33.5 MB (35.7) |
+| The app's peak memory | 12 MB (8) | 36 MB (37) |
+
+A journey's time is mostly spent waiting for memory, and an opening's in reading the file. To run this
+load, build with `stet build load/main.stet -o tmp/load`, and then run
+`tmp/load make transit 10000 tmp/times`, `tmp/load shrink tmp/times tmp/file` and
+`tmp/load ask tmp/file`.
+
+The speed costs room where a table has no noise. These cities have neither waits nor gaps:
 
 | City | Places | Tolerance | File | Bits a pair | Shrink | Open | One journey | All within an hour |
 |-|-:|-:|-:|-:|-:|-:|-:|-:|
-| Driving | 5,000 | 30 s | 1.1 MB | 0.37 | 1.2 s | 2 ms | 70 ns | 75 µs |
-| Driving | 5,000 | 0 s | 3.5 MB | 1.12 | 1.2 s | 3 ms | 100 ns | 80 µs |
-| Transit | 5,000 | 30 s | 3.4 MB | 1.08 | 1.8 s | 4 ms | 120 ns | 90 µs |
-| Transit | 15,000 | 30 s | 22 MB | 0.80 | 14 s | 33 ms | 390 ns | 250 µs |
+| Driving | 5,000 | 30 s | 1.8 MB (1.1) | 0.59 | 0.18 s | 0.6 ms | 50 ns | 30 µs |
+| Driving | 5,000 | 0 s | 6.2 MB (3.5) | 1.97 | 0.15 s | 0.6 ms | 50 ns | 15 µs |
+| Transit | 5,000 | 30 s | 5.7 MB (3.4) | 1.84 | 0.2 s | 0.6 ms | 65 ns | 10 µs |
+| Transit | 15,000 | 30 s | 38 MB (22) | 1.35 | 0.8 s | 4 ms | 115 ns | 25 µs |
 
-A table that's the same both ways takes about half the room. One that isn't made of quickest routes
-keeps the promise too, but is larger: two minutes of noise, or one very slow pair in a thousand, took
-a transit city from 1.3 bits a pair to between 3 and 4. To measure for yourself, build with
-`stet build src/bench/main.stet -o tmp/bench`, and run `tmp/bench driving 5000 30`.
+A table that's the same both ways stores its corrections and its times to the hubs only once. To
+measure other sizes, build with `stet build src/bench/main.stet -o tmp/bench`, and run
+`tmp/bench driving 5000 30`.
 
 ## What's proved, checked and tested
 **Proved**
 - `time` says that a place is zero seconds from itself, whatever the file holds.
 - `shrink` refuses exactly the tables that the list of calls says it does.
 - `reachable_within` lists only places that exist, with times that are within the limit.
-- For one journey, a correction brings an estimate within the tolerance. For one pair, the range of
-  answers that both directions may share is exactly those that suit each. Applying these to whole
-  tiles, and packing the result, isn't proved.
+- In the plain arithmetic for one journey, a correction brings an estimate within the tolerance, and
+  the range of answers that both directions may share is exactly those that suit each. `shrink` uses a
+  vector version of that arithmetic, which isn't proved.
 
-**Checked on every call.** Before `shrink` returns a file, it opens it and asks `time` for every pair.
-Each answer has to be within the tolerance, and none exactly where the table says unreachable. If one
-weren't, `shrink` would panic. It's proved that the check can't be skipped, and that its comparison of
-the answers accepts no bad one.
+**Checked on every call.** Before `shrink` returns a file, it opens it and reads every pair's answer,
+a row at a time, as `reachable_within` does. Each answer has to be within the tolerance, and missing
+exactly where the table says unreachable. If one weren't, `shrink` would panic. It's proved that the
+check can't be skipped, that it covers every row, and that its comparison accepts no bad answer.
 
 **Only tested**
-- That `shrink` always passes that check, and how small its files are.
+- That `time` gives the same answers as the rows that were checked.
+- That `shrink` always passes the check, that its vector arithmetic agrees with the plain one, and how
+  small its files are.
 - That `reachable_within` lists all the right places, with the same times as `time`.
+- That files of version 1 give the answers that they always did.
 - That a damaged file is refused, and that one forged with a good checksum can't cause a panic. The
   checksum doesn't show who made a file, so a forged one can give wrong times.
