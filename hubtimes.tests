@@ -223,6 +223,24 @@ test "files of version 1 give the answers that they always did" {
   expect transit.hubs() == [22, 68, 70] and transit.tolerance() == 30
 }
 
+const samples = embed "format/samples/"
+
+fn check_sample(name: Str, tolerance: u32, hubs: [Size], checksum: u32) {
+  (_, bytes) = samples.first_where(sample => sample.0 == name) else panic("there's no such sample")
+  table = Table.open(copy bytes)
+  expect checksum_of_answers(table) == checksum
+  expect table.hubs() == hubs and table.tolerance() == tolerance
+}
+
+// The first package with version 2 wrote these files, and gave these checksums. If this fails, mend
+// the reader, and never write the files again.
+test "files of version 2 give the answers that they always did" {
+  check_sample("driving.hubt", 30, [87, 26, 80, 29], 0x2bc03e78)
+  check_sample("two_way.hubt", 30, [22, 19, 93, 84, 68, 51], 0x72f1a978)
+  check_sample("lossless.hubt", 0, [45], 0x794ad537)
+  check_sample("extreme.hubt", 1_000_000, [], 0xe2ce9aaa)
+}
+
 test "failures explain themselves" {
   expect "{BadTable.far_from_itself(4)}" == "the time from place 4 to itself is over the tolerance"
   expect "{Unreadable.unknown_version(9)}" == "the table has format 9, and only 1 and 2 can be read"

@@ -1,3 +1,5 @@
+import crc
+import random
 import ./tile { Routes, Tile }
 
 // Apps keep old files, so this is put together by hand from the descriptions of the format.
@@ -39,6 +41,78 @@ test "a file of version 2 is read as the format says" {
   file = open(three_places())
   expect file.tolerance == 10 and file.hubs == [2, 1]
   expect all_answers(file) == [0, 340, 315, promise.unreachable, 0, 387, 320, 340, 0]
+}
+
+// Returns a file of 250 places and 3 hubs, with a tile of each kind that has up to `shape_count`
+// shapes, and random legs, routes and records. Its layout is spelled out here, so that it stays as
+// it is when the writer changes.
+fn all_kinds(tolerance: u32, shape_count: Int, is_wide: Bool) -> List<u8> {
+  var rng = random.new(shape_count)
+  record_sizes = [0, 32, 52, 64, 76, 84, 92, 96, 104, 112, 128]
+  var index = List<u8>(), records = List<u8>(), block_counts = List<Int>()
+  for row in 0..16 {
+    var block = 0
+    for column in 0..16 {
+      number = row * 16 + column
+      kind = if 248 <= number <= 250 { number } else { number % (shape_count * 8) }
+      index.extend([u8(kind), u8(rng.below(3)), u8(rng.below(3))])
+      index.put_le16(u16(if kind < 8 { rng.below(1 << 16) } else { block }))
+      index.put_le16(u16.wrap(rng.below(2000) - 500))
+      index.append(rng.bytes(1 + Int(is_wide)))
+      size = match kind {
+        248 | 250 => 0
+        249 => 1024
+        else => record_sizes.get(kind / 8) else ((kind / 8 - 6) * 32)
+      }
+
+      records.append(rng.bytes(size.round_up(8)))
+      block += size.ceil_div(8)
+    }
+
+    block_counts.push(block)
+  }
+
+  var out = envelope.start(2)
+  header = [[250, 32], [Int(tolerance), 32], [7, 16], [3, 8], [Int(is_wide), 1], [0, 1], [3, 6]]
+  for [value, width] in header { out.put(value, width) }
+  for position in 0..250 { out.put(position * 7 % 250, 8) }
+  for hub in [5, 60, 200] { out.put(hub, 8) }
+  for count in block_counts { out.put(count, 16) }
+  var bytes = out.finish()
+  bytes.grow_to(bytes.size.round_up(16), 0)
+  all_legs = rng.bytes(2 * 16 * 3 * 16 * (1 + Int(is_wide)))
+  envelope.with_checksum(bytes + all_legs + index + records)
+}
+
+fn checksum_of_all_kinds(tolerance: u32, shape_count: Int, is_wide: Bool) -> u32 {
+  var answers = List<u8>()
+  answers.put_le32s(all_answers(open(all_kinds(tolerance, shape_count, is_wide))), time => time)
+  crc.crc32(0, answers)
+}
+
+// These were taken with the first package that read version 2, and must never change. The largest
+// tolerance has the longest steps, and so allows only 17 shapes.
+test checksum_of_all_kinds {
+  0, 31, false          => 0x7d00b97e
+  30, 31, false         => 0xe6d017bb
+  31, 31, true          => 0x0b8e64ec
+  0xFFFF_FFFF, 17, true => 0x76f151a1
+}
+
+const two_way_sample: [u8] = embed "samples/two_way.hubt"
+
+test "the two-way sample shares tiles at every pace" {
+  file = open(copy two_way_sample)
+  var paces = Set<u8>()
+  for start, from in file.starts {
+    for end, to in file.ends {
+      if file.bytes[file.starts[end].entry_at + file.ends[start].entry_at] == tile.mirrored {
+        paces.add(file.bytes[from.entry_at + to.entry_at] & 3)
+      }
+    }
+  }
+
+  expect paces.size == 4
 }
 
 // Returns a file of 40 places with one hub, which has each kind of tile. A place's leg to the hub
