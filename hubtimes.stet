@@ -132,10 +132,12 @@ fn Table.times_from(self, start: Size, limit: u32) -> List<u32> {
 }
 
 simd fn arrivals_within(times: [u32], limit: u32) -> List<Arrival> {
-  claim every arrival in result { arrival.place < times.size and arrival.seconds <= limit }
+  claim lists_up_to(result, times, limit, times.size)
 
   var blocks = List.filled(times.size / 64, u64(0)), count = 0
   for block in 0..times.size / 64 {
+    invariant every done in 0..block { marks_within(blocks[done], times, done, limit, 0) }
+
     blocks[block] = mask_within(times, block, limit)
     count += blocks[block].count_ones()
   }
@@ -143,33 +145,62 @@ simd fn arrivals_within(times: [u32], limit: u32) -> List<Arrival> {
   var arrivals = List<Arrival>()
   arrivals.reserve_exact(count + times.size % 64)
   for block, found in blocks {
+    invariant lists_up_to(arrivals, times, limit, block * 64)
+
     var left = found
+    spec var next = 0
     while left != 0 {
-      invariant marks_only_within(left, times, block, limit)
+      invariant 0 <= next <= 64 and marks_within(left, times, block, limit, next)
+      invariant lists_up_to(arrivals, times, limit, block * 64 + next)
+      decreases left
 
       place = block * 64 + masks.first_set_bit(left)
       arrivals.push(Arrival { place, seconds: times[place] })
+      spec next = masks.first_set_bit(left) + 1
       left = masks.clear_first_set_bit(left)
     }
   }
 
   for place in blocks.size * 64..times.size {
+    invariant lists_up_to(arrivals, times, limit, place)
+
     if times[place] <= limit { arrivals.push(Arrival { place, seconds: times[place] }) }
   }
 
   arrivals
 }
 
+// Whether the arrivals are exactly the places before `end` that are within the limit, in order.
+spec fn lists_up_to(arrivals: [Arrival], times: [u32], limit: u32, end: Int) -> Bool {
+  end <= times.size
+    and is_in_order(arrivals)
+    and (every one in arrivals {
+      one.place < end and one.seconds == times[one.place] and one.seconds <= limit
+    })
+    and every place in 0..end {
+      if times[place] <= limit {
+        any one in arrivals { one.place == place }
+      }
+    }
+}
+
+// This also rules out listing a place twice.
+pub spec fn is_in_order(arrivals: [Arrival]) -> Bool {
+  every i in 1..arrivals.size { arrivals[i - 1].place < arrivals[i].place }
+}
+
 // Returns a bit for each of a block's 64 times.
 inline fn mask_within(times: [u32], block: Size, limit: u32) -> u64 {
   require block * 64 + 64 <= times.size
-  claim marks_only_within(result, times, block, limit)
+  claim marks_within(result, times, block, limit, 0)
 
   ~masks.bitmask_x64(k => times[block * 64 + k] > limit)
 }
 
-spec fn marks_only_within(mask: u64, times: [u32], block: Int, limit: u32) -> Bool {
-  every k in 0..64 { not has_bit(mask, k) or times[block * 64 + k] <= limit }
+spec fn marks_within(mask: u64, times: [u32], block: Int, limit: u32, first: Int) -> Bool {
+  every k in 0..64 {
+    has_bit(mask, k) == (k >= first and times[block * 64 + k] <= limit)
+  }
 }
 
 // This reads whole rows, as `reachable_within` does, since that's ten times as fast as `time`.
