@@ -9,6 +9,10 @@
 // With more levels, which are then a power of two, each digit is a field. Fields are packed lowest
 // bit first.
 
+part proofs/reading
+
+import cursor/low_bits
+
 pub const side = 16
 pub const cells = side * side
 
@@ -59,10 +63,14 @@ const packings: List<Packing> = List.filled_by(shape_count, packing_of)
 // the front of a 32-bit fraction.
 data Slot { byte: u32, mask: u32, multiplier: u32 }
 
-fn slot_for(shape: Int, cell: Int) -> Slot {
+fn slot_for(shape: Shape, cell: Cell) -> Slot {
+  claim result.is_for(shape, cell)
+
+  proof field_fits(shape, cell)
   packing = packings[shape]
   width = Int(packing.half_width) / if is_fractional(shape) { 1 } else { 8 }
   at = width * if is_fractional(shape) { cell / 8 } else { cell }
+  prove width == field_width(shape) and at == field_start(shape, cell)
   Slot {
     byte: u32(at / 8),
     mask: u32(((1 << width) - 1) << (at % 8)),
@@ -70,10 +78,21 @@ fn slot_for(shape: Int, cell: Int) -> Slot {
   }
 }
 
-fn all_slots() -> [Slot; shape_count * cells] {
-  var found = [slot_for(0, 0); shape_count * cells]
-  for i, edit slot in found { slot = slot_for(i / cells, i % cells) }
-  found
+const slot_count = shape_count * cells
+
+// A proof knows a large constant only by its type.
+type Slots { all: [Slot; slot_count] }
+  claim every i in 0..slot_count { @all[i].is_for(i / cells, i % cells) }
+
+fn all_slots() -> Slots {
+  var all = [slot_for(0, 0); slot_count]
+  for i in 0..slot_count {
+    invariant every done in 0..i { all[done].is_for(done / cells, done % cells) }
+
+    all[i] = slot_for(i / cells, i % cells)
+  }
+
+  Slots { all }
 }
 
 const slots = all_slots()
@@ -83,17 +102,93 @@ type Levels = Int where 1 <= it <= max_levels
 
 // What `read` needs to know of a shape.
 pub type Reading { first_slot: FirstSlot, levels: Levels }
+  claim @first_slot % cells == 0 and @levels == levels_in(@first_slot / cells)
+
+pub spec fn Reading.shape(self) -> Shape { @first_slot / cells }
+
+// The digit that the record at byte `at` has for a cell. Each way of reading is proved to give
+// this.
+pub spec fn digit_at(bytes: [u8], at: Int, shape: Shape, cell: Cell) -> Int {
+  opaque
+
+  claim 0 <= result < levels_in(shape)
+
+  field = low_bits.number_at(bytes, 8 * at + field_start(shape, cell), field_width(shape))
+  leading_digit(field * power_for(shape, cell % side), 1 << field_width(shape), levels_in(shape))
+}
+
+// The first digit after the point of `numerator / denominator`.
+spec fn leading_digit(numerator: Int, denominator: Int, base: Int) -> Int {
+  opaque
+
+  require denominator > 0, base > 0
+  claim 0 <= result < base
+
+  numerator.floor_mod(denominator) * base / denominator
+}
+
+pub spec fn levels_in(shape: Shape) -> Int {
+  opaque
+
+  claim 1 <= result <= if shape < 11 { 16 } else { max_levels }
+
+  packings[shape].levels
+}
+
+spec fn power_for(shape: Shape, column: Member) -> u32 {
+  opaque
+
+  packings[shape].powers[column]
+}
+
+spec fn field_width(shape: Shape) -> Int {
+  opaque
+
+  claim 0 <= result <= 32
+
+  if shape < 11 { packings[shape].half_width } else { packings[shape].half_width / 8 }
+}
+
+// The bit of a record at which a cell's field starts.
+spec fn field_start(shape: Shape, cell: Cell) -> Int {
+  opaque
+
+  claim result >= 0
+
+  field_width(shape) * if shape < 11 { cell / 8 } else { cell }
+}
+
+pub spec fn bytes_in(shape: Shape) -> Int {
+  claim 0 <= result <= 1024
+
+  if shape < 11 { 4 * field_width(shape) } else { 32 * field_width(shape) }
+}
+
+// Whether there's a whole record at byte `at`, and the eight bytes after it that a load may touch.
+pub spec fn has_record(bytes: [u8], at: Int, shape: Shape) -> Bool {
+  0 <= at and at + bytes_in(shape) + 8 <= bytes.size
+}
 
 pub fn reading_of(shape: Shape) -> Reading {
+  claim result.shape() == shape
+
   Reading { first_slot: shape * cells, levels: levels(shape) }
 }
 
 pub fn is_fractional(shape: Shape) -> Bool { shape < fraction_levels.size }
 
-pub fn levels(shape: Shape) -> u32 { packings[shape].levels }
+pub fn levels(shape: Shape) -> u32 {
+  claim result == levels_in(shape)
+
+  packings[shape].levels
+}
 
 // Returns the bytes of a record, which are a multiple of 4.
-pub fn record_size(shape: Shape) -> Int { Int(packings[shape].half_width) * 4 }
+pub fn record_size(shape: Shape) -> Int {
+  claim result == bytes_in(shape) by { cases shape }
+
+  Int(packings[shape].half_width) * 4
+}
 
 // Returns the smallest shape with that many levels.
 pub fn shape_for(least_levels: Int) -> Shape {
@@ -103,28 +198,78 @@ pub fn shape_for(least_levels: Int) -> Shape {
   if least_levels <= 11 { 9 } else { (least_levels - 1).bit_width() + 6 }
 }
 
-// Reads a digit of the record that starts at byte `at`. Eight bytes have to follow the record.
+// Reads a digit of the record that starts at byte `at`.
 pub inline fn read(bytes: [u8], at: Int, reading: Reading, cell: Cell) -> Int {
-  slot = slots[reading.first_slot + cell]
-  fraction = (bytes.load_le32(at + slot.byte) & slot.mask) *% slot.multiplier
-  (Int(fraction) * reading.levels) >> 32
+  proved require has_record(bytes, at, reading.shape())
+  claim result == digit_at(bytes, at, reading.shape(), cell)
+  claim never panics
+
+  (Int(fraction_for(bytes, at, reading, cell)) * reading.levels) >> 32
 }
 
-// Reads any 16 digits. Only the loads are done one at a time.
-pub inline fn read_each(
+inline fn fraction_for(bytes: [u8], at: Int, reading: Reading, cell: Cell) -> u32 {
+  proved require has_record(bytes, at, reading.shape())
+  claim (result * reading.levels) >> 32 == digit_at(bytes, at, reading.shape(), cell)
+  claim never panics
+
+  slot = slots.all[reading.first_slot + cell]
+  proof slot_finds_digit(bytes, at, reading.shape(), cell, slot)
+  (bytes.load_le32(at + slot.byte) & slot.mask) *% slot.multiplier
+}
+
+// Reads the 16 digits of a row, or with a stride of 16, of a column. Only the loads are done one at
+// a time.
+pub inline fn read_line(
   bytes: [u8],
   at: Int,
   reading: Reading,
-  cell_for: fn(Member) -> Cell,
+  first: u8,
+  stride: u8,
 ) -> [u32; side] {
-  var found = [u32(0); side]
-  for k in 0..side {
-    slot = slots[reading.first_slot + cell_for(k)]
-    found[k] = (bytes.load_le32(at + slot.byte) & slot.mask) *% slot.multiplier
+  proved require has_record(bytes, at, reading.shape()), is_line(first, stride)
+  claim every k in 0..side {
+    result[k] == digit_at(bytes, at, reading.shape(), cell_of(first, stride, k))
   }
 
-  for k in 0..side { found[k] = u32((Int(found[k]) * reading.levels) >> 32) }
+  claim never panics
+
+  var fractions = [u32(0); side], found = [u32(0); side]
+  for k in 0..side {
+    invariant every j in 0..k {
+      (fractions[j] * reading.levels) >> 32
+        == digit_at(bytes, at, reading.shape(), cell_of(first, stride, j))
+    }
+
+    fractions[k] = fraction_for(bytes, at, reading, Int(cell_in_line(first, stride, k)))
+  }
+
+  for k in 0..side {
+    invariant every j in 0..k {
+      found[j] == digit_at(bytes, at, reading.shape(), cell_of(first, stride, j))
+    }
+
+    found[k] = u32((Int(fractions[k]) * reading.levels) >> 32)
+  }
+
   found
+}
+
+pub spec fn is_line(first: u8, stride: u8) -> Bool {
+  (stride == 1 and first % side == 0) or (stride == side and first < side)
+}
+
+pub spec fn cell_of(first: u8, stride: u8, member: Member) -> Cell {
+  require is_line(first, stride)
+
+  if stride == 1 { first + member } else { first + member * side }
+}
+
+pub inline fn cell_in_line(first: u8, stride: u8, member: Member) -> u8 {
+  proved require is_line(first, stride)
+  claim result == cell_of(first, stride, member)
+  claim never panics
+
+  first | (u8(member) * stride)
 }
 
 type FewLevels = u32 where it <= 16
@@ -132,17 +277,28 @@ pub type SmallDigit = u32 where it < 16
 
 // Reads a whole row of a fractional shape.
 pub inline fn read_row(bytes: [u8], at: Int, shape: Shape, row: Member) -> [SmallDigit; side] {
+  proved require has_record(bytes, at, shape), is_fractional(shape)
+  claim every k in 0..side { result[k] == digit_at(bytes, at, shape, row * side + k) }
+  claim never panics
+
   packing = packings[shape]
   width = Int(packing.half_width)
+  prove width == field_width(shape) and packing.levels == levels_in(shape)
   start = row * 2 * width
+  proof row_fits(shape, row)
   both = bytes.load_le64(at + (start >> 3)) >> (start & 7)
   (left, right) = (u32.wrap(both <<% (32 - width)), u32.wrap((both >> width) <<% (32 - width)))
+  proof row_has_fields(bytes, at, start, width)
 
   // Dropping four bits makes room for the product. Only 16 levels use them, and lose no digit by
   // it.
   level_count: FewLevels = packing.levels
   var found: [SmallDigit; side] = [0; side]
   for k in 0..side {
+    invariant every j in 0..k { found[j] == digit_at(bytes, at, shape, row * side + j) }
+
+    prove packing.powers[k] == power_for(shape, k)
+    proof half_has_digit(bytes, at, shape, row * side + k, if k < 8 { left } else { right })
     fraction = (if k < 8 { left } else { right }) *% packing.powers[k]
     found[k] = ((fraction >> 4) * level_count) >> 28
   }

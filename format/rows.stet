@@ -85,8 +85,6 @@ inline fn File.soonest(self, entry: Entry, own_legs_at: Offset, is_wide: Bool) -
 // A place's 16 journeys in a tile. That's a row, or a column with a stride of 16.
 data Line { own_legs_at: Offset, far_legs_at: Offset, first_cell: u8, stride: u8 }
 
-inline fn Line.cell(self, member: digits.Member) -> u8 { @first_cell | (u8(member) * @stride) }
-
 // This range lets the arithmetic run in vectors with no guards.
 type Estimate = i32 where -(1 << 27) <= it < 3 << 28
 
@@ -105,7 +103,9 @@ inline fn File.answers(
     for k in 0..side { answers[k] = u32(max(estimates[k], 0)) }
     if tile.has_gaps(kind) {
       for k in 0..side {
-        if entry.lists_gap(line.cell(k)) { answers[k] = promise.unreachable }
+        if entry.lists_gap(digits.cell_in_line(line.first_cell, line.stride, k)) {
+          answers[k] = promise.unreachable
+        }
       }
     }
 
@@ -120,7 +120,7 @@ inline fn File.answers(
       answers[k] = if found[k] == meaning.gap { promise.unreachable } else { seconds }
     }
   } else {
-    found = digits.read_each(@bytes, record_at, meaning.reading, k => Int(line.cell(k)))
+    found = digits.read_line(@bytes, record_at, meaning.reading, line.first_cell, line.stride)
     for k in 0..side {
       seconds = u32(max(estimates[k] + Int(found[k]) * meaning.step, 0))
       answers[k] = if found[k] == meaning.gap { promise.unreachable } else { seconds }
