@@ -12,6 +12,8 @@ pub type Width = Int where 0 <= it <= max_width
 pub fn width_for(largest: Int) -> Width { u64(largest).bit_width() }
 
 pub inline fn read(bytes: [u8], at: Int, width: Width) -> Int {
+  claim 0 <= result < 1 << width
+
   word = bytes.load_le64(at >> 3) >> (at & 7)
   Int(word & ((u64(1) << width) - 1))
 }

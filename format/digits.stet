@@ -159,7 +159,7 @@ spec fn field_start(shape: Shape, cell: Cell) -> Int {
 }
 
 pub spec fn bytes_in(shape: Shape) -> Int {
-  claim 0 <= result <= 1024
+  claim 0 <= result <= 1024 and (result == 0) == (shape == 0)
 
   if shape < 11 { 4 * field_width(shape) } else { 32 * field_width(shape) }
 }

@@ -37,6 +37,10 @@ const crc_64 = crc.Crc64.of(0xC96C_5795_D787_0F42)
 
 // It takes several cores to read a large file as fast as memory can supply it.
 fn checksum_of(body: [u8], piece_size: Int = 1 << 20) -> u64 {
+  require piece_size > 0
+  claim never panics
+  claim terminates
+
   if body.size <= piece_size { return crc.crc64(0, body) }
 
   pieces = body.chunks(piece_size).list()
@@ -55,6 +59,10 @@ pub fn version_of(bytes: [u8]) -> u8 fails Unreadable {
 
 // Checks the version and the checksum, and returns a reader for what lies between them.
 pub fn open(bytes: [u8], version: u8) -> Input fails Unreadable {
+  claim succeeds == is_sealed(bytes, version)
+  claim if succeeds { result.end == (bytes.size - checksum_size) * 8 }
+  claim never panics
+
   found_version = version_of(bytes)
   if found_version != version { fail :unknown_version(found_version) }
 
@@ -64,18 +72,39 @@ pub fn open(bytes: [u8], version: u8) -> Input fails Unreadable {
   Input { bytes, at: (magic.size + 1) * 8, end: body_size * 8 }
 }
 
+pub spec fn is_sealed(bytes: [u8], version: u8) -> Bool {
+  body_size = bytes.size - checksum_size
+  body_size >= 0
+    and bytes.starts_with(magic)
+    and bytes[magic.size] == version
+    and bytes.load_le64(body_size) == checksum_of(bytes[..body_size])
+}
+
 pub fn place_width(place_count: Int) -> Width { bits.width_for(max(place_count - 1, 1)) }
 
 // Reads fields in order, up to the bit `end`.
-pub type Input { bytes: [u8], pub at: Int, pub readonly end: Int }
+pub type Input { bytes: [u8], pub readonly at: Int, pub readonly end: Int }
+  claim 0 <= @at and 0 <= @end and @end == (@bytes.size - checksum_size) * 8
 
 // Passes over some fields, and returns where they start.
 pub fn Input.skip(edit self, count: Int, width: Int) -> Int fails Unreadable {
+  require count >= 0, width >= 0
+  claim @end == old @end
+  claim if succeeds {
+    result == old @at and @at == result + count * width and @at <= @end
+  }
+
+  claim never panics
+
   if i128(count) * width > @end - @at { fail :damaged }
   replace(edit @at, @at + count * width)
 }
 
 pub fn Input.next(edit self, width: Width) -> Int fails Unreadable {
+  claim @end == old @end
+  claim if succeeds { 0 <= result < 1 << width and @at <= @end }
+  claim never panics
+
   at = @skip(1, width)
   bits.read(@bytes, at, width)
 }
@@ -88,11 +117,33 @@ pub fn Input.next_within(edit self, width: Width, least: Int, most: Int) -> Int 
 
 // Returns the place at each position, and the position of each place.
 pub fn Input.next_order(edit self, place_count: Int) -> (List<u32>, List<u32>) fails Unreadable {
+  require 0 <= place_count < 1 << 32
+  claim @end == old @end
+  claim if succeeds {
+    @at <= @end
+      and result.0.size == place_count
+      and result.1.size == place_count
+      and are_inverse(result.0, result.1)
+  }
+
+  claim never panics
+
   width = place_width(place_count)
   order_at = @skip(place_count, width)
   unseen = u32(place_count)
   var order = List.filled(place_count, u32(0)), positions = List.filled(place_count, unseen)
   for position in 0..place_count {
+    invariant every done in 0..position {
+      order[done] < place_count and positions[order[done]] == done
+    }
+
+    invariant every place, seen in positions {
+      seen == unseen or (seen < position and order[seen] == place)
+    }
+
+    invariant positions.count(seen => seen == unseen) == place_count - position
+
+    prove 0 <= position * width <= place_count * width
     place = bits.read(@bytes, order_at + position * width, width)
     if positions.get(place) != unseen { fail :damaged }
     positions[place] = u32(position)
@@ -102,6 +153,36 @@ pub fn Input.next_order(edit self, place_count: Int) -> (List<u32>, List<u32>) f
   (order, positions)
 }
 
+pub spec fn are_inverse(order: [u32], positions: [u32]) -> Bool {
+  opaque
+
+  (every position, place in order { place < positions.size and positions[place] == position })
+    and every place, position in positions { position < order.size and order[position] == place }
+}
+
+pub spec fn has_every_place(order: [u32], place_count: Int) -> Bool {
+  opaque
+
+  every place in 0..place_count {
+    0 <= position_in(order, place) < order.size and order[position_in(order, place)] == place
+  }
+}
+
+pub spec fn position_in(order: [u32], place: Int) -> Int {
+  opaque
+
+  claim if any other in order { other == place } {
+    0 <= result < order.size and order[result] == place
+  }
+
+  order.find_where(other => other == place) else -1
+}
+
 pub fn Input.next_places(edit self, count: Int, place_count: Int) -> List<Size> fails Unreadable {
+  require count >= 0, 0 <= place_count < 1 << 32, count < 256
+  claim @end == old @end
+  claim if succeeds and old @at <= @end { @at <= @end }
+  claim never panics
+
   List.filled_by(count, _ => Size(@next_within(place_width(place_count), 0, place_count - 1)))
 }

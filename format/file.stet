@@ -18,12 +18,12 @@
 // overlaps those of as many journeys as fit in its window of instructions, so each instruction that
 // `time` saves makes it about 1% faster.
 
-part rows
+part answers, opening, rows, proofs/layout, proofs/lookups
 
 import masks
 import parallel
-import ./digits { side }
-import ./envelope { Unreadable, place_width }
+import ./digits { Cell, Member, side }
+import ./envelope { Unreadable, has_every_place, place_width }
 import ./legs { Legs, Unit, leg_size }
 import ./promise
 import ./tile { Entry, Meaning, Tile, entry_size }
@@ -125,7 +125,9 @@ type Offset = Size
 // Where a journey finds what it needs of the place that it starts at, and of the one it ends at.
 // The two `entry_at`s add up to where its entry is, and the two `cell`s to its cell.
 data Start { entry_at: Offset, legs_at: Offset, records_at: Offset, cell: u8 }
-data End { entry_at: Offset, legs_at: Offset, cell: u8 }
+  where cell % side == 0
+
+data End { entry_at: Offset, legs_at: Offset, cell: u8 } where cell < side
 
 // Any byte for a hub leads to a leg within this many bytes of a place's first, so lookups need no
 // guard on it. A small file is padded to make that so.
@@ -154,99 +156,19 @@ pub type File {
       from => from.legs_at + legs_span <= bytes.size and from.entry_at + row_size + 9 <= bytes.size
     ),
     ends.all(to => to.legs_at + legs_span <= bytes.size and to.entry_at <= row_size)
-
-// Checks all that a lookup will rely on, since anyone can give a forged file a good checksum.
-pub fn open(take bytes: List<u8>) -> File fails Unreadable {
-  var input = envelope.open(bytes, version)
-  place_count = input.next(32)
-  tolerance = u32(input.next(32))
-  unit = input.next_within(16, 1, legs.max_unit)
-  hub_count = input.next_within(8, 0, legs.max_hubs)
-  (is_wide, is_shared) = (input.next(1) == 1, input.next(1) == 1)
-  block_size = 1 << input.next_within(6, 0, max_block_power)
-  (order, positions) = input.next_order(place_count)
-  hubs = input.next_places(hub_count, place_count)
-
-  groups = group_count(place_count)
-  strip_sizes = List.filled_by(groups, _ => input.next(16) * block_size)
-  _ = input.skip(input.at.round_up(16 * 8) - input.at, 1)
-
-  run_size = side * leg_size(is_wide)
-  run_count = if hub_count == 0 { 1 } else { groups * hub_count }
-  to_hubs_at = input.skip(run_count, run_size * 8) / 8
-  from_hubs_at = if is_shared { to_hubs_at } else { input.skip(run_count, run_size * 8) / 8 }
-  index_at = input.skip(groups * groups, entry_size(is_wide) * 8) / 8
-  records_at = strip_sizes.map(size => input.skip(size, 8) / 8)
-  if input.at != input.end { fail :damaged }
-
-  var meanings = [Meaning {}; 256]
-  for kind, edit meaning in meanings { meaning = tile.meaning_of(u8(kind), tolerance) }
-
-  row_size = groups * entry_size(is_wide)
-  last_hub = max(hub_count - 1, 0)
-  verdicts = parallel.filled_by(groups, group => {
-    limits = Limits { group, last_hub, block_size: u32(block_size), strip_size: strip_sizes[group] }
-    limits.allow(bytes[index_at + group * row_size..][..row_size + 1], meanings, is_wide)
-  })
-
-  if verdicts.has(false) { fail :damaged }
-
-  starts = positions.map(position => {
-    (group, member) = (Int(position) / side, Int(position) % side)
-    Start {
-      entry_at: index_at + group * row_size,
-      legs_at: to_hubs_at + group * hub_count * run_size + member * leg_size(is_wide),
-      records_at: records_at[group],
-      cell: u8(member * side),
-    }
-  })
-
-  ends = positions.map(position => {
-    (group, member) = (Int(position) / side, Int(position) % side)
-    End {
-      entry_at: group * entry_size(is_wide),
-      legs_at: from_hubs_at + group * hub_count * run_size + member * leg_size(is_wide),
-      cell: u8(member),
-    }
-  })
-
-  bytes.grow_to(index_at + groups * row_size + legs_span, 0)
-  File {
-    bytes,
-    tolerance,
-    hubs,
-    unit,
-    is_wide,
-    block_size,
-    meanings,
-    from_hubs_at,
-    group_legs_size: u16(hub_count * run_size),
-    order: order + List.filled(groups * side - place_count, u32(place_count)),
-    row_size,
-    starts,
-    ends,
+  claim every kind in 0..256 { @meanings[kind].suits(kind) }
+  claim @order.size == @starts.size.ceil_div(side) * side and @starts.size < 1 << 32
+  claim @row_size == @order.size / side * entry_size(@is_wide)
+  claim every from in @starts { from.entry_at + @row_size + legs_span <= @bytes.size }
+  claim has_every_place(@order, @starts.size)
+  claim every group in 0..@order.size / side {
+    is_group(@order, group, @starts, @ends, @from_hubs_at + group * @group_legs_size, @is_wide)
   }
-}
-
-// What the entries of a group's strip may point at.
-data Limits { group: Size, last_hub: Int, block_size: u32, strip_size: Int }
-
-// `row` has the entries, and a byte to spare. This has no branch that depends on them.
-fn Limits.allow(self, row: [u8], meanings: [Meaning; 256], is_wide: Bool) -> Bool {
-  var last_hub = 0, records_end = 0, last_mirrored = -1, are_known = true
-  for column in 0..row.size / entry_size(is_wide) {
-    entry = Entry.at(row, column * entry_size(is_wide))
-    meaning = meanings[Int(entry.kind())]
-    size = meaning.record_size
-    are_known &= meaning.is_known
-    last_hub = max(last_hub, max(entry.first_hub(), entry.second_hub()))
-    records_end = max(records_end, Int(size != 0) * Int(entry.block()) * @block_size + size)
-    last_mirrored = if entry.kind() == tile.mirrored { column } else { last_mirrored }
+  claim every from in @starts {
+    every to in @ends {
+      is_sound(@bytes, from.entry_at + to.entry_at, from.records_at, @block_size, @meanings)
+    }
   }
-
-  // Only a tile below the diagonal may be mirrored, so that its mirror image isn't.
-  are_known and last_hub <= @last_hub and records_end <= @strip_size and last_mirrored < @group
-}
 
 pub fn File.place_count(self) -> Size { @starts.size }
 
@@ -254,24 +176,38 @@ pub fn File.places_in_order(self) -> [u32] { @order[..@place_count()] }
 
 pub inline fn File.time(self, start: Size, end: Size) -> u32? {
   require start < @place_count(), end < @place_count()
-  claim if start == end { result == 0 }
+  claim result == promise.as_optional(@answer(start, end))
+  claim never panics
 
   if start == end { return 0 }
   (from, to) = (@starts[start], @ends[end])
   entry = Entry.at(@bytes, from.entry_at + to.entry_at)
+  proof journey_is_sound(self, start, end)
   units = if @is_wide {
     @quickest(entry, from, to, true)
   } else {
     @quickest(entry, from, to, false)
   }
 
+  if entry.kind() >= tile.mirrored { return @time_without_routes(start, end) }
+  @corrected(entry, from, to, units)
+}
+
+inline fn File.corrected(self, entry: Entry, from: Start, to: End, units: Int) -> u32? {
+  proved require @has_routes(entry, @record_at(entry, from))
+  proved require units == @route_units(entry, from.legs_at, to.legs_at)
+  claim result == promise.as_optional(
+    @routed_answer(entry, @record_at(entry, from), units, from.cell + to.cell)
+  )
+  claim never panics
+
   var estimate = units * @unit
   (kind, cell) = (entry.kind(), from.cell | to.cell)
+  prove cell == from.cell + to.cell
+  proof routed_answer_is_bounded(self, entry, @record_at(entry, from), units, cell)
   if kind < tile.first_corrected {
     if entry.lists_gap(cell) { return none }
   } else {
-    // allow(may-not-terminate): `open` has checked that a mirror image isn't itself mirrored.
-    if kind >= tile.mirrored { return @time_without_routes(start, end) }
     meaning = @meanings[Int(kind)]
     digit = digits.read(@bytes, @record_at(entry, from), meaning.reading, Int(cell))
     if digit == meaning.gap { return none }
@@ -283,6 +219,10 @@ pub inline fn File.time(self, start: Size, end: Size) -> u32? {
 
 // Returns the units that a journey's quicker route takes.
 inline fn File.quickest(self, entry: Entry, from: Start, to: End, is_wide: Bool) -> Int {
+  proved require is_wide == @is_wide, @has_legs(from.legs_at), @has_legs(to.legs_at)
+  claim result == @route_units(entry, from.legs_at, to.legs_at)
+  claim never panics
+
   (to_hubs, from_hubs) = (@bytes[from.legs_at..][..legs_span], @bytes[to.legs_at..][..legs_span])
   first_run = entry.first_hub() * side * leg_size(is_wide)
   second_run = entry.second_hub() * side * leg_size(is_wide)
@@ -297,11 +237,26 @@ inline fn File.record_at(self, entry: Entry, from: Start) -> Int {
 
 fn File.time_without_routes(self, start: Size, end: Size) -> u32? {
   require start < @place_count(), end < @place_count()
+  proved require start != end
+  claim result == promise.as_optional(@answer(start, end))
+  claim never panics
 
-  (from, to) = (@starts[start], @ends[end])
-  entry = Entry.at(@bytes, from.entry_at + to.entry_at)
-  if entry.kind() == tile.mirrored { return @time(end, start) }
-  if entry.kind() == tile.impossible { return none }
+  is_mirrored = @entry_for(start, end).kind() == tile.mirrored
+  (row, column) = if is_mirrored { (end, start) } else { (start, end) }
+  (from, to, entry) = (@starts[row], @ends[column], @entry_for(row, column))
+  proof journey_is_sound(self, row, column)
+  if entry.kind() < tile.mirrored {
+    return @corrected(entry, from, to, @quickest(entry, from, to, @is_wide))
+  }
+
+  if entry.kind() != tile.exact { return none }
+  prove from.cell | to.cell == from.cell + to.cell
   seconds = @bytes.load_le32(@record_at(entry, from) + Int(from.cell | to.cell) * 4)
   if seconds == promise.unreachable { none } else { seconds }
+}
+
+inline fn File.entry_for(self, start: Size, end: Size) -> Entry {
+  require start < @place_count(), end < @place_count()
+
+  Entry.at(@bytes, @starts[start].entry_at + @ends[end].entry_at)
 }

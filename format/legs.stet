@@ -48,3 +48,12 @@ fn write_runs(edit out: List<u8>, runs: [Run], is_wide: Bool) {
 pub inline fn read(bytes: [u8], at: Int, is_wide: Bool) -> u16 {
   if is_wide { bytes.load_le16(at) } else { bytes[at] }
 }
+
+// The leg for a hub, of the place whose leg for hub 0 is at byte `first_at`.
+pub spec fn leg_for(bytes: [u8], first_at: Int, hub: Int, is_wide: Bool) -> u16 {
+  opaque
+
+  at = first_at + hub * if is_wide { 2 * side } else { side }
+  if not (0 <= at and at + 2 <= bytes.size) { return 0 }
+  if is_wide { bytes.load_le16(at) } else { bytes[at] }
+}

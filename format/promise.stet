@@ -8,6 +8,16 @@ pub const unreachable: u32 = 0xFFFF_FFFF
 
 pub const max_seconds = 0xFFFF_FFFE
 
+// What `time` says for a number in a row.
+pub spec fn as_optional(seconds: u32) -> u32? {
+  if seconds == unreachable { none } else { seconds }
+}
+
+// In a row that was read with a limit, `unreachable` may stand for an answer that's over it.
+pub spec fn stands_for(seconds: u32, answer: u32, limit: u32) -> Bool {
+  seconds == answer or (seconds == unreachable and answer > limit)
+}
+
 // An estimate, or a bound on one. It can stray outside the range of real times on either side.
 pub type Estimate = Int where -(1 << 48) <= it <= 1 << 48
 

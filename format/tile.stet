@@ -57,7 +57,20 @@ pub data Meaning {
   step: Step = 1,
 }
 
+pub spec fn Meaning.suits(self, kind: Int) -> Bool {
+  if kind >= mirrored {
+    return @record_size == if kind == exact { exact_size } else { 0 }
+  }
+
+  @reading.shape() == kind / 8
+    and @record_size == digits.bytes_in(kind / 8)
+    and @is_known == (digits.levels_in(kind / 8) * @step <= max_correction)
+}
+
 pub fn meaning_of(kind: u8, tolerance: u32) -> Meaning {
+  claim result.suits(kind)
+  claim never panics
+
   record_size = u16(Tile { kind }.record_size())
   shape = Shape.of(Int(kind >> 3)) else return Meaning { is_known: kind <= impossible, record_size }
   (levels, step) = (digits.levels(shape), step_for(tolerance, Int(kind & 3)))
@@ -122,7 +135,13 @@ pub inline fn Entry.lists_gap(self, cell: u8) -> Bool {
   (@bytes[3] == cell or @bytes[4] == cell) and has_gaps(@kind())
 }
 
-// Whether an entry, given as its first eight bytes, has no routes or a base that's at most that.
-pub inline fn may_start_by(entry: u64, highest_base: i16) -> Bool {
+// Whether the entry at `at` has no routes or a base that's at most that. This takes just one load.
+pub inline fn may_start_by(bytes: [u8], at: Int, highest_base: i16) -> Bool {
+  proved require 0 <= at, at + 9 <= bytes.size
+  claim result
+    == (Entry.at(bytes, at).kind() >= mirrored or Entry.at(bytes, at).base() <= highest_base)
+
+  entry = bytes.load_le64(at)
+  prove u16.wrap(entry >> 40) == bytes.load_le16(at + 5) and entry & 0xFF == bytes[at]
   (Int(i16.wrap(entry >> 40)) <= Int(highest_base)) | ((entry & 0xFF) >= u64(mirrored))
 }

@@ -62,7 +62,7 @@ pub fn open(take bytes: List<u8>) -> File fails Unreadable {
   var all_legs = List<legs.Stored>()
   for _ in 0..group_count(place_count) {
     stored = legs.Stored.at(bytes, input.at, input.end, hub_count, unit) else fail :damaged
-    input.at = stored.end
+    _ = input.skip(stored.end - input.at, 1)
     all_legs.push(stored)
   }
 
