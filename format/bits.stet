@@ -11,11 +11,31 @@ pub type Width = Int where 0 <= it <= max_width
 // Returns the fewest bits that can hold every number from 0 to `largest`.
 pub fn width_for(largest: Int) -> Width { u64(largest).bit_width() }
 
+pub proof fn product_fits(width: Int, factor: Int, most: Width) {
+  require 0 <= width, 0 <= factor < 1 << max_width, width + width_for(factor) <= most
+  claim (1 << width) * factor <= 1 << most
+
+  prove factor < 1 << width_for(factor)
+  prove (1 << width) * (1 << width_for(factor)) == 1 << (width + width_for(factor))
+}
+
 pub inline fn read(bytes: [u8], at: Int, width: Width) -> Int {
-  claim 0 <= result < 1 << width
+  claim result == field_at(bytes, at, width)
 
   word = bytes.load_le64(at >> 3) >> (at & 7)
   Int(word & ((u64(1) << width) - 1))
+}
+
+// Whether the fields up to the bit `end` have their padding, and so can be read.
+pub spec fn reaches(bytes: [u8], end: Int) -> Bool { 0 <= end <= (bytes.size - padding) * 8 }
+
+pub spec fn field_at(bytes: [u8], at: Int, width: Width) -> Int {
+  opaque
+
+  claim 0 <= result < 1 << width
+
+  if at < 0 or (at >> 3) + padding > bytes.size { return 0 }
+  (bytes.load_le64(at >> 3) >> (at & 7)) & ((u64(1) << width) - 1)
 }
 
 pub type Writer { bytes: List<u8> = [], pending: u64 = 0, pending_bits: Int = 0 }

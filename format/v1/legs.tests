@@ -39,8 +39,10 @@ test "legs read back as they were written" (pairs: List<(Run, Run)>) {
   expect stored.end == size
   for hub in 0..=pairs.size {
     for member in 0..side {
-      expect stored.to_hubs.leg(bytes, hub, member) == legs.to_hubs[hub][member]
-      expect stored.from_hubs.leg(bytes, hub, member) == legs.from_hubs[hub][member]
+      expect stored.to_hubs.leg(bytes, hub, member, 1, proof_only(pairs.size))
+        == legs.to_hubs[hub][member]
+      expect stored.from_hubs.leg(bytes, hub, member, 1, proof_only(pairs.size))
+        == legs.from_hubs[hub][member]
     }
   }
 }

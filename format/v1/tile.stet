@@ -14,11 +14,19 @@
 // A row that the routes explain has a width of 0, and so takes no room. Keeping the widths in
 // planes lets a reader add up those above a row by counting bits.
 
+part proofs/planes
+
 import ../bits { Width }
 import ../promise { Step }
 
 pub const side = 16
 pub const max_routes = 7
+
+pub type Member = Int where 0 <= it < side
+pub type HubCount = Int where 0 <= it < 256
+
+// A time with its tolerance fits in this many bits, and so does a route's base.
+pub const max_base_width = 33
 
 const head_width = 8
 
@@ -30,13 +38,23 @@ pub data Route { hub: Int, base: Int }
 
 // What all the records of a file have in common. Hubs are numbered from 1 to `hub_count`, and hub 0
 // has legs of no length.
-pub data Layout { hub_count: Int, base_width: Width, step: Step }
+pub data Layout { hub_count: HubCount, base_width: Int where 0 <= it <= max_base_width, step: Step }
 
-fn Layout.hub_width(self) -> Width { bits.width_for(@hub_count) }
+fn Layout.hub_width(self) -> Width {
+  claim result <= 8
+  claim never panics
+
+  bits.width_for(@hub_count)
+}
 
 pub fn Layout.route_width(self) -> Int { @hub_width() + @base_width }
 
-fn Layout.step_width(self) -> Width { bits.width_for(@step - 1) }
+fn Layout.step_width(self) -> Width {
+  claim result <= 33
+  claim never panics
+
+  bits.width_for(@step - 1)
+}
 
 fn all_ones(width: Width) -> Int { (1 << width) - 1 }
 
@@ -44,17 +62,72 @@ fn all_ones(width: Width) -> Int { (1 << width) - 1 }
 pub type Record {
   bytes: [u8],
   layout: Layout,
-  pub readonly route_count: Int,
-  plane_count: Int,
+  pub readonly route_count: Int where 0 <= it <= max_routes,
+  plane_count: PlaneCount,
   has_gaps: Bool,
-  step: Int,
+  step: Step,
   routes_at: Int,
   planes_at: Int,
 }
+  claim 0 <= @routes_at <= @planes_at <= 1 << 60
+  claim @planes_at == @routes_at + @route_count * @layout.route_width()
 
-// The record has to have passed `is_sound`.
+type PlaneCount = Int where 0 <= it < 8
+
+// What `is_sound` makes sure of.
+pub spec fn Record.is_readable(self, hub_count: HubCount) -> Bool {
+  opaque
+
+  claim if result { @has_rows() }
+
+  @has_rows() and every index in 0..@route_count { @route_at(index).hub <= hub_count }
+}
+
+spec fn Record.has_planes(self) -> Bool { bits.reaches(@bytes, @planes_at + @plane_count * side) }
+
+spec fn Record.has_rows(self) -> Bool {
+  opaque
+
+  claim if result { @has_planes() }
+
+  @has_planes() and bits.reaches(@bytes, @row_start(side)) and every row in 0..side {
+    @row_width(row, @plane_count) + bits.width_for(@step) <= max_correction_width
+  }
+}
+
+pub spec fn Record.route_at(self, index: Int) -> Route {
+  opaque
+
+  claim result.hub >= 0 and 0 <= result.base < 1 << 41
+
+  both = bits.field_at(@bytes, @routes_at + index * @layout.route_width(), @layout.route_width())
+  Route { hub: both & all_ones(@layout.hub_width()), base: both >> @layout.hub_width() }
+}
+
+// This is what `correction` gives, and is cut short only where the record isn't readable.
+pub spec fn Record.correction_for(self, row: Member, column: Member) -> Correction? {
+  opaque
+
+  claim if @route_count == 0 { result is none }
+
+  width = @row_width(row, @plane_count)
+  if @route_count == 0 or width > max_correction_width { return none }
+  steps = bits.field_at(@bytes, @row_start(row) + column * width, width)
+  if @has_gaps and width > 0 and steps == all_ones(width) { return none }
+  min(steps * @step, 1 << max_correction_width)
+}
+
+pub type Correction = Int where 0 <= it <= 1 << max_correction_width
+
+pub spec fn has_head(bytes: [u8], at: Int) -> Bool {
+  0 <= at and bits.reaches(bytes, at + head_width)
+}
+
 pub inline fn Record.at(bytes: [u8], at: Int, layout: Layout) -> Record {
   from bytes
+  proved require has_head(bytes, at)
+  claim result.bytes == bytes and result.layout == layout
+  claim never panics
 
   head = bits.read(bytes, at, head_width)
   var step: Int = layout.step, routes_at = at + head_width
@@ -77,66 +150,166 @@ pub inline fn Record.at(bytes: [u8], at: Int, layout: Layout) -> Record {
 }
 
 pub inline fn Record.route(self, index: Int) -> Route {
+  proved require @has_planes(), 0 <= index < @route_count
+  claim result == @route_at(index)
+  claim every hub_count: HubCount { not @is_readable(hub_count) or result.hub <= hub_count }
+  claim never panics
+
+  prove 0 <= index * @layout.route_width() <= @route_count * @layout.route_width()
   hub_width = @layout.hub_width()
   both = bits.read(@bytes, @routes_at + index * @layout.route_width(), @layout.route_width())
   Route { hub: both & all_ones(hub_width), base: both >> hub_width }
 }
 
 // Returns the seconds to take off a journey's quickest route, or none if it can't be made.
-pub inline fn Record.correction(self, row: Int, column: Int) -> Int? {
+pub inline fn Record.correction(self, row: Member, column: Member) -> Correction? {
+  proved require @has_rows()
+  claim result == @correction_for(row, column)
+  claim never panics
+
   if @route_count == 0 { return none }
   (at, width) = @row(row)
-  @correction_at(at + column * width, width)
+  @correction_at(at, width, column, proof_only(row))
 }
 
-inline fn Record.correction_at(self, at: Int, width: Width) -> Int? {
-  steps = bits.read(@bytes, at, width)
+inline fn Record.correction_at(
+  self,
+  at: Int,
+  width: Int,
+  column: Member,
+  row: ProofOnly<Member>,
+) -> Correction? {
+  proved require @has_rows(), @route_count > 0
+  proved require at == @row_start(row), width == @row_width(row, @plane_count)
+  claim result == @correction_for(row, column)
+  claim never panics
+
+  proof row_is_inside(self, row)
+  proof bits.product_fits(width, @step, max_correction_width)
+  prove 0 <= column * width <= side * width
+  steps = bits.read(@bytes, at + column * width, width)
   if @has_gaps and width > 0 and steps == all_ones(width) { none } else { steps * @step }
 }
 
 // Returns a number of seconds that no correction in the record is over.
-pub inline fn Record.correction_limit(self) -> Int {
-  // Once the planes are narrowed to the widest rows, the next one gives the next bit of their
-  // width.
-  var widest_rows = all_ones(side), width = 0
-  for index in reverse 0..@plane_count {
-    wider_rows = widest_rows & bits.read(@bytes, @planes_at + index * side, side)
-    if wider_rows != 0 { (widest_rows, width) = (wider_rows, width | (1 << index)) }
+pub inline fn Record.correction_limit(self) -> Correction {
+  proved require @has_rows()
+  claim every row in 0..side {
+    every column in 0..side { (@correction_for(row, column) else 0) <= result }
+  }
+
+  claim never panics
+
+  width = @widest()
+  proof bits.product_fits(width, @step, max_correction_width)
+  prove every row in 0..side {
+    every column in 0..side {
+      (@correction_for(row, column) else 0) <= all_ones(width) * @step
+    }
+  } by {
+    correction_is_limited(self, row, column, width)
   }
 
   all_ones(width) * @step
 }
 
-// Calls `visit` with the column and correction of each journey in a row that can be made.
-pub inline fn Record.each_in_row(self, row: Int, visit: fn(Int, Int)) {
-  (at, width) = @row(row)
-  for column in 0..side {
-    if @correction_at(at + column * width, width) is some(seconds) { visit(column, seconds) }
+inline fn Record.widest(self) -> Int {
+  proved require @has_planes()
+  claim every row in 0..side { @row_width(row, @plane_count) <= result }
+  claim any row in 0..side { @row_width(row, @plane_count) == result }
+  claim never panics
+
+  // Once the planes are narrowed to the widest rows, the next one gives the next bit of their
+  // width.
+  var widest_rows = u64(0xFFFF), width = 0
+  for index in reverse 0..@plane_count {
+    invariant 0 < widest_rows <= 0xFFFF and 0 <= width <= 128 - (1 << index)
+    invariant every row in 0..side { @is_ranked(row, index, has_bit(widest_rows, row), width) }
+
+    wider_rows = widest_rows & @plane(index)
+    prove every row in 0..side {
+      has_bit(wider_rows, row) == (has_bit(widest_rows, row) and has_bit(@plane_at(index), row))
+        and @row_width(row, index + 1)
+          == @row_width(row, index) + if has_bit(@plane_at(index), row) { 1 << index } else { 0 }
+    }
+
+    if wider_rows != 0 { (widest_rows, width) = (wider_rows, width + (1 << index)) }
   }
+
+  prove widest_rows.trailing_zeros() < side and has_bit(widest_rows, widest_rows.trailing_zeros())
+  prove @row_width(widest_rows.trailing_zeros(), @plane_count) == width
+  width
 }
 
-// Calls `visit` with the row and correction of each journey in a column that can be made.
-pub inline fn Record.each_in_column(self, column: Int, visit: fn(Int, Int)) {
-  var widths = [0; side]
-  for index in 0..@plane_count {
-    plane = bits.read(@bytes, @planes_at + index * side, side)
-    for row, edit width in widths { width |= ((plane >> row) & 1) << index }
+pub inline fn Record.corrections_in_row(self, row: Member) -> [Correction?; side] {
+  proved require @has_rows(), @route_count > 0
+  claim every column in 0..side { result[column] == @correction_for(row, column) }
+  claim never panics
+
+  (at, width) = @row(row)
+  var found: [Correction?; side] = [none; side]
+  for column in 0..side {
+    invariant every done in 0..column { found[done] == @correction_for(row, done) }
+
+    found[column] = @correction_at(at, width, column, proof_only(row))
   }
 
-  var at = @planes_at + @plane_count * side
+  found
+}
+
+pub inline fn Record.corrections_in_column(self, column: Member) -> [Correction?; side] {
+  proved require @has_rows(), @route_count > 0
+  claim every row in 0..side { result[row] == @correction_for(row, column) }
+  claim never panics
+
+  var widths = [0; side]
+  for index in 0..@plane_count {
+    invariant every row in 0..side { widths[row] == @row_width(row, index) }
+
+    plane = @plane(index)
+    for row in 0..side {
+      invariant every other in 0..side {
+        widths[other] == @row_width(other, if other < row { index + 1 } else { index })
+      }
+
+      widths[row] += Int((plane >> row) & 1) << index
+    }
+  }
+
+  var at = @planes_at + @plane_count * side, found: [Correction?; side] = [none; side]
   for row, width in widths {
-    if @correction_at(at + column * width, width) is some(seconds) { visit(row, seconds) }
+    invariant at == @row_start(row)
+    invariant every done in 0..row { found[done] == @correction_for(done, column) }
+
+    proof row_is_inside(self, row)
+    found[row] = @correction_at(at, width, column, proof_only(row))
     at += side * width
   }
+
+  found
+}
+
+inline fn Record.plane(self, index: Int) -> u64 {
+  proved require @has_planes(), 0 <= index < @plane_count
+  claim result == @plane_at(index)
+  claim never panics
+
+  u64(bits.read(@bytes, @planes_at + index * side, side))
 }
 
 // Returns where a row starts, and its width. Row 16 starts where the record ends.
 inline fn Record.row(self, row: Int) -> (Int, Int) {
+  proved require @has_planes(), 0 <= row <= side
+  claim result.0 == @row_start(row) and result.1 == @row_width(row, @plane_count)
+  claim never panics
+
   var above = 0, width = 0
   for index in 0..@plane_count {
-    plane = bits.read(@bytes, @planes_at + index * side, side)
-    above += u64(plane & all_ones(row)).count_ones() << index
-    width |= ((plane >> row) & 1) << index
+    invariant above == @widths_above(row, index) and width == @row_width(row, index)
+
+    plane = @plane(index)
+    above += (plane & u64(all_ones(row))).count_ones() << index
+    width += Int((plane >> row) & 1) << index
   }
 
   (@planes_at + (@plane_count + above) * side, width)
@@ -145,11 +318,19 @@ inline fn Record.row(self, row: Int) -> (Int, Int) {
 // Whether the bits from `at` to `end` start with a record that's safe to read.
 pub fn is_sound(bytes: [u8], at: Int, end: Int, layout: Layout) -> Bool {
   require 0 <= at, end <= (bytes.size - bits.padding) * 8
+  proved require at <= 1 << 60
+  claim if result {
+    has_head(bytes, at) and Record.at(bytes, at, layout).is_readable(layout.hub_count)
+  }
+
+  claim never panics
 
   if at + head_width > end { return false }
   record = Record.at(bytes, at, layout)
   if record.planes_at + record.plane_count * side > end or record.row(side).0 > end { return false }
   for index in 0..record.route_count {
+    invariant every done in 0..index { record.route_at(done).hub <= layout.hub_count }
+
     if record.route(index).hub > layout.hub_count { return false }
   }
 
@@ -157,6 +338,8 @@ pub fn is_sound(bytes: [u8], at: Int, end: Int, layout: Layout) -> Bool {
   widest = max_correction_width - bits.width_for(record.step)
   if all_ones(record.plane_count) > widest {
     for row in 0..side {
+      invariant every done in 0..row { record.row_width(done, record.plane_count) <= widest }
+
       if record.row(row).1 > widest { return false }
     }
   }

@@ -105,8 +105,11 @@ test "a record reads back as it was written" (
 
   var by_rows: [Int?; cells] = [none; cells], by_columns: [Int?; cells] = [none; cells]
   for line in 0..side {
-    record.each_in_row(line, (column, less) => { by_rows[line * side + column] = less / step })
-    record.each_in_column(line, (row, less) => { by_columns[row * side + line] = less / step })
+    (row, column) = (record.corrections_in_row(line), record.corrections_in_column(line))
+    for k in 0..side {
+      by_rows[line * side + k] = row[k].map(less => less / step)
+      by_columns[k * side + line] = column[k].map(less => less / step)
+    }
   }
 
   expect by_rows == tile.corrections and by_columns == tile.corrections
