@@ -39,7 +39,17 @@ pub fn shrink(times: [u32], place_count: Size, tolerance: u32) -> List<u8> fails
         or times[place * place_count + place] == unreachable
     })
 
-  claim if succeeds { keeps_promise(result, times, place_count, tolerance) }
+  // This holds because the file is checked below, and not because the shrinker is proved.
+  claim if succeeds {
+    Table.open(result) returns table
+      and table.place_count() == place_count
+      and table.tolerance() == tolerance
+      and every start in 0..place_count {
+        every end in 0..place_count {
+          is_fair_answer(table.time(start, end), times[start * place_count + end], tolerance)
+        }
+      }
+  }
 
   if place_count.checked_mul(place_count) != times.size { fail :not_square }
   for place in 0..place_count {
@@ -58,6 +68,12 @@ pub fn shrink(times: [u32], place_count: Size, tolerance: u32) -> List<u8> fails
 
 fn keeps_promise(bytes: [u8], times: [u32], place_count: Size, tolerance: u32) -> Bool {
   require times.size == place_count * place_count
+  claim if result {
+    Table.open(copy bytes) returns table
+      and table.place_count() == place_count
+      and table.tolerance() == tolerance
+      and every start in 0..place_count { table.is_fair_row(times, start) }
+  }
 
   table = Table.open(copy bytes) catch _ { return false }
   table.place_count() == place_count and table.tolerance() == tolerance and table.is_true_to(times)
@@ -70,6 +86,13 @@ type AnyFile = current(File) | first(v1.File)
 
 // Takes the bytes that `shrink` returned, in this version of the package or an earlier one.
 pub fn Table.open(take bytes: List<u8>) -> Table fails Unreadable {
+  claim if succeeds {
+    envelope.is_sealed(old bytes, 1) or envelope.is_sealed(old bytes, 2)
+  }
+
+  claim never panics
+  claim terminates
+
   is_first = envelope.version_of(bytes) == v1.version
   Table { file: if is_first { :first(v1.open(bytes)) } else { :current(file.open(bytes)) } }
 }
@@ -101,10 +124,23 @@ pub fn Table.hubs(self) -> [Size] {
 pub inline fn Table.time(self, start: Size, end: Size) -> u32? {
   require start < @place_count(), end < @place_count()
   claim if start == end { result == 0 }
+  claim result == promise.as_optional(@answer(start, end))
+  claim never panics
+  claim terminates
 
   match @file {
     :current(opened) => opened.time(start, end)
     :first(opened) => opened.time(start, end)
+  }
+}
+
+// What the file says of a journey, as each version's reader defines it.
+spec fn Table.answer(self, start: Size, end: Size) -> u32 {
+  require start < @place_count(), end < @place_count()
+
+  match @file {
+    :current(opened) => opened.answer(start, end)
+    :first(opened) => opened.answer(start, end)
   }
 }
 
@@ -116,6 +152,16 @@ pub data Arrival { place: Size, seconds: u32 }
 pub fn Table.reachable_within(self, start: Size, limit: u32) -> List<Arrival> {
   require start < @place_count()
   claim every arrival in result { arrival.place < @place_count() and arrival.seconds <= limit }
+  claim every arrival in result { @time(start, arrival.place) == arrival.seconds }
+  claim every end in 0..@place_count() {
+    if @time(start, end) is some(seconds) and seconds <= limit {
+      any arrival in result { arrival.place == end }
+    }
+  }
+
+  claim is_in_order(result)
+  claim never panics
+  claim terminates
 
   arrivals_within(@times_from(start, limit), min(limit, promise.max_seconds))
 }
@@ -124,6 +170,9 @@ pub fn Table.reachable_within(self, start: Size, limit: u32) -> List<Arrival> {
 fn Table.times_from(self, start: Size, limit: u32) -> List<u32> {
   require start < @place_count()
   claim result.size == @place_count()
+  claim every end, seconds in result { promise.stands_for(seconds, @answer(start, end), limit) }
+  claim never panics
+  claim terminates
 
   match @file {
     :current(opened) => opened.times_from(start, limit)
@@ -133,6 +182,8 @@ fn Table.times_from(self, start: Size, limit: u32) -> List<u32> {
 
 simd fn arrivals_within(times: [u32], limit: u32) -> List<Arrival> {
   claim lists_up_to(result, times, limit, times.size)
+  claim never panics
+  claim terminates
 
   var blocks = List.filled(times.size / 64, u64(0)), count = 0
   for block in 0..times.size / 64 {
@@ -207,7 +258,7 @@ spec fn marks_within(mask: u64, times: [u32], block: Int, limit: u32, first: Int
 fn Table.is_true_to(self, times: [u32]) -> Bool {
   require times.size == @place_count() * @place_count()
   claim if result {
-    every start in 0..@place_count() { @is_row_true_to(times, start) }
+    every start in 0..@place_count() { @is_fair_row(times, start) }
   }
 
   // In this order, a row finds the tiles of the one before it still in the cache.
@@ -219,7 +270,7 @@ fn Table.is_true_to(self, times: [u32]) -> Bool {
   verdicts = parallel.map(order, start => @is_row_true_to(times, start))
   var is_true = List.filled(@place_count(), false)
   for position, start in order {
-    invariant every place in 0..is_true.size { not is_true[place] or @is_row_true_to(times, place) }
+    invariant every place in 0..is_true.size { not is_true[place] or @is_fair_row(times, place) }
 
     is_true[start] = verdicts[position]
   }
@@ -228,21 +279,30 @@ fn Table.is_true_to(self, times: [u32]) -> Bool {
 }
 
 fn Table.is_row_true_to(self, times: [u32], start: Size) -> Bool {
-  spec size = @place_count()
-
   require times.size == @place_count() * @place_count(), start < @place_count()
-  claim result == every end in 0..size {
-    is_fair_answer(@times_from(start, unreachable)[end], times[start * size + end], @tolerance())
-  }
+  claim result == @is_fair_row(times, start)
 
   originals = times[start * @place_count()..][..@place_count()]
   are_kept(originals, @times_from(start, unreachable), @tolerance())
 }
 
+spec fn Table.is_fair_row(self, times: [u32], start: Size) -> Bool {
+  require times.size == @place_count() * @place_count(), start < @place_count()
+
+  every end in 0..@place_count() {
+    is_fair_answer(
+      promise.as_optional(@answer(start, end)),
+      times[start * @place_count() + end],
+      @tolerance(),
+    )
+  }
+}
+
 simd fn are_kept(originals: [u32], answers: [u32], tolerance: u32) -> Bool {
   require originals.size == answers.size
-  claim result
-    == every end in 0..originals.size { is_fair_answer(answers[end], originals[end], tolerance) }
+  claim result == every end in 0..originals.size {
+    is_fair_answer(promise.as_optional(answers[end]), originals[end], tolerance)
+  }
 
   var is_broken = false
   for end, original in originals {
@@ -255,10 +315,7 @@ simd fn are_kept(originals: [u32], answers: [u32], tolerance: u32) -> Bool {
 
 // This says what a traveler needs, apart from the code that checks it: a possible journey gets a
 // time that's neither too early nor too late, and an impossible one gets none.
-spec fn is_fair_answer(answer: u32, original: u32, tolerance: u32) -> Bool {
-  if answer == unreachable {
-    original == unreachable
-  } else {
-    original != unreachable and original - tolerance <= answer <= original + tolerance
-  }
+pub spec fn is_fair_answer(answer: u32?, original: u32, tolerance: u32) -> Bool {
+  seconds = answer else return original == unreachable
+  original != unreachable and original - tolerance <= seconds <= original + tolerance
 }
