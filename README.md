@@ -97,24 +97,27 @@ measure other sizes, build with `stet build src/bench/main.stet -o tmp/bench`, a
 `tmp/bench driving 5000 30`.
 
 ## What's proved, checked and tested
-**Proved**
-- `time` says that a place is zero seconds from itself, whatever the file holds.
-- `shrink` refuses exactly the tables that the list of calls says it does.
-- `reachable_within` lists only places that exist, with times that are within the limit.
-- In the plain arithmetic for one journey, a correction brings an estimate within the tolerance, and
-  the range of answers that both directions may share is exactly those that suit each. `shrink` uses a
-  vector version of that arithmetic, which isn't proved.
+**Proved, for any bytes at all and in both versions**
+- `Table.open` never panics, and always ends. If it accepts the bytes, the same is true of `time` and
+  `reachable_within`, for places that the table has. Running out of memory isn't covered.
+- `Table.open` accepts a file only if it has a known version and ends with the checksum of the rest.
+  That this is the CRC-64, and so catches damage, is only tested.
+- `time` says that a place is zero seconds from itself.
+- `reachable_within` lists exactly the places whose `time` is within the limit, each once, in order,
+  and with that time. So ruling out a far tile never loses a place.
 
-**Checked on every call.** Before `shrink` returns a file, it opens it and reads every pair's answer,
-a row at a time, as `reachable_within` does. Each answer has to be within the tolerance, and missing
-exactly where the table says unreachable. If one weren't, `shrink` would panic. It's proved that the
-check can't be skipped, that it covers every row, and that its comparison accepts no bad answer.
+**Proved of shrinking**
+- `shrink` refuses exactly the tables that the list of calls says it does.
+
+**Checked on every call.** Before `shrink` returns a file, it opens it and compares every pair with the
+table, and it would panic if one were wrong. It's proved that this check is enough: any file that
+`shrink` returns opens, has your number of places and tolerance, and gives a `time` for each journey
+that's within the tolerance, or none exactly where the table says unreachable. That holds for each
+direction, whether or not they share a tile.
 
 **Only tested**
-- That `time` gives the same answers as the rows that were checked.
-- That `shrink` always passes the check, that its vector arithmetic agrees with the plain one, and how
-  small its files are.
-- That `reachable_within` lists all the right places, with the same times as `time`.
-- That files of version 1 give the answers that they always did.
-- That a damaged file is refused, and that one forged with a good checksum can't cause a panic. The
-  checksum doesn't show who made a file, so a forged one can give wrong times.
+- That `shrink` never panics, in its check or before it, and how small its files are.
+- That old files give the answers that they always did. Sample files pin both versions, and for
+  version 2 so does a file with every kind of tile.
+- That a file with a flipped bit, or one that's cut short, is refused. The checksum doesn't show who
+  made a file, so a forged one can give wrong times.
