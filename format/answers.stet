@@ -42,10 +42,8 @@ spec fn File.routed_answer(self, entry: Entry, record_at: Int, units: Units, cel
     return if entry.lists_gap(u8(cell)) { promise.unreachable } else { u32(max(units * @unit, 0)) }
   }
 
-  meaning = @meanings[entry.kind()]
   digit = digits.digit_at(@bytes, record_at, entry.kind() / 8, cell)
-  if digit == meaning.gap { return promise.unreachable }
-  u32(min(max(units * @unit + digit * meaning.step, 0), promise.max_seconds))
+  tile.with_digit(units * @unit, digit, entry.kind(), @tolerance)
 }
 
 // A base and two legs.

@@ -9,7 +9,7 @@
 // With more levels, which are then a power of two, each digit is a field. Fields are packed lowest
 // bit first.
 
-part proofs/reading
+part proofs/reading, proofs/writing
 
 import cursor/low_bits
 
@@ -130,7 +130,7 @@ spec fn leading_digit(numerator: Int, denominator: Int, base: Int) -> Int {
 pub spec fn levels_in(shape: Shape) -> Int {
   opaque
 
-  claim 1 <= result <= if shape < 11 { 16 } else { max_levels }
+  claim 1 <= result <= if is_fractional(shape) { 16 } else { max_levels }
 
   packings[shape].levels
 }
@@ -146,7 +146,7 @@ spec fn field_width(shape: Shape) -> Int {
 
   claim 0 <= result <= 32
 
-  if shape < 11 { packings[shape].half_width } else { packings[shape].half_width / 8 }
+  if is_fractional(shape) { packings[shape].half_width } else { packings[shape].half_width / 8 }
 }
 
 // The bit of a record at which a cell's field starts.
@@ -155,13 +155,13 @@ spec fn field_start(shape: Shape, cell: Cell) -> Int {
 
   claim result >= 0
 
-  field_width(shape) * if shape < 11 { cell / 8 } else { cell }
+  field_width(shape) * if is_fractional(shape) { cell / 8 } else { cell }
 }
 
 pub spec fn bytes_in(shape: Shape) -> Int {
   claim 0 <= result <= 1024 and (result == 0) == (shape == 0)
 
-  if shape < 11 { 4 * field_width(shape) } else { 32 * field_width(shape) }
+  if is_fractional(shape) { 4 * field_width(shape) } else { 32 * field_width(shape) }
 }
 
 // Whether there's a whole record at byte `at`, and the eight bytes after it that a load may touch.
@@ -193,6 +193,9 @@ pub fn record_size(shape: Shape) -> Int {
 // Returns the smallest shape with that many levels.
 pub fn shape_for(least_levels: Int) -> Shape {
   require 1 <= least_levels <= max_levels
+  claim levels_in(result) >= least_levels and (result == 0) == (least_levels == 1) by {
+    cases result
+  }
 
   if least_levels <= 9 { return least_levels - 1 }
   if least_levels <= 11 { 9 } else { (least_levels - 1).bit_width() + 6 }
@@ -306,41 +309,82 @@ pub inline fn read_row(bytes: [u8], at: Int, shape: Shape, row: Member) -> [Smal
   found
 }
 
-// Adds a record to `out`. Each digit has to be less than the shape's levels.
+// Adds a record to `out`.
 pub inline fn write(edit out: List<u8>, shape: Shape, digits: Sheet) {
+  proved require are_below(digits, levels_in(shape))
+  claim out.size == old out.size + bytes_in(shape) and out[..old out.size] == old out
+  claim every cell in 0..cells {
+    digit_at(out, old out.size, shape, cell) == digits[cell % side][cell / side]
+  }
+
   packing = packings[shape]
   start = out.size
   out.grow_by(record_size(shape) + 8, 0)
   var writer = FieldWriter { at: start * 8, pending: 0 }
+  prove writer.has_written(out, start, shape, digits, 0)
   if is_fractional(shape) {
     width = Int(packing.half_width)
-    (lefts, rights) = (fields_of(digits, 0, packing), fields_of(digits, 8, packing))
+    prove width == field_width(shape)
+    (lefts, rights) = (fields_of(digits, 0, shape), fields_of(digits, 8, shape))
     for row in 0..side {
+      invariant writer.has_written(out, start, shape, digits, row * side)
+        and out[..start] == old out
+
+      spec before = out
+      proof row_fits(shape, row)
+      proof halves_join(lefts[row], rights[row], width)
       writer.put(edit out, lefts[row] | (rights[row] << width), 2 * width)
+      proof row_is_written(before, out, start, shape, digits, row, lefts[row], rights[row])
     }
   } else {
+    width = Int(packing.half_width) / 8
+    prove width == field_width(shape)
     for cell in 0..cells {
-      writer.put(edit out, digits[cell % side][cell / side], Int(packing.half_width) / 8)
+      invariant writer.has_written(out, start, shape, digits, cell) and out[..start] == old out
+
+      spec before = out
+      proof digit_is_field(shape, cell % side)
+      writer.put(edit out, digits[cell % side][cell / side], width)
+      proof cell_is_written(before, out, start, shape, digits, cell)
     }
   }
 
+  spec padded = out
   out.truncate(out.size - 8)
+  proof digits_are_kept(padded, out, start, shape, digits, cells)
+}
+
+pub spec fn are_below(digits: Sheet, limit: Int) -> Bool {
+  every column in 0..side {
+    every row in 0..side { digits[column][row] < limit }
+  }
 }
 
 // Returns each row's field for the eight columns from `first`. Joining the digits two by two keeps
 // each number in a range that needs no guard.
-inline fn fields_of(digits: Sheet, first: Int, packing: Packing) -> [u64; side] {
+inline fn fields_of(digits: Sheet, first: Int, shape: Shape) -> [u64; side] {
+  proved require is_fractional(shape), first == 0 or first == 8, are_below(digits, levels_in(shape))
+  claim every row in 0..side { is_half_for(result[row], shape, digits, first, row) }
+
+  packing = packings[shape]
+  prove packing.levels == levels_in(shape)
   base: FewLevels = packing.levels
   var numbers = [u32(0); side], fields = [u64(0); side]
   for row in 0..side {
+    invariant every done in 0..row { numbers[done] == number_of(digits, first, done, base, 8) }
+
     low = two_digits(digits, first + 4, row, base) * base * base
       + two_digits(digits, first + 6, row, base)
     high =
       two_digits(digits, first, row, base) * base * base + two_digits(digits, first + 2, row, base)
+    proof pairs_make_number(digits, first, row, base, high, low)
     numbers[row] = high * (base * base * base * base) + low
   }
 
   for row in 0..side {
+    invariant every done in 0..row { is_half_for(fields[done], shape, digits, first, done) }
+
+    proof stretching_keeps_digits(shape, digits, first, row, numbers[row])
     fields[row] = ((u64(numbers[row]) * u64(packing.stretch) + 0xFFFF_FFFF) >> 32) + numbers[row]
   }
 
@@ -355,9 +399,30 @@ inline fn two_digits(digits: Sheet, column: Int, row: Member, base: FewLevels) -
 type FieldWriter { at: Int, pending: u64 }
 
 inline fn FieldWriter.put(edit self, edit out: [u8], field: u64, width: Int) {
+  proved require @is_in_step(out), 0 <= width, @at % 8 + width <= 64, field < 1 << width
+  claim @at == old @at + width and @is_in_step(out)
+  claim out[..old @at / 8] == (old out)[..old @at / 8] and have_same_bits(old out, out, old @at)
+  claim low_bits.word_matches(field, out, old @at, 0, width)
+
   word = @pending | (field << (@at & 7))
   out.store_le64(@at >> 3, word)
+  proof low_bits.stored_word_matches(word, out, @at / 8)
+  proof field_follows_pending(@pending, @at % 8, field, width)
+  prove every i in 0..8 * (@at / 8) { low_bits.bit_at(out, i) == low_bits.bit_at(old out, i) }
+  prove every i in 8 * (@at / 8)..@at {
+    low_bits.bit_at(out, i) == low_bits.bit_at(old out, i)
+  } by {
+    prove has_bit(word, i - 8 * (@at / 8)) == has_bit(@pending, i - 8 * (@at / 8))
+  }
+
+  prove every k in 0..width { Int(has_bit(field, k)) == low_bits.bit_at(out, @at + k) } by {
+    prove has_bit(word, @at % 8 + k) == has_bit(field, k)
+  }
+
   whole_bits = ((@at & 7) + width) & ~7
+  prove whole_bits == (@at % 8 + width) / 8 * 8
+  proof low_bits.right_shift_matches(word, out, 8 * (@at / 8), 64, min(whole_bits, 63))
+  prove whole_bits == 64 or (word >> whole_bits) >> ((@at + width) % 8) == 0
   @pending = if whole_bits == 64 { 0 } else { word >> whole_bits }
   @at += width
 }

@@ -156,7 +156,7 @@ pub type File {
       from => from.legs_at + legs_span <= bytes.size and from.entry_at + row_size + 9 <= bytes.size
     ),
     ends.all(to => to.legs_at + legs_span <= bytes.size and to.entry_at <= row_size)
-  claim every kind in 0..256 { @meanings[kind].suits(kind) }
+  claim every kind in 0..256 { @meanings[kind].suits(kind, @tolerance) }
   claim @order.size == @starts.size.ceil_div(side) * side and @starts.size < 1 << 32
   claim @row_size == @order.size / side * entry_size(@is_wide)
   claim every from in @starts { from.entry_at + @row_size + legs_span <= @bytes.size }

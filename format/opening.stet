@@ -47,12 +47,12 @@ pub fn open(take bytes: List<u8>) -> File fails Unreadable {
 }
 
 fn meanings_for(tolerance: u32) -> [Meaning; 256] {
-  claim every kind in 0..256 { result[kind].suits(kind) }
+  claim every kind in 0..256 { result[kind].suits(kind, tolerance) }
   claim never panics
 
   var meanings = [Meaning {}; 256]
   for kind in 0..256 {
-    invariant every done in 0..kind { meanings[done].suits(done) }
+    invariant every done in 0..kind { meanings[done].suits(done, tolerance) }
 
     meanings[kind] = tile.meaning_of(u8(kind), tolerance)
   }

@@ -15,6 +15,7 @@
 // Shape 0 has no record, so it can list two cells that are gaps in place of where that would be.
 
 import ./digits { Reading, Shape }
+import ./promise
 
 // These kinds have no routes. A mirrored tile is answered by the tile for the way back. An exact
 // one's record has each time as it is, in 32 bits. In an impossible one, no journey can be made.
@@ -43,6 +44,8 @@ pub fn step_for(tolerance: u32, pace: Pace) -> Step {
 }
 
 pub fn kind_for(shape: Shape, has_gaps: Bool, pace: Pace) -> u8 {
+  claim result / 8 == shape and result % 4 == pace and (result & gaps_bit != 0) == has_gaps
+
   u8(shape * 8 + pace) + if has_gaps { gaps_bit } else { 0 }
 }
 
@@ -57,7 +60,7 @@ pub data Meaning {
   step: Step = 1,
 }
 
-pub spec fn Meaning.suits(self, kind: Int) -> Bool {
+pub spec fn Meaning.suits(self, kind: Int, tolerance: u32) -> Bool {
   if kind >= mirrored {
     return @record_size == if kind == exact { exact_size } else { 0 }
   }
@@ -65,10 +68,27 @@ pub spec fn Meaning.suits(self, kind: Int) -> Bool {
   @reading.shape() == kind / 8
     and @record_size == digits.bytes_in(kind / 8)
     and @is_known == (digits.levels_in(kind / 8) * @step <= max_correction)
+    and @step == step_for(tolerance, kind % 4)
+    and @gap == gap_for(u8(kind))
+}
+
+pub spec fn gap_for(kind: u8) -> Int {
+  require kind < mirrored
+
+  digits.levels_in(kind / 8) - Int(has_gaps(kind))
+}
+
+// What a digit makes of a route's estimate. Both the reader and the fitting are proved against
+// this.
+pub spec fn with_digit(estimate: Int, digit: Int, kind: u8, tolerance: u32) -> u32 {
+  require kind < mirrored
+
+  if digit == gap_for(kind) { return promise.unreachable }
+  u32(min(max(estimate + digit * step_for(tolerance, kind % 4), 0), promise.max_seconds))
 }
 
 pub fn meaning_of(kind: u8, tolerance: u32) -> Meaning {
-  claim result.suits(kind)
+  claim result.suits(kind, tolerance)
   claim never panics
 
   record_size = u16(Tile { kind }.record_size())

@@ -1,8 +1,10 @@
 // Works out the base and the digits that bring every journey of a tile within the tolerance. Unlike
 // the choice of hubs, this is exact.
 
+part proofs/tiles
+
 import masks
-import ../format/digits { Sheet, side }
+import ../format/digits { Member, Sheet, side }
 import ../format/legs { Run, Unit }
 import ../format/promise { unreachable }
 import ../format/tile { Pace, Routes, Tile }
@@ -40,7 +42,24 @@ pub simd fn fit(
   precision: Precision,
   edit records: List<u8>,
 ) -> Tile? {
+  claim if result is some(found) and targets.is_valid() and are_usable(first, second) {
+    every column in 0..side {
+      every row in 0..side {
+        targets.allows(
+          answer_of(found, records, first, second, precision, column, row),
+          column,
+          row,
+          precision.tolerance,
+        )
+      }
+    }
+  }
+
+  claim if targets.quicker == targets.slower { result is not none }
+  claim (old records).is_prefix_of(records)
+
   survey = Survey.of(targets)
+  proof gaps_are_counted(targets)
   if survey.missing_count == digits.cells { return Tile { kind: tile.impossible } }
   if survey.longest >= too_long { return exact_tile(targets, survey, edit records) }
 
@@ -58,11 +77,64 @@ pub simd fn fit(
   base = min((least + tolerance).floor_div(unit), Int(i16.max_value()))
   shortfall = most - tolerance - base * unit
   gap_count = survey.missing_count - targets.own_cells.sum(column => column.count_ones())
+  spec is_fair = targets.is_valid() and are_usable(first, second)
+  prove base * unit <= least + tolerance
+  proof routes_are_in_seconds(near, far, ordered, first, second, unit)
+  prove if is_fair { least >= -2 * max_leg * unit }
+  prove if is_fair { base >= -2 * max_leg }
+  prove if is_fair {
+    every c in 0..side {
+      every r in 0..side {
+        is_between(
+          targets,
+          units_of(ordered, first, second, c, r) * unit,
+          least,
+          left[c][r],
+          most,
+          2 * tolerance + 1 - step,
+          c,
+          r,
+        )
+      }
+    }
+  }
+
   if shortfall <= 0 and gap_count <= 2 {
     // So far the answers lean late. This centers them, and costs nothing.
     routes.base = i16(max(base - -shortfall / 2 / unit, Int(i16.min_value())))
-    if gap_count == 0 { return Tile { kind: 0, routes } }
-    return Tile { kind: tile.kind_for(0, true, 0), routes, gaps: outer_gaps(targets) }
+    var bare = Tile { kind: 0, routes }
+    if gap_count != 0 {
+      bare = Tile { kind: tile.kind_for(0, true, 0), routes, gaps: outer_gaps(targets) }
+    }
+
+    prove 0 <= -shortfall / 2 / unit * unit <= -shortfall
+    prove if is_fair { most - tolerance <= routes.base * unit <= least + tolerance }
+    prove every c in 0..side {
+      every r in 0..side {
+        if is_fair {
+          targets.allows(
+            answer_of(bare, records, first, second, precision, c, r),
+            c,
+            r,
+            precision.tolerance,
+          )
+        }
+      }
+    } by {
+      prove units_of(routes, first, second, c, r) == units_of(ordered, first, second, c, r)
+      prove is_between(
+        targets,
+        units_of(ordered, first, second, c, r) * unit,
+        least,
+        left[c][r],
+        most,
+        2 * tolerance + 1 - step,
+        c,
+        r,
+      )
+    }
+
+    return bare
   }
 
   levels = max(shortfall, 0).ceil_div(step) + 1 + Int(gap_count > 0)
@@ -73,6 +145,14 @@ pub simd fn fit(
 
   shape = digits.shape_for(levels)
   var steps = steps_for(left, Bound(i32(base * unit + tolerance - step + 1)), most, step)
+  spec plain_steps = steps
+  spec floor = base * unit + tolerance - step + 1
+  prove every c in 0..side {
+    every r in 0..side { steps[c][r] < levels - Int(gap_count > 0) }
+  } by {
+    steps_reach(left[c][r] - floor, shortfall, step, steps[c][r])
+  }
+
   if gap_count > 0 {
     mark_gaps(edit steps, targets.slower, digits.levels(shape) - 1)
   }
@@ -80,7 +160,87 @@ pub simd fn fit(
   routes.base = i16(base)
   record_at = records.size
   digits.write(edit records, shape, steps)
-  Tile { kind: tile.kind_for(shape, gap_count > 0, pace), routes, record_at }
+  corrected = Tile { kind: tile.kind_for(shape, gap_count > 0, pace), routes, record_at }
+  prove every c in 0..side {
+    every r in 0..side {
+      if is_fair {
+        targets.allows(
+          answer_of(corrected, records, first, second, precision, c, r),
+          c,
+          r,
+          precision.tolerance,
+        )
+      }
+    }
+  } by {
+    prove units_of(routes, first, second, c, r) == units_of(ordered, first, second, c, r)
+    prove is_between(
+      targets,
+      units_of(ordered, first, second, c, r) * unit,
+      least,
+      left[c][r],
+      most,
+      2 * tolerance + 1 - step,
+      c,
+      r,
+    )
+    prove digits.digit_at(records, record_at, shape, r * side + c) == steps[c][r]
+    steps_reach(left[c][r] - floor, shortfall, step, plain_steps[c][r])
+  }
+
+  corrected
+}
+
+spec fn Targets.is_valid(self) -> Bool {
+  every c in 0..side {
+    every r in 0..side {
+      @quicker[c][r] <= @slower[c][r]
+        and (not has_bit(@own_cells[c], r) or @quicker[c][r] == unreachable)
+    }
+  }
+}
+
+spec fn are_usable(first: Way, second: Way) -> Bool {
+  (first.hub != second.hub or first == second) and every k in 0..side {
+    max(max(first.to_hub[k], first.from_hub[k]), max(second.to_hub[k], second.from_hub[k]))
+      <= max_leg
+  }
+}
+
+// Whether an answer keeps the promise for both of a cell's times.
+spec fn Targets.allows(self, answer: u32, column: Member, row: Member, tolerance: u32) -> Bool {
+  has_bit(@own_cells[column], row)
+    or (promise.is_kept(@quicker[column][row], promise.as_optional(answer), tolerance)
+      and promise.is_kept(@slower[column][row], promise.as_optional(answer), tolerance))
+}
+
+// What a tile says of a journey.
+spec fn answer_of(
+  found: Tile,
+  records: [u8],
+  first: Way,
+  second: Way,
+  precision: Precision,
+  column: Member,
+  row: Member,
+) -> u32 {
+  (kind, cell) = (found.kind, row * side + column)
+  if kind == tile.exact { return exact_time(records, found.record_at, cell) }
+  if kind >= tile.mirrored { return unreachable }
+
+  estimate = units_of(found.routes, first, second, column, row) * precision.unit
+    + found.routes.base * precision.unit
+  if kind >= tile.first_corrected {
+    return tile.with_digit(
+      estimate,
+      digits.digit_at(records, found.record_at, kind / 8, cell),
+      kind,
+      precision.tolerance,
+    )
+  }
+
+  if tile.has_gaps(kind) and (found.gaps[0] == cell or found.gaps[1] == cell) { return unreachable }
+  u32(min(max(estimate, 0), promise.max_seconds))
 }
 
 // Sets each route just high enough to be too quick for no journey, so that it only counts where it
@@ -92,6 +252,11 @@ inline fn routes_for(
   second: Way,
   precision: Precision,
 ) -> (Seconds, Seconds, Routes) {
+  claim if are_usable(first, second) {
+    result.0.is_for(way_for(result.2.first_hub, first, second), precision.unit)
+      and result.1.is_for(way_for(result.2.second_hub, first, second), precision.unit)
+  }
+
   unit = precision.unit
   (one, other) = (Seconds.of(first, unit), Seconds.of(second, unit))
   difference = if first.hub == second.hub { 0 } else { other.most_left(lows) - one.most_left(lows) }
@@ -104,8 +269,32 @@ inline fn routes_for(
 }
 
 inline fn mark_gaps(edit steps: Sheet, times: Sheet, gap: u32) {
+  claim every c in 0..side {
+    every r in 0..side {
+      steps[c][r] == if times[c][r] == unreachable { gap } else { (old steps)[c][r] }
+    }
+  }
+
   for column in 0..side {
+    invariant every c in 0..side {
+      every r in 0..side {
+        steps[c][r]
+          == if c < column and times[c][r] == unreachable { gap } else { (old steps)[c][r] }
+      }
+    }
+
     for row in 0..side {
+      invariant every c in 0..side {
+        every r in 0..side {
+          steps[c][r]
+            == if is_before(c, r, column, row) and times[c][r] == unreachable {
+              gap
+            } else {
+              (old steps)[c][r]
+            }
+        }
+      }
+
       steps[column][row] = if times[column][row] == unreachable { gap } else { steps[column][row] }
     }
   }
@@ -116,9 +305,36 @@ inline fn mark_gaps(edit steps: Sheet, times: Sheet, gap: u32) {
 data Survey { missing_count: Int, longest: u32, widest_difference: u32 }
 
 inline fn Survey.of(targets: Targets) -> Survey {
+  claim result.missing_count == targets.missing_before(digits.cells)
+  claim every c in 0..side {
+    every r in 0..side {
+      targets.is_within(result.longest, result.widest_difference, c, r)
+    }
+  }
+
+  claim if targets.quicker == targets.slower { result.widest_difference == 0 }
+
   var missing = [u32(0); side], longest = [u32(0); side], widest = [u32(0); side]
   for column in 0..side {
+    invariant every c in 0..side {
+      every r in 0..side {
+        if c < column { targets.is_within(longest[r], widest[r], c, r) }
+      }
+    }
+
+    invariant missing.sum() == targets.missing_before(column * side)
+      and (targets.quicker != targets.slower or every lane in widest { lane == 0 })
+
     for row in 0..side {
+      invariant every c in 0..side {
+        every r in 0..side {
+          if is_before(c, r, column, row) { targets.is_within(longest[r], widest[r], c, r) }
+        }
+      }
+
+      invariant missing.sum() == targets.missing_before(column * side + row)
+        and (targets.quicker != targets.slower or every lane in widest { lane == 0 })
+
       (quicker, slower) = (targets.quicker[column][row], targets.slower[column][row])
       missing[row] += u32(quicker == unreachable)
       longest[row] = max(longest[row], if quicker == unreachable { 0 } else { slower })
@@ -126,6 +342,7 @@ inline fn Survey.of(targets: Targets) -> Survey {
     }
   }
 
+  proof sum_of_lanes(missing)
   Survey {
     missing_count: Int(fold(missing, (a, b) => a + b)),
     longest: fold(longest, (a, b) => max(a, b)),
@@ -134,15 +351,38 @@ inline fn Survey.of(targets: Targets) -> Survey {
 }
 
 fn exact_tile(targets: Targets, survey: Survey, edit records: List<u8>) -> Tile? {
+  claim (result is none) == (survey.widest_difference > 0) and (old records).is_prefix_of(records)
+  claim if result is some(found) {
+    found.kind == tile.exact and every c in 0..side {
+      every r in 0..side {
+        exact_time(records, found.record_at, r * side + c) == targets.slower[c][r]
+      }
+    }
+  }
+
   if survey.widest_difference > 0 { return none }
 
   record_at = records.size
-  for cell in 0..digits.cells { records.put_le32(targets.slower[cell % side][cell / side]) }
+  for cell in 0..digits.cells {
+    invariant records.size == record_at + 4 * cell and (old records).is_prefix_of(records)
+    invariant every done in 0..cell {
+      exact_time(records, record_at, done) == targets.slower[done % side][done / side]
+    }
+
+    records.put_le32(targets.slower[cell % side][cell / side])
+  }
+
   Tile { kind: tile.exact, record_at }
 }
 
 // Returns the quickest pace whose step can't jump over a range of that many answers.
 fn pace_for(tolerance: u32, answer_count: Int) -> Pace? {
+  claim if result is some(pace) {
+    tile.step_for(tolerance, pace) <= answer_count
+  } else {
+    tile.step_for(tolerance, 0) > answer_count
+  }
+
   for pace in 0..4 {
     if tile.step_for(tolerance, pace) <= answer_count { return pace }
   }
@@ -154,9 +394,31 @@ type Bounds = [[Bound; side]; side]
 
 // A missing time becomes `beyond`, which is too far out to be the least or the most of anything.
 inline fn bounds(times: Sheet, beyond: Bound) -> Bounds {
+  claim every c in 0..side {
+    every r in 0..side {
+      result[c][r] == if times[c][r] < too_long { Int(times[c][r]) } else { beyond }
+    }
+  }
+
   var found: Bounds = [[0; side]; side]
   for column in 0..side {
+    invariant every c in 0..side {
+      every r in 0..side {
+        if c < column {
+          found[c][r] == if times[c][r] < too_long { Int(times[c][r]) } else { beyond }
+        }
+      }
+    }
+
     for row in 0..side {
+      invariant every c in 0..side {
+        every r in 0..side {
+          if is_before(c, r, column, row) {
+            found[c][r] == if times[c][r] < too_long { Int(times[c][r]) } else { beyond }
+          }
+        }
+      }
+
       time = times[column][row]
       found[column][row] = if time < too_long { i32(time) } else { beyond }
     }
@@ -169,8 +431,14 @@ inline fn bounds(times: Sheet, beyond: Bound) -> Bounds {
 data Seconds { rows: [LegTime; side], columns: [LegTime; side] }
 
 inline fn Seconds.of(way: Way, unit: Unit) -> Seconds {
+  claim result.is_for(way, unit)
+
   var seconds = Seconds { rows: [0; side], columns: [0; side] }
   for k in 0..side {
+    invariant every j in 0..k {
+      seconds.rows[j] == way.to_hub[j] * unit and seconds.columns[j] == way.from_hub[j] * unit
+    }
+
     seconds.rows[k] = i32(way.to_hub[k]) * i32(unit)
     seconds.columns[k] = i32(way.from_hub[k]) * i32(unit)
   }
@@ -201,10 +469,52 @@ inline fn left_over(
   far: Seconds,
   lag: LegTime,
 ) -> ([[Left; side]; side], Int, Int) {
+  claim every c in 0..side {
+    every r in 0..side {
+      result.0[c][r] == lows[c][r] - route_of(near, far, lag, c, r)
+        and result.0[c][r] <= result.2
+        and result.1 <= highs[c][r] - route_of(near, far, lag, c, r)
+    }
+  }
+
+  claim any c in 0..side {
+    any r in 0..side { result.1 >= highs[c][r] - route_of(near, far, lag, c, r) }
+  }
+
   var left: [[Left; side]; side] = [[0; side]; side]
   var least = [i32.max_value(); side], most = [i32.min_value(); side]
   for column in 0..side {
+    invariant every c in 0..side {
+      every r in 0..side {
+        if c < column {
+          left[c][r] == lows[c][r] - route_of(near, far, lag, c, r)
+            and left[c][r] <= most[r]
+            and least[r] <= highs[c][r] - route_of(near, far, lag, c, r)
+        }
+      }
+    }
+
+    invariant every r in 0..side {
+      least[r] >= highs[0][r] - route_of(near, far, lag, 0, r)
+        or any c in 0..side { least[r] >= highs[c][r] - route_of(near, far, lag, c, r) }
+    }
+
     for row in 0..side {
+      invariant every c in 0..side {
+        every r in 0..side {
+          if is_before(c, r, column, row) {
+            left[c][r] == lows[c][r] - route_of(near, far, lag, c, r)
+              and left[c][r] <= most[r]
+              and least[r] <= highs[c][r] - route_of(near, far, lag, c, r)
+          }
+        }
+      }
+
+      invariant every r in 0..side {
+        least[r] >= highs[0][r] - route_of(near, far, lag, 0, r)
+          or any c in 0..side { least[r] >= highs[c][r] - route_of(near, far, lag, c, r) }
+      }
+
       route = min(near.rows[row] + near.columns[column], far.rows[row] + far.columns[column] + lag)
       left[column][row] = lows[column][row] - route
       most[row] = max(most[row], lows[column][row] - route)
@@ -217,9 +527,30 @@ inline fn left_over(
 
 // Returns how many whole steps each cell is over `floor`. No cell is over `most`.
 inline fn steps_for(left: [[Left; side]; side], floor: Bound, most: Int, step: Int) -> Sheet {
+  proved require step > 0,
+    every c in 0..side {
+      every r in 0..side { left[c][r] <= most }
+    }
+
+  claim every c in 0..side {
+    every r in 0..side { result[c][r] == steps_in(left[c][r] - floor, step) }
+  }
+
   var steps = [[u32(0); side]; side]
   for column in 0..side {
+    invariant every c in 0..side {
+      every r in 0..side {
+        if c < column { steps[c][r] == max(left[c][r] - floor, 0) }
+      }
+    }
+
     for row in 0..side {
+      invariant every c in 0..side {
+        every r in 0..side {
+          if is_before(c, r, column, row) { steps[c][r] == max(left[c][r] - floor, 0) }
+        }
+      }
+
       steps[column][row] = u32(Int(max(left[column][row], floor)) - floor)
     }
   }
@@ -228,12 +559,45 @@ inline fn steps_for(left: [[Left; side]; side], floor: Bound, most: Int, step: I
   if (most - floor) * step < 1 << 31 {
     inverse = u32((1 << 31).ceil_div(step))
     for column in 0..side {
+      invariant every c in 0..side {
+        every r in 0..side {
+          if c < column {
+            steps[c][r] == steps_in(left[c][r] - floor, step)
+          } else {
+            steps[c][r] == max(left[c][r] - floor, 0)
+          }
+        }
+      }
+
       for row in 0..side {
+        invariant every c in 0..side {
+          every r in 0..side {
+            if is_before(c, r, column, row) {
+              steps[c][r] == steps_in(left[c][r] - floor, step)
+            } else {
+              steps[c][r] == max(left[c][r] - floor, 0)
+            }
+          }
+        }
+
+        proof inverse_is_exact(steps[column][row], most - floor, step)
         steps[column][row] = u32((u64(steps[column][row]) * inverse) >> 31)
       }
     }
   } else {
-    for cell in 0..digits.cells { steps[cell / side][cell % side] /= u32(step) }
+    for cell in 0..digits.cells {
+      invariant every c in 0..side {
+        every r in 0..side {
+          if c * side + r < cell {
+            steps[c][r] == steps_in(left[c][r] - floor, step)
+          } else {
+            steps[c][r] == max(left[c][r] - floor, 0)
+          }
+        }
+      }
+
+      steps[cell / side][cell % side] /= u32(step)
+    }
   }
 
   steps
@@ -241,14 +605,35 @@ inline fn steps_for(left: [[Left; side]; side], floor: Bound, most: Int, step: I
 
 // Returns the first and the last of the gaps, which is all of them if there are one or two.
 inline fn outer_gaps(targets: Targets) -> [u8; 2] {
+  claim if 1 <= targets.gaps_before(digits.cells) <= 2 {
+    every c in 0..side {
+      every r in 0..side {
+        targets.is_gap(c, r) == (result[0] == r * side + c or result[1] == r * side + c)
+      }
+    }
+  }
+
   var found = [u8(255), 0]
   for column in 0..side {
+    invariant every c in 0..column {
+      every r in 0..side {
+        if targets.is_gap(c, r) { found[0] <= r * side + c <= found[1] }
+      }
+    }
+
+    invariant (found[0] == 255 and found[1] == 0)
+      or (targets.is_gap(found[0] % side, found[0] / side)
+        and targets.is_gap(found[1] % side, found[1] / side))
+
     rows = masks.bitmask_x16(row => targets.slower[column][row] == unreachable)
       & ~targets.own_cells[column]
+    prove every r in 0..side { has_bit(rows, r) == targets.is_gap(column, r) }
     if rows == 0 { continue }
+    proof outer_bits(rows)
     found[0] = min(found[0], u8(rows.trailing_zeros() * side + column))
     found[1] = max(found[1], u8((rows.bit_width() - 1) * side + column))
   }
 
+  proof two_gaps_are_all(targets, found[0], found[1])
   found
 }

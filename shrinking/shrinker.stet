@@ -101,6 +101,13 @@ fn hopeful_columns(
 }
 
 simd fn quicker_and_slower(there: Sheet, back: Sheet) -> (Sheet, Sheet) {
+  claim every column in 0..side {
+    every row in 0..side {
+      result.0[column][row] == min(there[column][row], back[column][row])
+        and result.1[column][row] == max(there[column][row], back[column][row])
+    }
+  }
+
   var quicker = there, slower = there
   for column in 0..side {
     for row in 0..side {

@@ -18,7 +18,7 @@ proof fn journey_is_sound(file: File, start: Size, end: Size) {
     file.block_size,
     file.meanings,
   )
-  prove file.meanings[entry.kind()].suits(entry.kind())
+  prove file.meanings[entry.kind()].suits(entry.kind(), file.tolerance)
 }
 
 // No sum on the way to an answer overflows an i32, and digits only add time.
@@ -36,7 +36,7 @@ proof fn routed_answer_is_bounded(
   claim 0 <= digit * file.meanings[entry.kind()].step < tile.max_correction
   claim file.routed_answer(entry, record_at, units, cell) >= units * file.unit
 
-  prove file.meanings[entry.kind()].suits(entry.kind())
+  prove file.meanings[entry.kind()].suits(entry.kind(), file.tolerance)
 }
 
 proof fn member_follows_leader(file: File, group: Int, member: Member) {

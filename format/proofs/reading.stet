@@ -18,13 +18,13 @@ proof fn field_fits(shape: Shape, cell: Cell) {
   claim field_start(shape, cell) + field_width(shape) <= 8 * bytes_in(shape)
 
   width = field_width(shape)
-  prove width <= 24 or (shape < 11 and (width == 26 or width == 28 or width == 32)) by {
+  prove width <= 24 or (is_fractional(shape) and (width == 26 or width == 28 or width == 32)) by {
     cases shape
   }
 }
 
 proof fn row_fits(shape: Shape, row: Member) {
-  require shape < 11
+  require is_fractional(shape)
 
   spec start = row * 2 * field_width(shape)
   claim 0 <= start <= 8 * bytes_in(shape) and start % 8 + 2 * field_width(shape) <= 64
@@ -140,7 +140,7 @@ proof fn half_has_digit(bytes: [u8], at: Int, shape: Shape, cell: Cell, half: u3
   spec field = low_bits.number_at(bytes, 8 * at + field_start(shape, cell), width)
   spec fraction = half *% power_for(shape, cell % side)
 
-  require shape < 11, half == field << (32 - width)
+  require is_fractional(shape), half == field << (32 - width)
 
   claim ((fraction >> 4) * levels_in(shape)) >> 28 == digit_at(bytes, at, shape, cell)
 

@@ -288,7 +288,17 @@ inline fn File.answers(
     soonest = min(soonest, route.base)
   }
 
-  if promise.to_seconds(soonest - record.correction_limit()) > limit { return none }
+  most_off = record.correction_limit()
+  if promise.to_seconds(soonest - most_off) > limit {
+    // No route is quicker than `soonest`, and no correction takes off more.
+    prove every other in 0..side { @answer_in(own_group, member, group, other) > limit } by {
+      prove soonest <= @quickest_of(record, ends.to(other), record.route_count)
+      prove (record.correction_for(member, other) else 0) <= most_off
+      prove (record.correction_for(other, member) else 0) <= most_off
+    }
+
+    return none
+  }
 
   var quickest = [Int.max_value(); side]
   for index, route in routes[..record.route_count] {
