@@ -9,7 +9,11 @@ pub const padding = 8
 pub type Width = Int where 0 <= it <= max_width
 
 // Returns the fewest bits that can hold every number from 0 to `largest`.
-pub fn width_for(largest: Int) -> Width { u64(largest).bit_width() }
+pub fn width_for(largest: Int) -> Width {
+  require 0 <= largest < 1 << max_width
+
+  u64(largest).bit_width()
+}
 
 pub proof fn product_fits(width: Int, factor: Int, most: Width) {
   require 0 <= width, 0 <= factor < 1 << max_width, width + width_for(factor) <= most
@@ -20,6 +24,7 @@ pub proof fn product_fits(width: Int, factor: Int, most: Width) {
 }
 
 pub inline fn read(bytes: [u8], at: Int, width: Width) -> Int {
+  proved require reaches(bytes, at)
   claim result == field_at(bytes, at, width)
 
   word = bytes.load_le64(at >> 3) >> (at & 7)

@@ -80,7 +80,7 @@ pub spec fn is_sealed(bytes: [u8], version: u8) -> Bool {
     and bytes.load_le64(body_size) == checksum_of(bytes[..body_size])
 }
 
-pub fn place_width(place_count: Int) -> Width { bits.width_for(max(place_count - 1, 1)) }
+pub fn place_width(place_count: Size) -> Width { bits.width_for(max(place_count - 1, 1)) }
 
 // Reads fields in order, up to the bit `end`.
 pub type Input { bytes: [u8], pub readonly at: Int, pub readonly end: Int }

@@ -132,6 +132,7 @@ pub type Entry { bytes: [u8] } where bytes.size == 9
 
 pub inline fn Entry.at(bytes: [u8], at: Int) -> Entry {
   from bytes
+  proved require 0 <= at, at + 9 <= bytes.size
 
   Entry { bytes: bytes[at..at + 9] }
 }
