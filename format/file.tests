@@ -1,6 +1,8 @@
 import crc
 import random
+import ./legs { Legs }
 import ./tile { Routes, Tile }
+import ./writer { Contents, Strip, write }
 
 // Apps keep old files, so this is put together by hand from the descriptions of the format.
 fn three_places() -> List<u8> {
@@ -180,11 +182,11 @@ test "a strip with many records gets larger blocks" {
   full = [small] + List.filled(256, Tile { kind: tile.exact, record_at: 52 }) + [small]
   strips = [Strip { tiles: full, records }]
     + List.filled(257, Strip { tiles: List.filled(258, Tile { kind: 0 }), records: [] })
-  expect smallest_block(strips[..1]) == (3, [256 * 128 + 2 * 7])
 
   no_legs = Legs { unit: 1, is_wide: false, hub_count: 0, to_hubs: [], from_hubs: [] }
   order = List.filled_by(258 * side, place => place)
   file = open(write(Contents { tolerance: 4, order, hubs: [], legs: no_legs, strips }))
+  expect file.block_size == 8
   expect file.time(1, 2) == 18 and file.time(1, 257 * side) == 18
   expect file.time(1, side + 2) == 0x12 and file.time(15, 256 * side + 15) == 0xFF
   check_rows(file, [1, 20], promise.unreachable)

@@ -31,20 +31,6 @@ pub inline fn leg_size(is_wide: Bool) -> Int { 1 + Int(is_wide) }
 
 pub fn Legs.is_shared(self) -> Bool { @to_hubs == @from_hubs }
 
-pub fn Legs.write(self, edit out: List<u8>) {
-  if @hub_count == 0 { out.grow_by(side * leg_size(@is_wide), 0) }
-  write_runs(edit out, @to_hubs, @is_wide)
-  if not @is_shared() { write_runs(edit out, @from_hubs, @is_wide) }
-}
-
-fn write_runs(edit out: List<u8>, runs: [Run], is_wide: Bool) {
-  for run in runs {
-    for leg in run {
-      if is_wide { out.put_le16(leg) } else { out.push(u8(leg)) }
-    }
-  }
-}
-
 pub inline fn read(bytes: [u8], at: Int, is_wide: Bool) -> u16 {
   if is_wide { bytes.load_le16(at) } else { bytes[at] }
 }

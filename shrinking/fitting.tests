@@ -1,7 +1,8 @@
 import random
-import ../format/file { Contents, Strip }
+import ../format/file
 import ../format/legs { Legs }
 import ../format/promise
+import ../format/writer { Contents, Strip }
 
 // The journeys from places 0 to 15 to places 16 to 31, and back, and two hubs' legs for them.
 data Case { there: Sheet, back: Sheet, ways: [Way; 2], precision: Precision }
@@ -51,7 +52,7 @@ fn Case.fitted(self) -> Tile? {
   strips = [Strip { tiles: [found, found], records }].repeat(2)
   (tolerance, order) = (@precision.tolerance, List.filled_by(2 * side, place => place))
   opened =
-    file.open(file.write(Contents { tolerance, order, hubs: [0, 1], legs: all_legs, strips }))
+    file.open(writer.write(Contents { tolerance, order, hubs: [0, 1], legs: all_legs, strips }))
   for cell in 0..digits.cells {
     (row, column) = (cell / side, cell % side)
     answer = opened.time(row, side + column)

@@ -3,10 +3,10 @@
 import parallel
 import random
 import ../format/digits { Sheet, side }
-import ../format/file { Contents, Strip }
 import ../format/legs { Unit }
 import ../format/promise { unreachable }
 import ../format/tile { Tile }
+import ../format/writer { Contents, Strip }
 import ./fitting { Targets }
 import ./grid { Grid }
 import ./grouping
@@ -28,7 +28,13 @@ pub fn shrink(times: [u32], place_count: Size, tolerance: u32) -> List<u8> {
     group => draft_of(grid, network, positions, group, tolerance),
   )
   hubs = ranked[..network.legs.hub_count].map(hub => hub.place)
-  file.write(Contents { tolerance, order, hubs, legs: network.legs, strips: with_sharing(drafts) })
+  writer.write(Contents {
+    tolerance,
+    order,
+    hubs,
+    legs: network.legs,
+    strips: with_sharing(drafts),
+  })
 }
 
 // Returns the shortest unit that's worth having, and in which a base can count nearly any time.
