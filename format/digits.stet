@@ -41,23 +41,25 @@ data Packing {
   stretch: u32,
 }
 
-fn packing_of(shape: Int) -> Packing {
+fn packing_of(shape: Shape) -> Packing? {
   if shape >= fraction_levels.size {
     width = shape - fraction_levels.size + 5
     return Packing { levels: 1 << width, half_width: u8(8 * width), powers: [1; side], stretch: 0 }
   }
 
   levels = fraction_levels[shape]
-  width = (levels.pow(8) - 1).bit_width()
+  field_count = try levels.checked_pow(8)
+  width = (field_count - 1).bit_width()
   var powers = [u32(0); side]
-  for column, edit power in powers { power = u32(levels.pow(column % 8)) }
+  for column, edit power in powers { power = u32(try levels.checked_pow(column % 8)) }
 
   // Rounding this up adds under a twentieth to a field, and each shape has a fifth to spare.
-  stretch = u32(((i128(1) << (width + 32)) - 1) / levels.pow(8) + 1 - (1 << 32))
+  stretch = u32(((i128(1) << (width + 32)) - 1) / field_count + 1 - (1 << 32))
   Packing { levels: u32(levels), half_width: u8(width), powers, stretch }
 }
 
-const packings: List<Packing> = List.filled_by(shape_count, packing_of)
+const packings: List<Packing> =
+  List.filled_by(shape_count, shape => packing_of(shape) else panic("a shape has too many levels"))
 
 // How to get one digit: load 32 bits at `byte`, and mask them. Multiplying then brings the digit to
 // the front of a 32-bit fraction.
@@ -400,6 +402,7 @@ type FieldWriter { at: Int, pending: u64 }
 
 inline fn FieldWriter.put(edit self, edit out: [u8], field: u64, width: Int) {
   proved require @is_in_step(out), 0 <= width, @at % 8 + width <= 64, field < 1 << width
+  proved require @at / 8 + 8 <= out.size
   claim @at == old @at + width and @is_in_step(out)
   claim out[..old @at / 8] == (old out)[..old @at / 8] and have_same_bits(old out, out, old @at)
   claim low_bits.word_matches(field, out, old @at, 0, width)

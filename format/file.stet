@@ -18,6 +18,8 @@
 // overlaps those of as many journeys as fit in its window of instructions, so each instruction that
 // `time` saves makes it about 1% faster.
 
+must not panic
+
 part answers, opening, rows, proofs/layout, proofs/lookups
 
 import masks

@@ -32,6 +32,8 @@ pub inline fn leg_size(is_wide: Bool) -> Int { 1 + Int(is_wide) }
 pub fn Legs.is_shared(self) -> Bool { @to_hubs == @from_hubs }
 
 pub inline fn read(bytes: [u8], at: Int, is_wide: Bool) -> u16 {
+  proved require 0 <= at, at + leg_size(is_wide) <= bytes.size
+
   if is_wide { bytes.load_le16(at) } else { bytes[at] }
 }
 

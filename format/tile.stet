@@ -118,7 +118,7 @@ pub fn Tile.record_size(self) -> Int {
 pub inline fn entry_size(is_wide: Bool) -> Int { 8 + Int(is_wide) }
 
 pub fn Tile.write_entry(self, edit entry: [u8], block: u16, is_wide: Bool) {
-  require entry.size == entry_size(is_wide)
+  require entry.size == entry_size(is_wide), is_wide or @routes.lag < 256
 
   entry[0] = @kind
   (entry[1], entry[2]) = (@routes.first_hub, @routes.second_hub)

@@ -13,6 +13,8 @@
 //   records   see tile.stet, and then zeros to fill a byte
 //   checksum  the CRC-64 of all the bytes before it
 
+must not panic
+
 import ../bits { Width }
 import ../envelope { Unreadable }
 import ./legs { Runs, Unit }

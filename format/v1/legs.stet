@@ -48,8 +48,8 @@ pub spec fn Runs.seconds(self, bytes: [u8], hub: Int, member: Member, unit: Unit
 }
 
 // Returns none unless the bits from `at` to `end` start with legs that are safe to read.
-pub fn Stored.at(bytes: [u8], at: Int, end: Int, hub_count: HubCount, unit: Unit) -> Stored? {
-  require 0 <= at, end <= (bytes.size - bits.padding) * 8
+pub fn Stored.at(bytes: [u8], at: Size, end: Int, hub_count: HubCount, unit: Unit) -> Stored? {
+  require end <= (bytes.size - bits.padding) * 8
   claim if result is some(stored) {
     at <= stored.end <= end and stored.is_readable(bytes, hub_count, unit)
   }
