@@ -125,7 +125,7 @@ pub spec fn has_head(bytes: [u8], at: Int) -> Bool {
 
 pub inline fn Record.at(bytes: [u8], at: Int, layout: Layout) -> Record {
   from bytes
-  proved require has_head(bytes, at)
+  require 0 <= at, at + head_width <= (bytes.size - bits.padding) * 8
   claim result.bytes == bytes and result.layout == layout
   claim never panics
 

@@ -1,0 +1,42 @@
+#!/bin/sh
+# Adds the package to a new app, as a user would, and looks at what the compiler tells that user.
+set -e
+
+package=$PWD
+app=$(mktemp -d)
+trap 'rm -rf "$app"' EXIT
+cd "$app"
+stet new . tool empty
+stet add "$package" local/hubtimes
+
+# The package's claims mustn't get in the way of an app that opens no table.
+cat > src/main.stet <<'END'
+import local/hubtimes
+
+fn main() { Console.print("{hubtimes.unreachable}") }
+END
+stet prove
+
+# An app can prove for itself that no bytes make it crash or hang.
+cat > src/main.stet <<'END'
+import local/hubtimes { Table }
+
+fn ask(take bytes: List<u8>, start: Size, end: Size) -> (u32?, Int) {
+  claim never panics
+  claim terminates
+
+  table = Table.open(bytes)
+  if max(start, end) >= table.place_count() { return (none, 0) }
+  (table.time(start, end), table.reachable_within(start, 3600).size)
+}
+
+fn main() {
+  (seconds, count) = ask(Random.bytes(100), 0, 1)
+  Console.print("{seconds else 0} {count}")
+}
+END
+stet prove
+
+report=$(stet check 2>&1)
+echo "$report"
+case $report in *unproved*) exit 1 ;; esac
