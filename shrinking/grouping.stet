@@ -22,9 +22,11 @@ pub fn order_places(times: [u32], place_count: Size) -> List<Int> {
 
   profiles = parallel.filled_by(place_count, place => profile_of(times, place_count, place))
   var bounds: List<Int> = [0, place_count]
-  loop {
+
+  // Each round but the last adds a part, and no part is empty, so there can't be more rounds.
+  for _ in 0..place_count {
     cuts = parallel.map_parts(edit order, bounds, (_, edit places) => cut(edit places, profiles))
-    if cuts.all(at => at is none) { return order }
+    if cuts.all(at => at is none) { break }
 
     var finer: List<Int> = [0]
     for part, at in cuts {
@@ -34,6 +36,8 @@ pub fn order_places(times: [u32], place_count: Size) -> List<Int> {
 
     bounds = finer
   }
+
+  order
 }
 
 simd fn profile_of(times: [u32], place_count: Size, place: Int) -> Profile {

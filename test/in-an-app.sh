@@ -7,7 +7,9 @@ app=$(mktemp -d)
 trap 'rm -rf "$app"' EXIT
 cd "$app"
 stet new . tool empty
-stet add "$package" local/hubtimes
+report=$(stet add "$package" local/hubtimes 2>&1)
+echo "$report"
+case $report in *"may not terminate"*) exit 1 ;; esac
 
 # The package's claims mustn't get in the way of an app that opens no table.
 cat > src/main.stet <<'END'
