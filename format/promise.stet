@@ -1,5 +1,6 @@
-// The promise about one journey's time, and the plain arithmetic that keeps it. shrinking/fitting
-// does that arithmetic for whole tiles, in vectors, and its tests compare it with this.
+// The promise about one journey's time, and the plain arithmetic that keeps it. That arithmetic is
+// only a model: shrinking/fitting does it for whole tiles, with proofs of its own, and its tests
+// compare the two.
 
 must not panic
 

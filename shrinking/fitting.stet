@@ -42,17 +42,10 @@ pub simd fn fit(
   precision: Precision,
   edit records: List<u8>,
 ) -> Tile? {
-  claim if result is some(found) and targets.is_valid() and are_usable(first, second) {
-    every column in 0..side {
-      every row in 0..side {
-        targets.allows(
-          answer_of(found, records, first, second, precision, column, row),
-          column,
-          row,
-          precision.tolerance,
-        )
-      }
-    }
+  proved require targets.is_valid(), are_usable(first, second)
+  claim if result is some(found) { targets.are_met(found, records, first, second, precision) }
+  claim if result is some(found) {
+    found.kind >= tile.mirrored or goes_by(found.routes, first.hub, second.hub)
   }
 
   claim if targets.quicker == targets.slower { result is not none }
@@ -77,25 +70,14 @@ pub simd fn fit(
   base = min((least + tolerance).floor_div(unit), Int(i16.max_value()))
   shortfall = most - tolerance - base * unit
   gap_count = survey.missing_count - targets.own_cells.sum(column => column.count_ones())
-  spec is_fair = targets.is_valid() and are_usable(first, second)
+  spec rest = Rest { least, left, most, widest: 2 * tolerance + 1 - step }
   prove base * unit <= least + tolerance
   proof routes_are_in_seconds(near, far, ordered, first, second, unit)
-  prove if is_fair { least >= -2 * max_leg * unit }
-  prove if is_fair { base >= -2 * max_leg }
-  prove if is_fair {
-    every c in 0..side {
-      every r in 0..side {
-        is_between(
-          targets,
-          units_of(ordered, first, second, c, r) * unit,
-          least,
-          left[c][r],
-          most,
-          2 * tolerance + 1 - step,
-          c,
-          r,
-        )
-      }
+  prove least >= -2 * max_leg * unit
+  prove base >= -2 * max_leg
+  prove every c in 0..side {
+    every r in 0..side {
+      rest.covers(targets, units_of(ordered, first, second, c, r) * unit, c, r)
     }
   }
 
@@ -108,30 +90,14 @@ pub simd fn fit(
     }
 
     prove 0 <= -shortfall / 2 / unit * unit <= -shortfall
-    prove if is_fair { most - tolerance <= routes.base * unit <= least + tolerance }
+    prove most - tolerance <= routes.base * unit <= least + tolerance
     prove every c in 0..side {
       every r in 0..side {
-        if is_fair {
-          targets.allows(
-            answer_of(bare, records, first, second, precision, c, r),
-            c,
-            r,
-            precision.tolerance,
-          )
-        }
+        targets.is_met(bare, records, first, second, precision, c, r)
       }
     } by {
       prove units_of(routes, first, second, c, r) == units_of(ordered, first, second, c, r)
-      prove is_between(
-        targets,
-        units_of(ordered, first, second, c, r) * unit,
-        least,
-        left[c][r],
-        most,
-        2 * tolerance + 1 - step,
-        c,
-        r,
-      )
+      prove rest.covers(targets, units_of(ordered, first, second, c, r) * unit, c, r)
     }
 
     return bare
@@ -163,27 +129,11 @@ pub simd fn fit(
   corrected = Tile { kind: tile.kind_for(shape, gap_count > 0, pace), routes, record_at }
   prove every c in 0..side {
     every r in 0..side {
-      if is_fair {
-        targets.allows(
-          answer_of(corrected, records, first, second, precision, c, r),
-          c,
-          r,
-          precision.tolerance,
-        )
-      }
+      targets.is_met(corrected, records, first, second, precision, c, r)
     }
   } by {
     prove units_of(routes, first, second, c, r) == units_of(ordered, first, second, c, r)
-    prove is_between(
-      targets,
-      units_of(ordered, first, second, c, r) * unit,
-      least,
-      left[c][r],
-      most,
-      2 * tolerance + 1 - step,
-      c,
-      r,
-    )
+    prove rest.covers(targets, units_of(ordered, first, second, c, r) * unit, c, r)
     prove digits.digit_at(records, record_at, shape, r * side + c) == steps[c][r]
     steps_reach(left[c][r] - floor, shortfall, step, plain_steps[c][r])
   }
@@ -191,7 +141,7 @@ pub simd fn fit(
   corrected
 }
 
-spec fn Targets.is_valid(self) -> Bool {
+pub spec fn Targets.is_valid(self) -> Bool {
   every c in 0..side {
     every r in 0..side {
       @quicker[c][r] <= @slower[c][r]
@@ -200,22 +150,67 @@ spec fn Targets.is_valid(self) -> Bool {
   }
 }
 
-spec fn are_usable(first: Way, second: Way) -> Bool {
-  (first.hub != second.hub or first == second) and every k in 0..side {
-    max(max(first.to_hub[k], first.from_hub[k]), max(second.to_hub[k], second.from_hub[k]))
-      <= max_leg
+pub spec fn are_usable(first: Way, second: Way) -> Bool {
+  (first.hub != second.hub or first == second)
+    and is_short(first.to_hub)
+    and is_short(first.from_hub)
+    and is_short(second.to_hub)
+    and is_short(second.from_hub)
+}
+
+pub spec fn is_short(run: Run) -> Bool {
+  every k in 0..side { run[k] <= max_leg }
+}
+
+pub spec fn goes_by(routes: Routes, one: u8, other: u8) -> Bool {
+  (routes.first_hub == one and routes.second_hub == other)
+    or (routes.first_hub == other and routes.second_hub == one)
+}
+
+pub spec fn Targets.are_met(
+  self,
+  found: Tile,
+  records: [u8],
+  first: Way,
+  second: Way,
+  precision: Precision,
+) -> Bool {
+  every column in 0..side {
+    every row in 0..side {
+      @is_met(found, records, first, second, precision, column, row)
+    }
   }
 }
 
+spec fn Targets.is_met(
+  self,
+  found: Tile,
+  records: [u8],
+  first: Way,
+  second: Way,
+  precision: Precision,
+  column: Member,
+  row: Member,
+) -> Bool {
+  answer = answer_of(found, records, first, second, precision, column, row)
+  @allows(promise.as_optional(answer), column, row, precision.tolerance)
+}
+
 // Whether an answer keeps the promise for both of a cell's times.
-spec fn Targets.allows(self, answer: u32, column: Member, row: Member, tolerance: u32) -> Bool {
+pub spec fn Targets.allows(
+  self,
+  answer: u32?,
+  column: Member,
+  row: Member,
+  tolerance: u32,
+) -> Bool {
   has_bit(@own_cells[column], row)
-    or (promise.is_kept(@quicker[column][row], promise.as_optional(answer), tolerance)
-      and promise.is_kept(@slower[column][row], promise.as_optional(answer), tolerance))
+    or (promise.is_kept(@quicker[column][row], answer, tolerance)
+      and promise.is_kept(@slower[column][row], answer, tolerance))
 }
 
 // What a tile says of a journey.
-spec fn answer_of(
+pub spec fn answer_of(
   found: Tile,
   records: [u8],
   first: Way,
@@ -252,10 +247,10 @@ inline fn routes_for(
   second: Way,
   precision: Precision,
 ) -> (Seconds, Seconds, Routes) {
-  claim if are_usable(first, second) {
-    result.0.is_for(way_for(result.2.first_hub, first, second), precision.unit)
-      and result.1.is_for(way_for(result.2.second_hub, first, second), precision.unit)
-  }
+  proved require are_usable(first, second)
+  claim result.0.is_for(way_for(result.2.first_hub, first, second), precision.unit)
+  claim result.1.is_for(way_for(result.2.second_hub, first, second), precision.unit)
+  claim goes_by(result.2, first.hub, second.hub)
 
   unit = precision.unit
   (one, other) = (Seconds.of(first, unit), Seconds.of(second, unit))

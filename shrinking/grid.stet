@@ -1,6 +1,6 @@
 // The original table, seen with its places in a new order and cut into tiles.
 
-import ../format/digits { Sheet, side }
+import ../format/digits { Member, Sheet, side }
 import ../format/file
 import ../format/promise { unreachable }
 
@@ -43,6 +43,8 @@ pub inline fn Grid.times_from(self, start: Int, group: Int) -> [u32; side] {
 
 // The time from a place to itself is left out, as if it were unreachable.
 pub fn Grid.sheet(self, row_group: Int, column_group: Int) -> Sheet {
+  claim row_group != column_group or @leaves_out_own(result, row_group)
+
   var sheet = [[u32(0); side]; side]
   for column, end in @groups[column_group] { sheet[column] = @times_to(row_group, end) }
   if row_group == column_group { @leave_out_own(edit sheet, row_group) }
@@ -60,6 +62,7 @@ pub fn Grid.sheet_back(self, row_group: Int, column_group: Int) -> Sheet {
 // is several times as fast as picking each tile's times out of them.
 pub simd fn Grid.read_strip(self, row_group: Int, positions: [u32], edit sheets: [Sheet]) {
   require sheets.size == @group_count(), positions.size == @order.size
+  claim @leaves_out_own(sheets[row_group], row_group)
 
   size = @order.size
   starts = @groups[row_group]
@@ -76,6 +79,13 @@ pub simd fn Grid.read_strip(self, row_group: Int, positions: [u32], edit sheets:
 
 // Bit r of item c is set if the tile's row r and column c are the same place.
 pub fn Grid.own_cells(self, row_group: Int, column_group: Int) -> [u16; side] {
+  claim every column in 0..side {
+    every row in 0..side {
+      has_bit(result[column], row)
+        == (row_group == column_group and @is_own(row_group, column, row))
+    }
+  }
+
   var cells = [u16(0); side]
   if row_group != column_group { return cells }
   for column, end in @groups[column_group] {
@@ -85,7 +95,22 @@ pub fn Grid.own_cells(self, row_group: Int, column_group: Int) -> [u16; side] {
   cells
 }
 
+// Whether two members of a group are the same place.
+pub spec fn Grid.is_own(self, group: Int, column: Member, row: Member) -> Bool {
+  0 <= group < @groups.size and @groups[group][row] == @groups[group][column]
+}
+
+pub spec fn Grid.leaves_out_own(self, sheet: Sheet, group: Int) -> Bool {
+  every column in 0..side {
+    every row in 0..side {
+      not @is_own(group, column, row) or sheet[column][row] == unreachable
+    }
+  }
+}
+
 fn Grid.leave_out_own(self, edit sheet: Sheet, group: Int) {
+  claim @leaves_out_own(sheet, group)
+
   for column, rows in @own_cells(group, group) {
     for row in 0..side {
       if (rows >> row) & 1 == 1 { sheet[column][row] = unreachable }

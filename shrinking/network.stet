@@ -2,11 +2,11 @@
 
 import masks
 import parallel
-import ../format/digits { side }
+import ../format/digits { Member, side }
 import ../format/legs { Legs, Run, Unit }
 import ../format/promise { unreachable }
 import ../format/tile { Tile }
-import ./fitting { Precision, Targets, Way }
+import ./fitting { Precision, Targets, Way, is_short }
 import ./grid { Grid }
 import ./lanes { fold, larger, smaller }
 import ./routing { Excess, Reach }
@@ -59,6 +59,8 @@ inline fn Hub.spread(self, grid: Grid, group: Int, times_for: fn(Int) -> [u32; s
 }
 
 pub inline fn rounded(spread: Spread, unit: Unit, max_leg: u16) -> Run {
+  claim every k in 0..side { result[k] <= max_leg }
+
   var run = [u16(0); side]
   for k in 0..side {
     run[k] = u16((spread[k] / F32(unit) + 0.5).to_int_clamped(0, max_leg))
@@ -68,6 +70,8 @@ pub inline fn rounded(spread: Spread, unit: Unit, max_leg: u16) -> Run {
 }
 
 pub type Network { tolerance: u32, pub readonly legs: Legs, starts: List<Reach>, ends: List<Reach> }
+  claim every run in @legs.to_hubs { is_short(run) }
+  claim every run in @legs.from_hubs { is_short(run) }
 
 // The unit is no less than `finest_unit`.
 pub fn Network.new(grid: Grid, hubs: [Hub], tolerance: u32, finest_unit: Unit) -> Network {
@@ -151,6 +155,11 @@ pub fn Tiler.new(network: Network, hub_count: Int) -> Tiler {
 
 // Returns none if the targets are for both ways, and can't be met.
 pub simd fn Tiler.tile(edit self, targets: Targets, between: Between) -> Tile? {
+  proved require targets.is_valid()
+  claim if result is some(found) { @meets(targets, found, between) }
+  claim if targets.quicker == targets.slower { result is not none }
+  claim (old @records).is_prefix_of(@records) and identical(@network, old @network)
+
   if @hub_count == 0 { return @fit(targets, between, 0, 0) }
 
   unit = @network.legs.unit
@@ -176,13 +185,24 @@ inline fn Tiler.fit(
   first: Int,
   second: Int,
 ) -> Tile? {
-  all_legs = @network.legs
-  max_lag: u16 = if all_legs.is_wide { 0xFFFF } else { 0xFF }
-  precision = Precision { tolerance: @network.tolerance, unit: all_legs.unit, max_lag }
-  fitting.fit(targets, @way(between, first), @way(between, second), precision, edit @records)
+  proved require targets.is_valid()
+  claim if result is some(found) { @meets(targets, found, between) }
+  claim if targets.quicker == targets.slower { result is not none }
+  claim (old @records).is_prefix_of(@records)
+
+  fitting.fit(targets, @way(between, first), @way(between, second), @precision(), edit @records)
+}
+
+pub inline fn Tiler.precision(self) -> Precision {
+  max_lag: u16 = if @network.legs.is_wide { 0xFFFF } else { 0xFF }
+  Precision { tolerance: @network.tolerance, unit: @network.legs.unit, max_lag }
 }
 
 inline fn Tiler.way(self, between: Between, hub: Int) -> Way {
+  claim result == @way_by(between, result.hub)
+    and is_short(result.to_hub)
+    and is_short(result.from_hub)
+
   if @hub_count == 0 {
     return Way { hub: 0, to_hub: [0; side], from_hub: [0; side] }
   }
@@ -192,5 +212,39 @@ inline fn Tiler.way(self, between: Between, hub: Int) -> Way {
     hub: u8(hub),
     to_hub: all_legs.to_hubs[between.rows * all_legs.hub_count + hub],
     from_hub: all_legs.from_hubs[between.columns * all_legs.hub_count + hub],
+  }
+}
+
+// The legs that the network has for a hub.
+spec fn Tiler.way_by(self, between: Between, hub: u8) -> Way {
+  (all_legs, no_legs) = (@network.legs, [u16(0); side])
+  if @hub_count == 0 { return Way { hub, to_hub: no_legs, from_hub: no_legs } }
+
+  (to_at, from_at) =
+    (between.rows * all_legs.hub_count + hub, between.columns * all_legs.hub_count + hub)
+  Way {
+    hub,
+    to_hub: if 0 <= to_at < all_legs.to_hubs.size { all_legs.to_hubs[to_at] } else { no_legs },
+    from_hub: if 0 <= from_at < all_legs.from_hubs.size {
+      all_legs.from_hubs[from_at]
+    } else {
+      no_legs
+    },
+  }
+}
+
+// What a tile says of a journey, with the legs of the hubs that it names.
+pub spec fn Tiler.answer(self, found: Tile, between: Between, column: Member, row: Member) -> u32? {
+  (first, second) =
+    (@way_by(between, found.routes.first_hub), @way_by(between, found.routes.second_hub))
+  promise.as_optional(fitting.answer_of(found, @records, first, second, @precision(), column, row))
+}
+
+// Whether each of its answers keeps the promise for both of the cell's times.
+pub spec fn Tiler.meets(self, targets: Targets, found: Tile, between: Between) -> Bool {
+  every column in 0..side {
+    every row in 0..side {
+      targets.allows(@answer(found, between, column, row), column, row, @network.tolerance)
+    }
   }
 }

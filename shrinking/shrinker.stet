@@ -69,9 +69,8 @@ fn draft_of(grid: Grid, network: Network, positions: [u32], group: Int, toleranc
 
   var offers = List<Offer>()
   for column in hopeful_columns(grid, sheets, tiles, group, tolerance) {
-    (quicker, slower) = quicker_and_slower(sheets[column], grid.sheet_back(group, column))
-    targets = Targets { quicker, slower, own_cells: [0; side] }
-    both_ways = tiler.tile(targets, Between { rows: group, columns: column }) else continue
+    (back, between) = (grid.sheet_back(group, column), Between { rows: group, columns: column })
+    both_ways = shared_tile(edit tiler, sheets[column], back, between) else continue
     offers.push(Offer { column, both_ways })
   }
 
@@ -104,6 +103,31 @@ fn hopeful_columns(
   }
 
   columns
+}
+
+// Returns a tile that can serve both ways, if there is one.
+fn shared_tile(edit tiler: Tiler, there: Sheet, back: Sheet, between: Between) -> Tile? {
+  claim if result is some(found) {
+    every column in 0..side {
+      every row in 0..side {
+        promise.is_kept(
+          there[column][row],
+          tiler.answer(found, between, column, row),
+          tiler.precision().tolerance,
+        )
+          and promise.is_kept(
+            back[column][row],
+            tiler.answer(found, between, column, row),
+            tiler.precision().tolerance,
+          )
+      }
+    }
+  }
+
+  claim if there == back { result is not none }
+
+  (quicker, slower) = quicker_and_slower(there, back)
+  tiler.tile(Targets { quicker, slower, own_cells: [0; side] }, between)
 }
 
 simd fn quicker_and_slower(there: Sheet, back: Sheet) -> (Sheet, Sheet) {

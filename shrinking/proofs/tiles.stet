@@ -37,24 +37,18 @@ proof fn routes_are_in_seconds(
   second: Way,
   unit: Unit,
 ) {
-  require if are_usable(first, second) {
-    near.is_for(way_for(routes.first_hub, first, second), unit)
-      and far.is_for(way_for(routes.second_hub, first, second), unit)
-  }
-
+  require are_usable(first, second)
+  require near.is_for(way_for(routes.first_hub, first, second), unit)
+  require far.is_for(way_for(routes.second_hub, first, second), unit)
   claim every c in 0..side {
     every r in 0..side {
-      if are_usable(first, second) {
-        route_of(near, far, routes.lag * unit, c, r) == units_of(routes, first, second, c, r) * unit
-      }
+      route_of(near, far, routes.lag * unit, c, r) == units_of(routes, first, second, c, r) * unit
     }
   }
 
   claim every c in 0..side {
     every r in 0..side {
-      if are_usable(first, second) {
-        route_of(near, far, routes.lag * unit, c, r) <= 2 * max_leg * unit
-      }
+      route_of(near, far, routes.lag * unit, c, r) <= 2 * max_leg * unit
     }
   }
 }
@@ -69,24 +63,18 @@ spec fn Targets.is_within(self, longest: u32, widest: u32, column: Member, row: 
   (quicker == unreachable or slower <= longest) and slower - quicker <= widest
 }
 
-// Whether a cell is missing both ways, or else what's left of its times after a route is from
-// `least` to `most`, and they differ by at most `widest`.
-spec fn is_between(
-  targets: Targets,
-  route: Int,
-  least: Int,
-  left: Int,
-  most: Int,
-  widest: Int,
-  column: Member,
-  row: Member,
-) -> Bool {
+// What's left of a tile's times after their routes. That's from `least` to `most`, and is `left`
+// for the slower time of each cell. No cell's two times differ by more than `widest`.
+spec data Rest { least: Int, left: [[Left; side]; side], most: Int, widest: Int }
+
+// Whether that's true of a cell, unless it's missing both ways.
+spec fn Rest.covers(self, targets: Targets, route: Int, column: Member, row: Member) -> Bool {
   (quicker, slower) = (targets.quicker[column][row], targets.slower[column][row])
   if quicker == unreachable { return slower == unreachable }
-  route + least <= quicker <= slower < too_long
-    and slower == route + left
-    and left <= most
-    and slower - quicker <= widest
+  route + @least <= quicker <= slower < too_long
+    and slower == route + @left[column][row]
+    and @left[column][row] <= @most
+    and slower - quicker <= @widest
 }
 
 spec fn steps_in(seconds: Int, step: Int) -> Int {
