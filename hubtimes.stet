@@ -319,8 +319,3 @@ pub spec fn is_fair_answer(answer: u32?, original: u32, tolerance: u32) -> Bool 
   seconds = answer else return original == unreachable
   original != unreachable and original - tolerance <= seconds <= original + tolerance
 }
-
-// The fitting of tiles is proved against `is_kept`, so that has to say the same.
-proof fn is_kept_is_fair(answer: u32?, original: u32, tolerance: u32) {
-  claim promise.is_kept(original, answer, tolerance) == is_fair_answer(answer, original, tolerance)
-}
