@@ -196,8 +196,6 @@ simd fn arrivals_within(times: [u32], limit: u32) -> List<Arrival> {
   var arrivals = List<Arrival>()
   arrivals.reserve_exact(count + times.size % 64)
   for block, found in blocks {
-    invariant lists_up_to(arrivals, times, limit, block * 64)
-
     var left = found
     spec var next = 0
     while left != 0 {

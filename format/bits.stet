@@ -20,7 +20,6 @@ pub proof fn product_fits(width: Int, factor: Int, most: Width) {
   claim (1 << width) * factor <= 1 << most
 
   prove factor < 1 << width_for(factor)
-  prove (1 << width) * (1 << width_for(factor)) == 1 << (width + width_for(factor))
 }
 
 pub inline fn read(bytes: [u8], at: Int, width: Width) -> Int {

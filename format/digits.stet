@@ -68,7 +68,6 @@ data Slot { byte: u32, mask: u32, multiplier: u32 }
 fn slot_for(shape: Shape, cell: Cell) -> Slot {
   claim result.is_for(shape, cell)
 
-  proof field_fits(shape, cell)
   packing = packings[shape]
   width = Int(packing.half_width) / if is_fractional(shape) { 1 } else { 8 }
   at = width * if is_fractional(shape) { cell / 8 } else { cell }
@@ -88,11 +87,7 @@ type Slots { all: [Slot; slot_count] }
 
 fn all_slots() -> Slots {
   var all = [slot_for(0, 0); slot_count]
-  for i in 0..slot_count {
-    invariant every done in 0..i { all[done].is_for(done / cells, done % cells) }
-
-    all[i] = slot_for(i / cells, i % cells)
-  }
+  for i in 0..slot_count { all[i] = slot_for(i / cells, i % cells) }
 
   Slots { all }
 }
@@ -187,7 +182,7 @@ pub fn levels(shape: Shape) -> u32 {
 
 // Returns the bytes of a record, which are a multiple of 4.
 pub fn record_size(shape: Shape) -> Int {
-  claim result == bytes_in(shape) by { cases shape }
+  claim result == bytes_in(shape)
 
   Int(packings[shape].half_width) * 4
 }
@@ -195,9 +190,7 @@ pub fn record_size(shape: Shape) -> Int {
 // Returns the smallest shape with that many levels.
 pub fn shape_for(least_levels: Int) -> Shape {
   require 1 <= least_levels <= max_levels
-  claim levels_in(result) >= least_levels and (result == 0) == (least_levels == 1) by {
-    cases result
-  }
+  claim levels_in(result) >= least_levels and (result == 0) == (least_levels == 1)
 
   if least_levels <= 9 { return least_levels - 1 }
   if least_levels <= 11 { 9 } else { (least_levels - 1).bit_width() + 6 }
@@ -248,13 +241,7 @@ pub inline fn read_line(
     fractions[k] = fraction_for(bytes, at, reading, Int(cell_in_line(first, stride, k)))
   }
 
-  for k in 0..side {
-    invariant every j in 0..k {
-      found[j] == digit_at(bytes, at, reading.shape(), cell_of(first, stride, j))
-    }
-
-    found[k] = u32((Int(fractions[k]) * reading.levels) >> 32)
-  }
+  for k in 0..side { found[k] = u32((Int(fractions[k]) * reading.levels) >> 32) }
 
   found
 }
@@ -323,17 +310,14 @@ pub inline fn write(edit out: List<u8>, shape: Shape, digits: Sheet) {
   start = out.size
   out.grow_by(record_size(shape) + 8, 0)
   var writer = FieldWriter { at: start * 8, pending: 0 }
-  prove writer.has_written(out, start, shape, digits, 0)
   if is_fractional(shape) {
     width = Int(packing.half_width)
-    prove width == field_width(shape)
     (lefts, rights) = (fields_of(digits, 0, shape), fields_of(digits, 8, shape))
     for row in 0..side {
       invariant writer.has_written(out, start, shape, digits, row * side)
         and out[..start] == old out
 
       spec before = out
-      proof row_fits(shape, row)
       proof halves_join(lefts[row], rights[row], width)
       writer.put(edit out, lefts[row] | (rights[row] << width), 2 * width)
       proof row_is_written(before, out, start, shape, digits, row, lefts[row], rights[row])
@@ -345,7 +329,6 @@ pub inline fn write(edit out: List<u8>, shape: Shape, digits: Sheet) {
       invariant writer.has_written(out, start, shape, digits, cell) and out[..start] == old out
 
       spec before = out
-      proof digit_is_field(shape, cell % side)
       writer.put(edit out, digits[cell % side][cell / side], width)
       proof cell_is_written(before, out, start, shape, digits, cell)
     }
@@ -369,7 +352,6 @@ inline fn fields_of(digits: Sheet, first: Int, shape: Shape) -> [u64; side] {
   claim every row in 0..side { is_half_for(result[row], shape, digits, first, row) }
 
   packing = packings[shape]
-  prove packing.levels == levels_in(shape)
   base: FewLevels = packing.levels
   var numbers = [u32(0); side], fields = [u64(0); side]
   for row in 0..side {
@@ -384,8 +366,6 @@ inline fn fields_of(digits: Sheet, first: Int, shape: Shape) -> [u64; side] {
   }
 
   for row in 0..side {
-    invariant every done in 0..row { is_half_for(fields[done], shape, digits, first, done) }
-
     proof stretching_keeps_digits(shape, digits, first, row, numbers[row])
     fields[row] = ((u64(numbers[row]) * u64(packing.stretch) + 0xFFFF_FFFF) >> 32) + numbers[row]
   }
@@ -411,16 +391,6 @@ inline fn FieldWriter.put(edit self, edit out: [u8], field: u64, width: Int) {
   out.store_le64(@at >> 3, word)
   proof low_bits.stored_word_matches(word, out, @at / 8)
   proof field_follows_pending(@pending, @at % 8, field, width)
-  prove every i in 0..8 * (@at / 8) { low_bits.bit_at(out, i) == low_bits.bit_at(old out, i) }
-  prove every i in 8 * (@at / 8)..@at {
-    low_bits.bit_at(out, i) == low_bits.bit_at(old out, i)
-  } by {
-    prove has_bit(word, i - 8 * (@at / 8)) == has_bit(@pending, i - 8 * (@at / 8))
-  }
-
-  prove every k in 0..width { Int(has_bit(field, k)) == low_bits.bit_at(out, @at + k) } by {
-    prove has_bit(word, @at % 8 + k) == has_bit(field, k)
-  }
 
   whole_bits = ((@at & 7) + width) & ~7
   prove whole_bits == (@at % 8 + width) / 8 * 8

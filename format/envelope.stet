@@ -143,7 +143,6 @@ pub fn Input.next_order(edit self, place_count: Int) -> (List<u32>, List<u32>) f
 
     invariant positions.count(seen => seen == unseen) == place_count - position
 
-    prove 0 <= position * width <= place_count * width
     place = bits.read(@bytes, order_at + position * width, width)
     if positions.get(place) != unseen { fail :damaged }
     positions[place] = u32(position)

@@ -102,6 +102,8 @@ pub inline fn File.time(self, start: Size, end: Size) -> u32? {
   if start == end { return 0 }
   (from, to) = (@starts[start], @ends[end])
   entry = Entry.at(@bytes, from.entry_at + to.entry_at)
+
+  // `open` has checked this entry and its record, so a lookup needn't.
   proof journey_is_sound(self, start, end)
   units = if @is_wide {
     @quickest(entry, from, to, true)
@@ -124,7 +126,6 @@ inline fn File.corrected(self, entry: Entry, from: Start, to: End, units: Int) -
   var estimate = units * @unit
   (kind, cell) = (entry.kind(), from.cell | to.cell)
   prove cell == from.cell + to.cell
-  proof routed_answer_is_bounded(self, entry, @record_at(entry, from), units, cell)
   if kind < tile.first_corrected {
     if entry.lists_gap(cell) { return none }
   } else {

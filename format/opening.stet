@@ -51,11 +51,7 @@ fn meanings_for(tolerance: u32) -> [Meaning; 256] {
   claim never panics
 
   var meanings = [Meaning {}; 256]
-  for kind in 0..256 {
-    invariant every done in 0..kind { meanings[done].suits(done, tolerance) }
-
-    meanings[kind] = tile.meaning_of(u8(kind), tolerance)
-  }
+  for kind in 0..256 { meanings[kind] = tile.meaning_of(u8(kind), tolerance) }
 
   meanings
 }
@@ -104,17 +100,12 @@ fn next_layout(
   claim never panics
 
   var block_counts = List<u16>()
-  for group in 0..groups {
-    invariant block_counts.size == group and input.at <= input.end and input.end == old input.end
-
-    block_counts.push(u16(input.next(16)))
-  }
+  for group in 0..groups { block_counts.push(u16(input.next(16))) }
 
   _ = input.skip(input.at.round_up(16 * 8) - input.at, 1)
   run_size = side * leg_size(is_wide)
   group_legs_size = u16(hub_count * run_size)
   legs_size = if hub_count == 0 { run_size } else { groups * group_legs_size }
-  prove groups == 0 or (groups - 1) * group_legs_size + run_size <= legs_size by { cases is_wide }
   to_hubs_at = input.skip(legs_size, 8) / 8
   from_hubs_at = if is_shared { to_hubs_at } else { input.skip(legs_size, 8) / 8 }
   row_size = groups * entry_size(is_wide)
@@ -122,8 +113,6 @@ fn next_layout(
 
   var strips_at: List<Offset> = [input.at / 8]
   for group, count in block_counts {
-    invariant input.at <= input.end and input.end == old input.end
-    invariant strips_at.size == group + 1 and strips_at[0] == index_at + groups * row_size
     invariant strips_at[group] == input.at / 8 and every at in strips_at { at <= input.at / 8 }
 
     _ = input.skip(Int(count) * block_size, 8)
@@ -156,7 +145,6 @@ fn Layout.starts_for(self, positions: [u32]) -> List<Start> {
 
   positions.map(position => {
     (group, member) = (Int(position) / side, Int(position) % side)
-    proof group_is_inside(self, group)
     Start {
       entry_at: @index_at + group * @row_size,
       legs_at: @to_hubs_at + group * @group_legs_size + member * leg_size(@is_wide),
@@ -175,7 +163,6 @@ fn Layout.ends_for(self, positions: [u32]) -> List<End> {
 
   positions.map(position => {
     (group, member) = (Int(position) / side, Int(position) % side)
-    proof group_is_inside(self, group)
     End {
       entry_at: group * entry_size(@is_wide),
       legs_at: @from_hubs_at + group * @group_legs_size + member * leg_size(@is_wide),
@@ -208,8 +195,6 @@ fn Layout.allows_strip(
   claim if result { @is_strip_sound(bytes, group, meanings) }
   claim never panics
 
-  proof group_is_inside(self, group)
-  spec row_at = @index_at + group * @row_size
   row = bytes[@index_at + group * @row_size..][..@row_size + 1]
   var highest_hub = 0, records_end = 0, last_mirrored = -1, are_known = true
   for column in 0..@groups {
@@ -218,7 +203,6 @@ fn Layout.allows_strip(
     }
 
     entry = Entry.at(row, column * entry_size(@is_wide))
-    prove entry == Entry.at(bytes, row_at + column * entry_size(@is_wide))
     meaning = meanings[Int(entry.kind())]
     size = meaning.record_size
     are_known &= meaning.is_known

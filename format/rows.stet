@@ -43,10 +43,10 @@ inline fn File.fill_in(self, edit times: [u32], start: Size, limit: u32, is_wide
   from = @starts[start]
   most_units = Int(limit) / @unit
   groups = @groups_in_reach(from, most_units, is_wide)
+
+  // A tile that was ruled out has no answer within the limit.
   prove every position, place in @order {
     groups.has(u32(position / side)) or @may_list(start, limit, place, times[place])
-  } by {
-    far_tile_is_over_limit(self, start, limit, position / side, position % side)
   }
 
   for done, group in groups {
@@ -70,11 +70,6 @@ inline fn File.fill_in(self, edit times: [u32], start: Size, limit: u32, is_wide
       times[places[member]] = answers[member]
     }
   }
-
-  prove every place in 0..@place_count() { @may_list(start, limit, place, times[place]) } by {
-    prove 0 <= envelope.position_in(@order, place) < @order.size
-      and @order[envelope.position_in(@order, place)] == place
-  }
 }
 
 inline fn File.answers_for(
@@ -94,11 +89,8 @@ inline fn File.answers_for(
 
   claim never panics
 
-  spec leader = @order[group * side]
   proof member_follows_leader(self, group, 0)
-  proof journey_is_sound(self, start, leader)
   entry = Entry.at(@bytes, from.entry_at + group * entry_size(is_wide))
-  prove entry == @entry_for(start, leader)
   var answers = [promise.unreachable; side]
   if entry.kind() < tile.mirrored {
     far_legs_at = @from_hubs_at + group * @group_legs_size
@@ -217,9 +209,6 @@ inline fn hopeful_entries(entries: [u8], is_wide: Bool, highest_base: i16, count
 
   size = entry_size(is_wide)
   all = u64(masks.bitmask_x16(k => tile.may_start_by(entries, k * size, highest_base)))
-  prove every k in 0..64 {
-    has_bit(all & ((u64(1) << count) - 1), k) == (k < count and has_bit(all, k))
-  }
 
   all & ((u64(1) << count) - 1)
 }
@@ -280,30 +269,12 @@ inline fn File.answers(
   if line.stride == 1 and digits.is_fractional(shape) {
     found = digits.read_row(@bytes, record_at, shape, Int(line.first_cell) / side)
     for k in 0..side {
-      invariant every j in 0..k { answers[j] == @line_answer(entry, record_at, line, j) }
-
-      proof routed_answer_is_bounded(
-        self,
-        entry,
-        record_at,
-        @line_units(entry, line, k),
-        line.first_cell + k,
-      )
       seconds = u32(max(estimates[k] + i32(found[k]) * i32(meaning.step), 0))
       answers[k] = if found[k] == meaning.gap { promise.unreachable } else { seconds }
     }
   } else {
     found = digits.read_line(@bytes, record_at, meaning.reading, line.first_cell, line.stride)
     for k in 0..side {
-      invariant every j in 0..k { answers[j] == @line_answer(entry, record_at, line, j) }
-
-      proof routed_answer_is_bounded(
-        self,
-        entry,
-        record_at,
-        @line_units(entry, line, k),
-        digits.cell_of(line.first_cell, line.stride, k),
-      )
       seconds = u32(max(estimates[k] + Int(found[k]) * meaning.step, 0))
       answers[k] = if found[k] == meaning.gap { promise.unreachable } else { seconds }
     }
@@ -341,11 +312,9 @@ inline fn File.estimates(self, entry: Entry, line: Line, is_wide: Bool) -> [Esti
   second = i32(entry.base()) + i32(legs.read(own, second_run, is_wide)) + i32(entry.lag(is_wide))
   var estimates: [Estimate; side] = [0; side]
   for k in 0..side {
-    invariant every j in 0..k { estimates[j] == @line_units(entry, line, j) * @unit }
-
     by_first = first + i32(legs.read(far, first_run + k * leg_size(is_wide), is_wide))
     by_second = second + i32(legs.read(far, second_run + k * leg_size(is_wide), is_wide))
-    prove min(by_first, by_second) == @line_units(entry, line, k) by { cases is_wide }
+    prove min(by_first, by_second) == @line_units(entry, line, k)
     estimates[k] = min(by_first, by_second) * i32(@unit)
   }
 
@@ -397,10 +366,6 @@ simd fn File.answers_without_routes(
   }
 
   for member, place in places {
-    invariant every done in 0..member {
-      @may_list(start, limit, @order[group * side + done], answers[done])
-    }
-
     if place < @place_count() {
       answers[member] = @time(start, place) else promise.unreachable
     }

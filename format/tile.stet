@@ -163,6 +163,5 @@ pub inline fn may_start_by(bytes: [u8], at: Int, highest_base: i16) -> Bool {
     == (Entry.at(bytes, at).kind() >= mirrored or Entry.at(bytes, at).base() <= highest_base)
 
   entry = bytes.load_le64(at)
-  prove u16.wrap(entry >> 40) == bytes.load_le16(at + 5) and entry & 0xFF == bytes[at]
   (Int(i16.wrap(entry >> 40)) <= Int(highest_base)) | ((entry & 0xFF) >= u64(mirrored))
 }

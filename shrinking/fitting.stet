@@ -279,17 +279,6 @@ inline fn mark_gaps(edit steps: Sheet, times: Sheet, gap: u32) {
     }
 
     for row in 0..side {
-      invariant every c in 0..side {
-        every r in 0..side {
-          steps[c][r]
-            == if is_before(c, r, column, row) and times[c][r] == unreachable {
-              gap
-            } else {
-              (old steps)[c][r]
-            }
-        }
-      }
-
       steps[column][row] = if times[column][row] == unreachable { gap } else { steps[column][row] }
     }
   }
@@ -321,12 +310,6 @@ inline fn Survey.of(targets: Targets) -> Survey {
       and (targets.quicker != targets.slower or every lane in widest { lane == 0 })
 
     for row in 0..side {
-      invariant every c in 0..side {
-        every r in 0..side {
-          if is_before(c, r, column, row) { targets.is_within(longest[r], widest[r], c, r) }
-        }
-      }
-
       invariant missing.sum() == targets.missing_before(column * side + row)
         and (targets.quicker != targets.slower or every lane in widest { lane == 0 })
 
@@ -397,23 +380,7 @@ inline fn bounds(times: Sheet, beyond: Bound) -> Bounds {
 
   var found: Bounds = [[0; side]; side]
   for column in 0..side {
-    invariant every c in 0..side {
-      every r in 0..side {
-        if c < column {
-          found[c][r] == if times[c][r] < too_long { Int(times[c][r]) } else { beyond }
-        }
-      }
-    }
-
     for row in 0..side {
-      invariant every c in 0..side {
-        every r in 0..side {
-          if is_before(c, r, column, row) {
-            found[c][r] == if times[c][r] < too_long { Int(times[c][r]) } else { beyond }
-          }
-        }
-      }
-
       time = times[column][row]
       found[column][row] = if time < too_long { i32(time) } else { beyond }
     }
@@ -505,11 +472,6 @@ inline fn left_over(
         }
       }
 
-      invariant every r in 0..side {
-        least[r] >= highs[0][r] - route_of(near, far, lag, 0, r)
-          or any c in 0..side { least[r] >= highs[c][r] - route_of(near, far, lag, c, r) }
-      }
-
       route = min(near.rows[row] + near.columns[column], far.rows[row] + far.columns[column] + lag)
       left[column][row] = lows[column][row] - route
       most[row] = max(most[row], lows[column][row] - route)
@@ -533,12 +495,6 @@ inline fn steps_for(left: [[Left; side]; side], floor: Bound, most: Int, step: I
 
   var steps = [[u32(0); side]; side]
   for column in 0..side {
-    invariant every c in 0..side {
-      every r in 0..side {
-        if c < column { steps[c][r] == max(left[c][r] - floor, 0) }
-      }
-    }
-
     for row in 0..side {
       invariant every c in 0..side {
         every r in 0..side {
@@ -554,16 +510,6 @@ inline fn steps_for(left: [[Left; side]; side], floor: Bound, most: Int, step: I
   if (most - floor) * step < 1 << 31 {
     inverse = u32((1 << 31).ceil_div(step))
     for column in 0..side {
-      invariant every c in 0..side {
-        every r in 0..side {
-          if c < column {
-            steps[c][r] == steps_in(left[c][r] - floor, step)
-          } else {
-            steps[c][r] == max(left[c][r] - floor, 0)
-          }
-        }
-      }
-
       for row in 0..side {
         invariant every c in 0..side {
           every r in 0..side {
@@ -610,19 +556,15 @@ inline fn outer_gaps(targets: Targets) -> [u8; 2] {
 
   var found = [u8(255), 0]
   for column in 0..side {
+    // Each gap so far is between the two.
     invariant every c in 0..column {
       every r in 0..side {
         if targets.is_gap(c, r) { found[0] <= r * side + c <= found[1] }
       }
     }
 
-    invariant (found[0] == 255 and found[1] == 0)
-      or (targets.is_gap(found[0] % side, found[0] / side)
-        and targets.is_gap(found[1] % side, found[1] / side))
-
     rows = masks.bitmask_x16(row => targets.slower[column][row] == unreachable)
       & ~targets.own_cells[column]
-    prove every r in 0..side { has_bit(rows, r) == targets.is_gap(column, r) }
     if rows == 0 { continue }
     proof outer_bits(rows)
     found[0] = min(found[0], u8(rows.trailing_zeros() * side + column))

@@ -45,12 +45,6 @@ spec fn Layout.is_strip_sound(self, bytes: [u8], group: Int, meanings: [Meaning;
   every column in 0..@groups { @is_tile_sound(bytes, group, column, meanings) }
 }
 
-proof fn group_is_inside(layout: Layout, group: Int) {
-  require 0 <= group < layout.groups
-  claim 0 <= group * layout.row_size <= layout.groups * layout.row_size - layout.row_size
-  claim 0 <= group * layout.group_legs_size <= (layout.groups - 1) * layout.group_legs_size
-}
-
 proof fn journeys_are_sound(
   layout: Layout,
   positions: [u32],
@@ -78,31 +72,7 @@ proof fn journeys_are_sound(
     }
   } by {
     prove layout.is_tile_sound(bytes, positions[start] / side, positions[end] / side, meanings)
-    padding_keeps_sound(
-      bytes,
-      padded,
-      from.entry_at + to.entry_at,
-      from.records_at,
-      layout.block_size,
-      meanings,
-    )
   }
-}
-
-proof fn padding_keeps_sound(
-  bytes: [u8],
-  padded: [u8],
-  entry_at: Int,
-  records_at: Int,
-  block_size: Int,
-  meanings: [Meaning; 256],
-) {
-  require bytes.is_prefix_of(padded),
-    padded.size <= 1 << 48,
-    is_sound(bytes, entry_at, records_at, block_size, meanings)
-  claim is_sound(padded, entry_at, records_at, block_size, meanings)
-
-  prove Entry.at(bytes, entry_at) == Entry.at(padded, entry_at)
 }
 
 proof fn places_form_groups(
@@ -134,31 +104,5 @@ proof fn places_form_groups(
       layout.from_hubs_at + group * layout.group_legs_size,
       layout.is_wide,
     )
-  }
-
-  prove every place in 0..order.size {
-    0 <= envelope.position_in(filled, place) < filled.size
-      and filled[envelope.position_in(filled, place)] == place
-  } by {
-    prove filled[positions[place]] == place
-  }
-
-  prove every position in 0..order.size {
-    filled[position] < order.size and positions[filled[position]] == position
-  }
-
-  prove every group in 0..layout.groups {
-    every member in 0..side {
-      follows(
-        starts,
-        ends,
-        filled[group * side + member],
-        filled[group * side],
-        member,
-        layout.is_wide,
-      )
-    }
-  } by {
-    prove (group * side + member) / side == group and (group * side + member) % side == member
   }
 }

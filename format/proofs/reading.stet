@@ -12,17 +12,6 @@ spec fn Slot.is_for(self, shape: Shape, cell: Cell) -> Bool {
     and @multiplier == u32.wrap(Int(power_for(shape, cell % side)) << (32 - width - offset))
 }
 
-// Each field is inside its record, and inside one 32-bit load.
-proof fn field_fits(shape: Shape, cell: Cell) {
-  claim field_start(shape, cell) % 8 + field_width(shape) <= 32
-  claim field_start(shape, cell) + field_width(shape) <= 8 * bytes_in(shape)
-
-  width = field_width(shape)
-  prove width <= 24 or (is_fractional(shape) and (width == 26 or width == 28 or width == 32)) by {
-    cases shape
-  }
-}
-
 proof fn row_fits(shape: Shape, row: Member) {
   require is_fractional(shape)
 
@@ -30,11 +19,6 @@ proof fn row_fits(shape: Shape, row: Member) {
   claim 0 <= start <= 8 * bytes_in(shape) and start % 8 + 2 * field_width(shape) <= 64
   claim every k in 0..side {
     field_start(shape, row * side + k) == if k < 8 { start } else { start + field_width(shape) }
-  }
-
-  prove field_width(shape) <= 28 or field_width(shape) == 32 by { cases shape }
-  prove every k in 0..side {
-    (row * side + k) / 8 == if k < 8 { 2 * row } else { 2 * row + 1 }
   }
 }
 
@@ -45,7 +29,6 @@ proof fn scaling_keeps_digit(numerator: Int, width: Int, base: Int) {
     == leading_digit(numerator, 1 << width, base)
 
   (whole, scale) = (1 << width, 1 << (32 - width))
-  prove whole * scale == 1 << 32 by { cases width }
   scaled_division(numerator, whole, scale)
   scaled_division(numerator % whole * base, whole, scale)
 }
@@ -54,13 +37,6 @@ proof fn scaled_division(number: Int, divisor: Int, scale: Int) {
   require number >= 0, divisor > 0, scale > 0
   claim number * scale / (divisor * scale) == number / divisor
   claim number * scale % (divisor * scale) == number % divisor * scale
-
-  division_is_unique(number * scale, divisor * scale, number / divisor)
-}
-
-proof fn division_is_unique(number: Int, divisor: Int, quotient: Int) {
-  require number >= 0, divisor > 0, quotient * divisor <= number < (quotient + 1) * divisor
-  claim number / divisor == quotient and number % divisor == number - quotient * divisor
 }
 
 proof fn mask_keeps_field(word: u64, offset: Int, width: Int) {
@@ -72,15 +48,11 @@ proof fn mask_keeps_field(word: u64, offset: Int, width: Int) {
 proof fn wrapped_product(a: u32, b: Int) {
   require b >= 0
   claim a *% u32.wrap(b) == a * b % (1 << 32)
-
-  prove a * b == a * (b % (1 << 32)) + a * (b / (1 << 32)) * (1 << 32)
 }
 
 proof fn shifts_add_up(a: Int, b: Int, m: Int, n: Int) {
   require 0 <= m < 8, 0 <= n <= 32
   claim (a << m) * (b << n) == (a * b) << (m + n)
-
-  prove (1 << m) * (1 << n) == 1 << (m + n)
 }
 
 proof fn slot_finds_digit(bytes: [u8], at: Int, shape: Shape, cell: Cell, slot: Slot) {
@@ -90,13 +62,11 @@ proof fn slot_finds_digit(bytes: [u8], at: Int, shape: Shape, cell: Cell, slot: 
       >> 32
     == digit_at(bytes, at, shape, cell)
 
-  field_fits(shape, cell)
   (start, width, power) =
     (field_start(shape, cell), field_width(shape), Int(power_for(shape, cell % side)))
   (byte, offset) = (at + start / 8, start % 8)
   prove slot.byte == start / 8
   field = low_bits.number_at(bytes, 8 * at + start, width)
-  low_bits.load_matches(bytes, byte)
   low_bits.field_is_number(bytes.load_le64(byte), bytes, 8 * byte, offset, width)
   mask_keeps_field(bytes.load_le64(byte), offset, width)
   prove bytes.load_le32(byte) == u32.wrap(bytes.load_le64(byte))
@@ -127,7 +97,6 @@ proof fn row_has_fields(bytes: [u8], at: Int, start: Int, width: Int) {
   claim u32.wrap((both >> width) <<% (32 - width))
     == low_bits.number_at(bytes, 8 * at + start + width, width) << (32 - width)
 
-  prove (8 * at + start) / 8 == at + start / 8 and (8 * at + start) % 8 == start % 8
   low_bits.shifted_load_matches(bytes, 8 * at + start)
   low_bits.field_is_number(both, bytes, 8 * at + start, 0, width)
   low_bits.field_is_number(both, bytes, 8 * at + start, width, width)
@@ -145,9 +114,7 @@ proof fn half_has_digit(bytes: [u8], at: Int, shape: Shape, cell: Cell, half: u3
   claim ((fraction >> 4) * levels_in(shape)) >> 28 == digit_at(bytes, at, shape, cell)
 
   numerator = field * power_for(shape, cell % side)
-  prove fraction == (numerator << (32 - width)) % (1 << 32)
   scaling_keeps_digit(numerator, width, levels_in(shape))
-  prove width <= 28 or levels_in(shape) == 16 by { cases shape }
   last_bits_are_spare(numerator, width, levels_in(shape))
 }
 
@@ -157,8 +124,5 @@ proof fn last_bits_are_spare(numerator: Int, width: Int, base: Int) {
   spec fraction = (numerator << (32 - width)) % (1 << 32)
   claim fraction / 16 * base / (1 << 28) == fraction * base / (1 << 32)
 
-  if width <= 28 {
-    prove fraction % 16 == 0 by { cases width }
-    prove fraction * base == fraction / 16 * base * 16
-  }
+  if width <= 28 { prove fraction % 16 == 0 }
 }

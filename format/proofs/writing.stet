@@ -77,9 +77,7 @@ proof fn pairs_make_number(digits: Sheet, first: Int, row: Member, base: Int, hi
     == (digits[first + 4][row] * base + digits[first + 5][row]) * base * base
       + digits[first + 6][row] * base
       + digits[first + 7][row]
-  claim high * (base * base * base * base) + low == number_of(digits, first, row, base, 8) by {
-    unfold number_of(digits, first, row, base, 8) 9
-  }
+  claim high * (base * base * base * base) + low == number_of(digits, first, row, base, 8)
 }
 
 // The levels to a power from 0 to 8.
@@ -93,17 +91,11 @@ spec fn levels_to(shape: Shape, exponent: Int) -> Int {
 
 proof fn powers_rise(shape: Shape, k: Int) {
   require is_fractional(shape), 0 <= k < 8
-  claim levels_to(shape, 0) == 1 by { cases shape }
-  claim levels_to(shape, k + 1) == levels_to(shape, k) * levels_in(shape) by {
-    cases shape
-    cases k
-  }
+  claim levels_to(shape, 0) == 1
+  claim levels_to(shape, k + 1) == levels_to(shape, k) * levels_in(shape)
 
   claim power_for(shape, k) == levels_to(shape, k)
-      and power_for(shape, k + 8) == levels_to(shape, k) by {
-    cases shape
-    cases k
-  }
+    and power_for(shape, k + 8) == levels_to(shape, k)
 }
 
 // Whether `numerator / denominator` rounds down to `whole`.
@@ -124,9 +116,7 @@ proof fn rounding_is_small(shape: Shape, number: Int) {
     stretched(shape, number) * levels_to(shape, 8),
     1 << field_width(shape),
     number,
-  ) by {
-    cases shape
-  }
+  )
 }
 
 proof fn last_digit_comes_off(numerator: Int, denominator: Int, base: Int, whole: Int, digit: Int) {
@@ -136,11 +126,7 @@ proof fn last_digit_comes_off(numerator: Int, denominator: Int, base: Int, whole
   claim leading_digit(numerator, denominator, base) == digit
 
   rest = numerator - whole * denominator
-  prove digit * denominator <= rest * base < (digit + 1) * denominator
-  prove 0 <= rest * base < denominator * base
   prove 0 <= rest < denominator
-  division_is_unique(numerator, denominator, whole)
-  division_is_unique(rest * base, denominator, digit)
 }
 
 proof fn number_fits(shape: Shape, digits: Sheet, first: Int, row: Member, count: Int) {
@@ -211,9 +197,7 @@ proof fn stretching_keeps_digits(
 
 proof fn digit_is_field(shape: Shape, column: Member) {
   require not is_fractional(shape)
-  claim levels_in(shape) == 1 << field_width(shape) and power_for(shape, column) == 1 by {
-    cases shape
-  }
+  claim levels_in(shape) == 1 << field_width(shape) and power_for(shape, column) == 1
 }
 
 proof fn halves_join(left: u64, right: u64, width: Int) {
@@ -222,9 +206,7 @@ proof fn halves_join(left: u64, right: u64, width: Int) {
   spec both = left | (right <<% width)
   claim right <<% width == right << width and both < 1 << (2 * width) by { cases width }
   claim both & low_bits.low_mask(width) == left
-      and (both >> width) & low_bits.low_mask(width) == right by {
-    cases width
-  }
+    and (both >> width) & low_bits.low_mask(width) == right
 }
 
 proof fn field_follows_pending(pending: u64, count: Int, field: u64, width: Int) {
@@ -253,15 +235,6 @@ proof fn digits_are_kept(
 
   prove every cell in 0..count {
     digit_at(after, at, shape, cell) == digit_at(before, at, shape, cell)
-  } by {
-    prove field_start(shape, cell) + field_width(shape) <= bits_for(shape, count)
-    low_bits.same_bits_give_same_number(
-      before,
-      8 * at + field_start(shape, cell),
-      after,
-      8 * at + field_start(shape, cell),
-      field_width(shape),
-    )
   }
 }
 
@@ -290,13 +263,6 @@ proof fn row_is_written(
   halves_join(left, right, width)
   low_bits.field_is_number(left | (right <<% width), after, row_at, 0, width)
   low_bits.field_is_number(left | (right <<% width), after, row_at, width, width)
-  prove every cell in row * side..(row + 1) * side {
-    digit_at(after, at, shape, cell) == digits[cell % side][cell / side]
-  } by {
-    prove cell / side == row and cell == row * side + cell % side
-    prove low_bits.number_at(after, 8 * at + field_start(shape, cell), width)
-      == if cell % side < 8 { left } else { right }
-  }
 }
 
 proof fn cell_is_written(

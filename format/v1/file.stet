@@ -84,7 +84,6 @@ pub fn open(take bytes: List<u8>) -> File fails Unreadable {
   var all_legs = List<legs.Stored>()
   for group in 0..group_count(place_count) {
     invariant all_legs.size == group and input.at <= input.end and input.end == (bytes.size - 8) * 8
-    invariant every one in all_legs { one.is_readable(bytes, hub_count, unit) }
 
     stored = legs.Stored.at(bytes, input.at, input.end, hub_count, unit) else fail :damaged
     _ = input.skip(stored.end - input.at, 1)
@@ -209,13 +208,10 @@ pub simd fn File.times_from(self, start: Size, limit: u32) -> List<u32> {
   position = Int(@positions[start])
   (own_group, member) = (position / side, position % side)
   for group in 0..@legs.size {
-    invariant @is_filled_to(times, own_group, member, limit, group * side)
-
     answers = @answers(own_group, member, group, limit) else continue
     for other, place in @order[group * side..].first_items(side) {
       invariant @is_filled_to(times, own_group, member, limit, group * side + other)
 
-      prove place < times.size and @positions[place] == group * side + other
       times[place] = answers[other]
     }
   }
@@ -307,10 +303,6 @@ inline fn File.answers(
     invariant every k in 0..side { quickest[k] == @quickest_of(record, ends.to(k), index) }
 
     for other in 0..side {
-      invariant every k in 0..side {
-        quickest[k] == @quickest_of(record, ends.to(k), if k < other { index + 1 } else { index })
-      }
-
       quickest[other] = min(quickest[other], route.base + @leg(far_side, route.hub, other))
     }
   }
@@ -352,7 +344,6 @@ inline fn File.record(self, row_group: Size, column_group: Size) -> (Record, Boo
   claim result.0.is_readable(@layout.hub_count)
   claim never panics
 
-  prove 0 <= row_group * @legs.size <= @legs.size * @legs.size - @legs.size
   number = row_group * @legs.size + column_group
   prove @index.is_sound(@bytes, number, @layout)
   entry = bits.read(@bytes, @index.at + number * @index.entry_width, @index.entry_width)

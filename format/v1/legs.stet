@@ -84,6 +84,5 @@ pub inline fn Runs.leg(
   claim result == @seconds(bytes, hub, member, unit)
   claim never panics
 
-  prove 0 <= (hub * side + member) * @width <= (hub_count + 1) * side * @width
   bits.read(bytes, @at + (hub * side + member) * @width, @width) * unit
 }

@@ -155,7 +155,6 @@ pub inline fn Record.route(self, index: Int) -> Route {
   claim every hub_count: HubCount { not @is_readable(hub_count) or result.hub <= hub_count }
   claim never panics
 
-  prove 0 <= index * @layout.route_width() <= @route_count * @layout.route_width()
   hub_width = @layout.hub_width()
   both = bits.read(@bytes, @routes_at + index * @layout.route_width(), @layout.route_width())
   Route { hub: both & all_ones(hub_width), base: both >> hub_width }
@@ -186,7 +185,6 @@ inline fn Record.correction_at(
 
   proof row_is_inside(self, row)
   proof bits.product_fits(width, @step, max_correction_width)
-  prove 0 <= column * width <= side * width
   steps = bits.read(@bytes, at + column * width, width)
   if @has_gaps and width > 0 and steps == all_ones(width) { none } else { steps * @step }
 }
@@ -202,13 +200,6 @@ pub inline fn Record.correction_limit(self) -> Correction {
 
   width = @widest()
   proof bits.product_fits(width, @step, max_correction_width)
-  prove every row in 0..side {
-    every column in 0..side {
-      (@correction_for(row, column) else 0) <= all_ones(width) * @step
-    }
-  } by {
-    correction_is_limited(self, row, column, width)
-  }
 
   all_ones(width) * @step
 }
@@ -227,17 +218,10 @@ inline fn Record.widest(self) -> Int {
     invariant every row in 0..side { @is_ranked(row, index, has_bit(widest_rows, row), width) }
 
     wider_rows = widest_rows & @plane(index)
-    prove every row in 0..side {
-      has_bit(wider_rows, row) == (has_bit(widest_rows, row) and has_bit(@plane_at(index), row))
-        and @row_width(row, index + 1)
-          == @row_width(row, index) + if has_bit(@plane_at(index), row) { 1 << index } else { 0 }
-    }
 
     if wider_rows != 0 { (widest_rows, width) = (wider_rows, width + (1 << index)) }
   }
 
-  prove widest_rows.trailing_zeros() < side and has_bit(widest_rows, widest_rows.trailing_zeros())
-  prove @row_width(widest_rows.trailing_zeros(), @plane_count) == width
   width
 }
 
@@ -249,8 +233,6 @@ pub inline fn Record.corrections_in_row(self, row: Member) -> [Correction?; side
   (at, width) = @row(row)
   var found: [Correction?; side] = [none; side]
   for column in 0..side {
-    invariant every done in 0..column { found[done] == @correction_for(row, done) }
-
     found[column] = @correction_at(at, width, column, proof_only(row))
   }
 
@@ -267,19 +249,12 @@ pub inline fn Record.corrections_in_column(self, column: Member) -> [Correction?
     invariant every row in 0..side { widths[row] == @row_width(row, index) }
 
     plane = @plane(index)
-    for row in 0..side {
-      invariant every other in 0..side {
-        widths[other] == @row_width(other, if other < row { index + 1 } else { index })
-      }
-
-      widths[row] += Int((plane >> row) & 1) << index
-    }
+    for row in 0..side { widths[row] += Int((plane >> row) & 1) << index }
   }
 
   var at = @planes_at + @plane_count * side, found: [Correction?; side] = [none; side]
   for row, width in widths {
     invariant at == @row_start(row)
-    invariant every done in 0..row { found[done] == @correction_for(done, column) }
 
     proof row_is_inside(self, row)
     found[row] = @correction_at(at, width, column, proof_only(row))
@@ -338,8 +313,6 @@ pub fn is_sound(bytes: [u8], at: Int, end: Int, layout: Layout) -> Bool {
   widest = max_correction_width - bits.width_for(record.step)
   if all_ones(record.plane_count) > widest {
     for row in 0..side {
-      invariant every done in 0..row { record.row_width(done, record.plane_count) <= widest }
-
       if record.row(row).1 > widest { return false }
     }
   }

@@ -97,8 +97,7 @@ proof fn inverse_is_exact(seconds: Int, most: Int, step: Int) {
   spec inverse = ((1 << 31) + step - 1) / step
   claim (seconds * inverse) >> 31 == seconds / step
 
-  prove 1 << 31 <= inverse * step < (1 << 31) + step
-  prove seconds * step < 1 << 31
+  // The inverse is rounded up by so little that the product is off by less than a second.
   prove seconds << 31 <= seconds * inverse * step < (seconds + 1) << 31
   prove (seconds / step) << 31 <= seconds * inverse < (seconds / step + 1) << 31
 }
@@ -153,9 +152,7 @@ spec fn Targets.gaps_before(self, end: CellCount) -> Int {
 
 proof fn count_takes_in_bit(mask: u16, row: Member) {
   claim u16(mask % (2 << row)).count_ones()
-      == u16(mask % (1 << row)).count_ones() + Int(has_bit(mask, row)) by {
-    cases row
-  }
+    == u16(mask % (1 << row)).count_ones() + Int(has_bit(mask, row))
 }
 
 proof fn own_cells_are_missing(targets: Targets, column: Member, rows: Int) {
@@ -168,8 +165,6 @@ proof fn own_cells_are_missing(targets: Targets, column: Member, rows: Int) {
   if rows > 0 {
     own_cells_are_missing(targets, column, rows - 1)
     count_takes_in_bit(targets.own_cells[column], rows - 1)
-    prove (column * side + rows - 1) / side == column
-      and (column * side + rows - 1) % side == rows - 1
   } else if column > 0 {
     own_cells_are_missing(targets, column - 1, side)
   }

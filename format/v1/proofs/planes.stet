@@ -49,9 +49,7 @@ spec fn Record.is_ranked(
 
 proof fn count_takes_in_bit(plane: u64, row: Member) {
   claim (plane & u64(all_ones(row + 1))).count_ones()
-      == (plane & u64(all_ones(row))).count_ones() + Int(has_bit(plane, row)) by {
-    cases row
-  }
+    == (plane & u64(all_ones(row))).count_ones() + Int(has_bit(plane, row))
 }
 
 proof fn rows_follow_on(record: Record, row: Member, count: PlaneCount) {
@@ -73,14 +71,4 @@ proof fn row_is_inside(record: Record, row: Member) {
 
   rows_follow_on(record, row, record.plane_count)
   if row + 1 < side { row_is_inside(record, row + 1) }
-}
-
-proof fn correction_is_limited(record: Record, row: Member, column: Member, widest: Width) {
-  require record.row_width(row, record.plane_count) <= widest
-  claim (record.correction_for(row, column) else 0) <= all_ones(widest) * record.step
-
-  width = record.row_width(row, record.plane_count)
-  steps = bits.field_at(record.bytes, record.row_start(row) + column * width, width)
-  prove steps <= all_ones(widest)
-  prove steps * record.step <= all_ones(widest) * record.step
 }
