@@ -58,7 +58,8 @@ Asking about a place that the table doesn't have is a panic, so check a user's n
 5. One tile serves both directions if that keeps the promise and saves room.
 
 format/ has the file's layout and its reader, starting at file.stet, and format/v1/ the reader for
-version 1. shrinking/ has the writer, starting at shrinker.stet.
+version 1. shrinking/ makes the tiles, starting at shrinker.stet, and format/writer.stet lays them out
+in a file. The lemmas are in the proofs/ folder beside each.
 
 ## Sizes and times
 These are for made-up cities (demo/city.stet), and no real one has been tried. The machine had four
@@ -108,6 +109,13 @@ measure other sizes, build with `stet build src/bench/main.stet -o tmp/bench`, a
 
 **Proved of shrinking**
 - `shrink` refuses exactly the tables that the list of calls says it does.
+- Each tile that it fits keeps the promise for the times that it was fitted to: every answer is within
+  the tolerance, and a journey is a gap exactly if it can't be made. That's worked out from the hubs
+  that the tile names and its digits as they're packed. A tile for one direction is never refused.
+- A tile that's offered for both directions keeps the promise for each of them.
+
+Those proofs stop at the tile. Picking its times out of the table, choosing which offers to take and
+laying the tiles out in the file aren't proved, and are covered by this check:
 
 **Checked on every call.** Before `shrink` returns a file, it opens it and compares every pair with the
 table, and it would panic if one were wrong. It's proved that this check is enough: any file that
@@ -116,8 +124,15 @@ that's within the tolerance, or none exactly where the table says unreachable. T
 direction, whether or not they share a tile.
 
 **Only tested**
-- That `shrink` never panics, in its check or before it, and how small its files are.
+- That `shrink` never panics, in its check or before it, how small its files are, and that it shares
+  the tiles that it could.
 - That old files give the answers that they always did. Sample files pin both versions, and for
   version 2 so does a file with every kind of tile.
 - That a file with a flipped bit, or one that's cut short, is refused. The checksum doesn't show who
   made a file, so a forged one can give wrong times.
+
+**What an app's compiler says.** `stet add` counts 97 unproved guards and 4 calls of `panic`. They're all
+in code that only `shrink` runs, so an app that only asks questions reaches none. Such an app can put
+`claim never panics` and `claim terminates` on its own function that opens a table and asks it, and both
+are proved (test/in-an-app.sh). The line `must not panic` in an app is refused at `time` and
+`reachable_within`, since the compiler can't carry these proofs across packages for that line.
