@@ -134,5 +134,5 @@ direction, whether or not they share a tile.
 **What an app's compiler says.** `stet add` counts 97 unproved guards and 4 calls of `panic`. They're all
 in code that only `shrink` runs, so an app that only asks questions reaches none. Such an app can put
 `claim never panics` and `claim terminates` on its own function that opens a table and asks it, and both
-are proved (test/in-an-app.sh). The line `must not panic` in an app is refused at `time` and
+are proved (slow/proved-in-an-app.sh). The line `must not panic` in an app is refused at `time` and
 `reachable_within`, since the compiler can't carry these proofs across packages for that line.

@@ -19,14 +19,11 @@ fn main() { Console.print("{hubtimes.unreachable}") }
 END
 stet prove
 
-# An app can prove for itself that no bytes make it crash or hang.
+# An app that asks questions is told of no guard in the package.
 cat > src/main.stet <<'END'
 import local/hubtimes { Table }
 
 fn ask(take bytes: List<u8>, start: Size, end: Size) -> (u32?, Int) {
-  claim never panics
-  claim terminates
-
   table = Table.open(bytes)
   if max(start, end) >= table.place_count() { return (none, 0) }
   (table.time(start, end), table.reachable_within(start, 3600).size)
@@ -37,7 +34,6 @@ fn main() {
   Console.print("{seconds else 0} {count}")
 }
 END
-stet prove
 
 report=$(stet check 2>&1)
 echo "$report"

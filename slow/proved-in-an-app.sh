@@ -1,0 +1,29 @@
+#!/bin/sh
+# An app can prove for itself that no bytes make it crash or hang. Run this from the project's top.
+set -e
+
+package=$PWD
+app=$(mktemp -d)
+trap 'rm -rf "$app"' EXIT
+cd "$app"
+stet new . tool empty
+stet add "$package" local/hubtimes
+
+cat > src/main.stet <<'END'
+import local/hubtimes { Table }
+
+fn ask(take bytes: List<u8>, start: Size, end: Size) -> (u32?, Int) {
+  claim never panics
+  claim terminates
+
+  table = Table.open(bytes)
+  if max(start, end) >= table.place_count() { return (none, 0) }
+  (table.time(start, end), table.reachable_within(start, 3600).size)
+}
+
+fn main() {
+  (seconds, count) = ask(Random.bytes(100), 0, 1)
+  Console.print("{seconds else 0} {count}")
+}
+END
+stet prove
