@@ -143,6 +143,19 @@ test "if every journey passes one place, that alone becomes a hub" {
   expect shrink(times, 96, 5).size * 8 < times.size
 }
 
+// Returns the size of a city's file, if each journey takes `delay(start, end)` longer.
+fn delayed_size(tolerance: u32, delay: fn(Int, Int) -> u32) -> Int {
+  times = city.travel_times(:driving, 320)
+  delayed = table_by(320, (start, end) => times[start * 320 + end] + delay(start, end))
+  shrink(delayed, 320, tolerance).size
+}
+
+test "places that are slow to reach take no more room than those that are slow to leave" {
+  to_reach = delayed_size(30, (_, end) => if end % 10 == 1 { 1800 } else { 0 })
+  to_leave = delayed_size(30, (start, _) => if start % 10 == 1 { 1800 } else { 0 })
+  expect to_reach * 10 <= to_leave * 11
+}
+
 test "times that follow no pattern get no hubs, and hardly grow" {
   var rng = random.new(1)
   times = table_by(96, (_, _) => u32(rng.below(256)))
