@@ -143,6 +143,26 @@ test "if every journey passes one place, that alone becomes a hub" {
   expect shrink(times, 96, 5).size * 8 < times.size
 }
 
+type Halvings = Int where 0 <= it <= 10
+
+// How long the ways in are has nothing to do with how long the ways out are.
+test "journeys that all pass one place need no corrections, however long its ways in and out" (
+  tolerance: u8,
+  halvings: [Halvings; 2],
+  seed: u16,
+) {
+  var rng = random.new(seed)
+  longest = 8000
+  outward = List.filled_by(64, _ => u32(rng.below(longest >> halvings[0])))
+  back = List.filled_by(64, _ => u32(rng.below(longest >> halvings[1])))
+  times = table_by(64, (start, end) => {
+    (if start == 40 { 0 } else { outward[start] }) + if end == 40 { 0 } else { back[end] }
+  })
+
+  // That's room for two hubs' wide legs, the 16 tiles' entries and the header.
+  expect shrink(times, 64, tolerance).size <= 2 * 64 * 4 + 16 * 9 + 128
+}
+
 // Returns the size of a city's file, if each journey takes `delay(start, end)` longer.
 fn delayed_size(tolerance: u32, delay: fn(Int, Int) -> u32) -> Int {
   times = city.travel_times(:driving, 320)
