@@ -79,7 +79,8 @@ pub fn Network.new(grid: Grid, hubs: [Hub], tolerance: u32, finest_unit: Unit) -
   back = parallel.filled_by(grid.group_count(), group => spreads_from(grid, group, hubs)).flatten()
 
   // Legs take a byte, if nearly all of them fit when rounding uses up at most half of a step.
-  narrow_unit = max((usual_longest(outward) / 255.0).ceil().to_int_clamped(), finest_unit)
+  longest = max(usual_longest(outward), usual_longest(back))
+  narrow_unit = max((longest / 255.0).ceil().to_int_clamped(), finest_unit)
   is_wide = narrow_unit > max(min(Int(tolerance) / 2, legs.max_unit), finest_unit)
   unit = if is_wide { finest_unit } else { Unit(narrow_unit) }
   max_leg: u16 = if is_wide { fitting.max_leg } else { 255 }
