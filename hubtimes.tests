@@ -176,6 +176,12 @@ test "places that are slow to reach take no more room than those that are slow t
   expect to_reach * 10 <= to_leave * 11
 }
 
+test "places whose first bus is in the morning take little more room than with a short wait" {
+  overnight = delayed_size(30, (start, _) => if start % 10 == 1 { 10 * 3600 } else { 0 })
+  short = delayed_size(30, (start, _) => if start % 10 == 1 { 1800 } else { 0 })
+  expect overnight * 2 <= short * 3
+}
+
 test "times that follow no pattern get no hubs, and hardly grow" {
   var rng = random.new(1)
   times = table_by(96, (_, _) => u32(rng.below(256)))
