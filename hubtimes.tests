@@ -152,7 +152,9 @@ test "journeys that all pass one place need no corrections, however long its way
   seed: u16,
 ) {
   var rng = random.new(seed)
-  longest = 8000
+
+  // Any longer, and legs couldn't be counted in units that the tolerance hides.
+  longest = 8000 * max(Int(tolerance) / 2, 1)
   outward = List.filled_by(64, _ => u32(rng.below(longest >> halvings[0])))
   back = List.filled_by(64, _ => u32(rng.below(longest >> halvings[1])))
   times = table_by(64, (start, end) => {
