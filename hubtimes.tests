@@ -184,6 +184,11 @@ test "places whose first bus is in the morning take little more room than with a
   expect overnight * 2 <= short * 3
 }
 
+test "one place that takes days to leave doesn't cost the others their precision" {
+  one_slow = delayed_size(2, (start, _) => if start == 1 { 1_000_000 } else { 0 })
+  expect one_slow * 2 <= delayed_size(2, (_, _) => 0) * 3
+}
+
 test "times that follow no pattern get no hubs, and hardly grow" {
   var rng = random.new(1)
   times = table_by(96, (_, _) => u32(rng.below(256)))

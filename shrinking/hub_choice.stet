@@ -18,8 +18,38 @@ const max_samples = 1024
 // The sample's rows come from this many groups, and so do its columns.
 const max_sample_groups = 64
 
+// `size` is only for comparing two choices for the same table.
+pub type Choice { pub hubs: List<Hub>, pub network: Network, size: Int }
+
+// Returns the hubs and the legs that make the smallest file. The unit is at least `finest_unit`.
+pub fn choose(grid: Grid, tolerance: u32, finest_unit: Unit) -> Choice {
+  var best = choose_in(grid, tolerance, finest_unit)
+
+  // A leg that's cut short costs digits in its own tiles. A longer unit mends that, but one that's
+  // over half the tolerance may cost them in every tile.
+  var last_tried = best.network.legs.unit
+  unit_to_fit = best.network.unit_to_fit
+  for unit in [min(unit_to_fit, Int(tolerance) / 2), unit_to_fit] {
+    if unit <= last_tried { continue }
+    last_tried = unit
+    coarser = choose_in(grid, tolerance, unit)
+    if coarser.size < best.size { best = coarser }
+  }
+
+  best
+}
+
+fn choose_in(grid: Grid, tolerance: u32, unit: Unit) -> Choice {
+  var hubs = rank(grid, tolerance, unit)
+  var all_hubs = Network.new(grid, hubs, tolerance, unit)
+  best = best_trial(grid, all_hubs)
+  hubs.truncate(best.hub_count)
+  all_hubs.keep_hubs(best.hub_count)
+  Choice { hubs, network: all_hubs, size: best.size }
+}
+
 // Returns the places that explain the most, best first. It stops short if no other would help.
-pub fn rank(grid: Grid, tolerance: u32, unit: Unit) -> List<Hub> {
+fn rank(grid: Grid, tolerance: u32, unit: Unit) -> List<Hub> {
   candidates = candidates_for(grid)
   blocks = candidates.chunks(max_hubs).list()
   group_count = min(grid.group_count(), max_sample_groups)
@@ -162,11 +192,14 @@ simd fn add_hub(edit samples: [Sample], starts: [List<Reach>], ends: [List<Reach
   }
 }
 
+// `size` is that of a strip, times the number of tiles that were tried.
+data Trial { hub_count: Int, size: Int }
+
 const counts_to_try = [0, 1, 2, 3, 4, 6, 8, 12, 16, 24, 32, 48, max_hubs]
 
-// Returns how many of a network's hubs make the smallest file. A hub's legs take room, so that's
+// Finds how many of a network's hubs make the smallest file. A hub's legs take room, so that's
 // none if the times follow no pattern.
-pub fn best_count(grid: Grid, all_hubs: Network) -> Int {
+fn best_trial(grid: Grid, all_hubs: Network) -> Trial {
   // Hubs look better than they are on the tiles that they were chosen for, so these are others.
   tiles = sample_tiles(grid.group_count(), seed: 2)
   sheets = parallel.map(tiles, between => grid.sheet(between.rows, between.columns))
@@ -175,16 +208,16 @@ pub fn best_count(grid: Grid, all_hubs: Network) -> Int {
 
   var counts = counts_to_try.map(count => min(count, all_legs.hub_count))
   counts.dedup()
-  sizes = parallel.map(counts, count => {
+  trials = parallel.map(counts, count => {
     var tiler = Tiler.new(all_hubs, count)
     for i, between in tiles {
       own_cells = grid.own_cells(between.rows, between.columns)
       _ = tiler.tile(Targets { quicker: sheets[i], slower: sheets[i], own_cells }, between)
     }
 
-    // This is the size of a strip, times the number of tiles that were tried.
-    tiler.records.size * grid.group_count() + count * hub_size * tiles.size
+    size = tiler.records.size * grid.group_count() + count * hub_size * tiles.size
+    Trial { hub_count: count, size }
   })
 
-  counts[sizes.find_min_by(size => size) else panic("there's always a count of 0")]
+  trials.min_by(trial => trial.size) else panic("there's always a count of 0")
 }

@@ -69,7 +69,14 @@ pub inline fn rounded(spread: Spread, unit: Unit, max_leg: u16) -> Run {
   run
 }
 
-pub type Network { tolerance: u32, pub readonly legs: Legs, starts: List<Reach>, ends: List<Reach> }
+pub type Network {
+  tolerance: u32,
+  pub readonly legs: Legs,
+  // In a shorter unit than this, many legs are cut short even if they're wide.
+  pub readonly unit_to_fit: Unit,
+  starts: List<Reach>,
+  ends: List<Reach>,
+}
   claim every run in @legs.to_hubs { is_short(run) }
   claim every run in @legs.from_hubs { is_short(run) }
 
@@ -95,6 +102,7 @@ pub fn Network.new(grid: Grid, hubs: [Hub], tolerance: u32, finest_unit: Unit) -
 
   Network {
     tolerance,
+    unit_to_fit: (longest / F32(fitting.max_leg)).ceil().to_int_clamped(1, legs.max_unit),
     starts: parallel.filled_by(
       grid.group_count(),
       group => routing.reach_of(to_hubs.chunk(group, hubs.size)),

@@ -16,10 +16,8 @@ import ./network { Between, Network, Tiler }
 pub fn shrink(times: [u32], place_count: Size, tolerance: u32) -> List<u8> {
   order = grouping.order_places(times, place_count)
   grid = Grid.new(times, order)
-  unit = finest_unit(times, tolerance)
-  ranked = hub_choice.rank(grid, tolerance, unit)
-  var network = Network.new(grid, ranked, tolerance, unit)
-  network.keep_hubs(hub_choice.best_count(grid, network))
+  choice = hub_choice.choose(grid, tolerance, finest_unit(times, tolerance))
+  network = choice.network
 
   var positions = List.filled(place_count, u32(0))
   for position, place in order { positions[place] = u32(position) }
@@ -27,7 +25,7 @@ pub fn shrink(times: [u32], place_count: Size, tolerance: u32) -> List<u8> {
     grid.group_count(),
     group => draft_of(grid, network, positions, group, tolerance),
   )
-  hubs = ranked[..network.legs.hub_count].map(hub => hub.place)
+  hubs = choice.hubs.map(hub => hub.place)
   writer.write(Contents {
     tolerance,
     order,
