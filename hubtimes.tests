@@ -245,9 +245,6 @@ test "the check at the end of shrinking rejects a file that's wrong for the tabl
   expect not keeps_promise(bytes[1..], [0, 100, no, 0], 2, 0)
 }
 
-const old_driving: [u8] = embed "format/v1/samples/driving.hubt"
-const old_transit: [u8] = embed "format/v1/samples/transit.hubt"
-
 fn checksum_of_answers(table: Table) -> u32 {
   var answers = List<u8>()
   for start in 0..table.place_count() {
@@ -258,33 +255,39 @@ fn checksum_of_answers(table: Table) -> u32 {
   crc.crc32(0, answers)
 }
 
-// The checksums were taken with the program that wrote these files.
-test "files of version 1 give the answers that they always did" {
-  driving = Table.open(copy old_driving)
-  expect checksum_of_answers(driving) == 0x657e08f9
-  expect driving.hubs() == [18, 19, 7] and driving.tolerance() == 12
+const first_samples = embed "format/v1/samples/"
+const second_samples = embed "format/samples/"
 
-  transit = Table.open(copy old_transit)
-  expect checksum_of_answers(transit) == 0x52df2fd5
-  expect transit.hubs() == [22, 68, 70] and transit.tolerance() == 30
-}
-
-const samples = embed "format/samples/"
-
-fn check_sample(name: Str, tolerance: u32, hubs: [Size], checksum: u32) {
+fn check_sample(version: Int, name: Str, tolerance: u32, hubs: [Size], checksum: u32) {
+  samples = if version == 1 { first_samples } else { second_samples }
   (_, bytes) = samples.first_where(sample => sample.0 == name) else panic("there's no such sample")
   table = Table.open(copy bytes)
   expect checksum_of_answers(table) == checksum
   expect table.hubs() == hubs and table.tolerance() == tolerance
 }
 
-// The first package with version 2 wrote these files, and gave these checksums. If this fails, mend
-// the reader, and never write the files again.
+// The package that wrote each of these files gave its checksum. If one fails, mend the reader, and
+// never write the files again.
+test "files of version 1 give the answers that they always did" {
+  check_sample(1, "driving.hubt", 12, [18, 19, 7], 0x657e08f9)
+  check_sample(1, "transit.hubt", 30, [22, 68, 70], 0x52df2fd5)
+  check_sample(1, "lossless.hubt", 0, [40, 4, 32], 0x7ac6e3e8)
+  check_sample(1, "extreme.hubt", 1_000_001, [], 0xf4d9b20e)
+  check_sample(1, "odd_tolerance.hubt", 7, [62, 9, 46], 0xd37e2810)
+  check_sample(1, "no_places.hubt", 30, [], 0)
+  check_sample(1, "one_place.hubt", 30, [], 0x2144df1c)
+  check_sample(1, "two_places.hubt", 1, [], 0xa94414a0)
+}
+
 test "files of version 2 give the answers that they always did" {
-  check_sample("driving.hubt", 30, [87, 26, 80, 29], 0x2bc03e78)
-  check_sample("two_way.hubt", 30, [22, 19, 93, 84, 68, 51], 0x72f1a978)
-  check_sample("lossless.hubt", 0, [45], 0x794ad537)
-  check_sample("extreme.hubt", 1_000_000, [], 0xe2ce9aaa)
+  check_sample(2, "driving.hubt", 30, [87, 26, 80, 29], 0x2bc03e78)
+  check_sample(2, "two_way.hubt", 30, [22, 19, 93, 84, 68, 51], 0x72f1a978)
+  check_sample(2, "lossless.hubt", 0, [45], 0x794ad537)
+  check_sample(2, "extreme.hubt", 1_000_000, [], 0xe2ce9aaa)
+  check_sample(2, "odd_tolerance.hubt", 7, [23, 11], 0xe153558a)
+  check_sample(2, "no_places.hubt", 30, [], 0)
+  check_sample(2, "one_place.hubt", 30, [], 0x2144df1c)
+  check_sample(2, "two_places.hubt", 1, [0], 0xa94414a0)
 }
 
 test "failures explain themselves" {

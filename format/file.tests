@@ -45,6 +45,28 @@ test "a file of version 2 is read as the format says" {
   expect all_answers(file) == [0, 340, 315, promise.unreachable, 0, 387, 320, 340, 0]
 }
 
+// The writer shares the reader's limits, so only numbers that are spelled out can hold them still.
+test "a file may have 64 hubs, a unit of 4,096 seconds and blocks of a megabyte" {
+  var out = envelope.start(2)
+  header = [[2, 32], [0, 32], [4096, 16], [64, 8], [0, 1], [1, 1], [20, 6]]
+  for [value, width] in header { out.put(value, width) }
+  for place in [0, 1] { out.put(place, 1) }
+  for _ in 0..64 { out.put(1, 1) }
+  out.put(1, 16)
+  var bytes = out.finish()
+
+  // Only the last hub has legs, and the one tile goes by it, with a base of 10 units.
+  bytes.grow_to(32 + 63 * 16, 0)
+  bytes.extend([3, 4])
+  bytes.grow_by(14, 0)
+  bytes.extend([8, 63, 63, 0, 0, 10, 0, 0])
+  bytes.grow_by(1 << 20, 0)
+  bytes.put_le64(crc.crc64(0, bytes))
+
+  file = open(bytes)
+  expect file.hubs.size == 64 and file.time(0, 1) == 17 * 4096
+}
+
 // Returns a file of 250 places and 3 hubs, with a tile of each kind that has up to `shape_count`
 // shapes, and random legs, routes and records. Its layout is spelled out here, so that it stays as
 // it is when the writer changes.

@@ -67,6 +67,24 @@ test "a file of version 1 is read as the format says" {
   expect file.times_from(2, 3600) == [320, 340, 0]
 }
 
+test "a file may have 255 hubs, bases of 33 bits and entries of 56" {
+  var out = envelope.start(1)
+  for [value, width] in [[2, 32], [0, 32], [255, 8], [33, 6], [56, 6]] { out.put(value, width) }
+  for place in [0, 1] { out.put(place, 1) }
+  for _ in 0..255 { out.put(1, 1) }
+
+  // Legs have 3 bits, and are the same both ways. Only the last hub's have any length.
+  out.put(3, 6)
+  out.put(1, 1)
+  for _ in 0..255 { out.put(0, 16 * 3) }
+  out.put(0b100_011, 16 * 3)
+
+  // The index has one entry, and its record one route.
+  for [value, width] in [[0, 56], [1, 8], [255, 8], [4_000_000_000, 33]] { out.put(value, width) }
+  file = open(with_checksum(out.finish()))
+  expect file.hubs.size == 255 and file.time(0, 1) == 4_000_000_007
+}
+
 test "a failure says what's wrong with the file" {
   var bytes = sample_file()
   expect open(copy "from,to,seconds".bytes) fails :wrong_format
