@@ -259,7 +259,7 @@ const first_samples = embed "format/v1/samples/"
 const second_samples = embed "format/samples/"
 
 fn check_sample(version: Int, name: Str, tolerance: u32, hubs: [Size], checksum: u32) {
-  samples = if version == 1 { first_samples } else { second_samples }
+  samples: [(Str, [u8])] = if version == 1 { first_samples } else { second_samples }
   (_, bytes) = samples.first_where(sample => sample.0 == name) else panic("there's no such sample")
   table = Table.open(copy bytes)
   expect checksum_of_answers(table) == checksum
@@ -274,6 +274,8 @@ test "files of version 1 give the answers that they always did" {
   check_sample(1, "lossless.hubt", 0, [40, 4, 32], 0x7ac6e3e8)
   check_sample(1, "extreme.hubt", 1_000_001, [], 0xf4d9b20e)
   check_sample(1, "odd_tolerance.hubt", 7, [62, 9, 46], 0xd37e2810)
+  check_sample(1, "two_way.hubt", 16, [19], 0xcb99c92f)
+  check_sample(1, "no_journeys.hubt", 0, [], 0x7b4d97ac)
   check_sample(1, "no_places.hubt", 30, [], 0)
   check_sample(1, "one_place.hubt", 30, [], 0x2144df1c)
   check_sample(1, "two_places.hubt", 1, [], 0xa94414a0)
