@@ -33,11 +33,16 @@ pub type Unreadable = envelope.Unreadable
 // Returns a file whose every answer is within `tolerance` seconds of the table's. The time from
 // place a to place b is `times[a * place_count + b]`.
 pub fn shrink(times: [u32], place_count: Size, tolerance: u32) -> List<u8> fails BadTable {
+  claim (fails :not_square) == (times.size != place_count * place_count)
   claim fails
-    == (times.size != place_count * place_count or any place in 0..place_count {
-      times[place * place_count + place] > tolerance
-        or times[place * place_count + place] == unreachable
-    })
+    == (times.size != place_count * place_count
+      or any place in 0..place_count { is_far(times[place * place_count + place], tolerance) })
+
+  claim if fails :far_from_itself(first) {
+    first < place_count and every place in 0..=first {
+      is_far(times[place * place_count + place], tolerance) == (place == first)
+    }
+  }
 
   // This holds because the file is checked below, and not because the shrinker is proved.
   claim if succeeds {
@@ -53,6 +58,8 @@ pub fn shrink(times: [u32], place_count: Size, tolerance: u32) -> List<u8> fails
 
   if place_count.checked_mul(place_count) != times.size { fail :not_square }
   for place in 0..place_count {
+    invariant every done in 0..place { not is_far(times[done * place_count + done], tolerance) }
+
     own_time = times[place * place_count + place]
     if not promise.is_kept(own_time, 0, tolerance) { fail :far_from_itself(place) }
   }
@@ -64,6 +71,10 @@ pub fn shrink(times: [u32], place_count: Size, tolerance: u32) -> List<u8> fails
   }
 
   bytes
+}
+
+spec fn is_far(own_time: u32, tolerance: u32) -> Bool {
+  own_time > tolerance or own_time == unreachable
 }
 
 fn keeps_promise(bytes: [u8], times: [u32], place_count: Size, tolerance: u32) -> Bool {

@@ -29,6 +29,8 @@ pub fn open(take bytes: List<u8>) -> File fails Unreadable {
   filled_order = order + List.filled(layout.groups * side - place_count, u32(place_count))
   proof journeys_are_sound(layout, positions, starts, ends, unpadded, bytes, meanings)
   proof places_form_groups(layout, short_order, positions, filled_order, starts, ends)
+
+  // allow(slow-guard): One pass over the places here saves a guard in every lookup.
   File {
     bytes,
     tolerance,
