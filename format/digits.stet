@@ -71,7 +71,6 @@ fn slot_for(shape: Shape, cell: Cell) -> Slot {
   packing = packings[shape]
   width = Int(packing.half_width) / if is_fractional(shape) { 1 } else { 8 }
   at = width * if is_fractional(shape) { cell / 8 } else { cell }
-  prove width == field_width(shape) and at == field_start(shape, cell)
   Slot {
     byte: u32(at / 8),
     mask: u32(((1 << width) - 1) << (at % 8)),

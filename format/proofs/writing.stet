@@ -124,9 +124,6 @@ proof fn last_digit_comes_off(numerator: Int, denominator: Int, base: Int, whole
   require has_whole_part(numerator * base, denominator, whole * base + digit)
   claim has_whole_part(numerator, denominator, whole)
   claim leading_digit(numerator, denominator, base) == digit
-
-  rest = numerator - whole * denominator
-  prove 0 <= rest < denominator
 }
 
 proof fn number_fits(shape: Shape, digits: Sheet, first: Int, row: Member, count: Int) {

@@ -254,6 +254,7 @@ pub inline fn Record.corrections_in_column(self, column: Member) -> [Correction?
 
   var at = @planes_at + @plane_count * side, found: [Correction?; side] = [none; side]
   for row, width in widths {
+    // Adding up the widths finds the same start that `row` finds by counting bits.
     invariant at == @row_start(row)
 
     proof row_is_inside(self, row)

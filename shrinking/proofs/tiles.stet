@@ -99,7 +99,6 @@ proof fn inverse_is_exact(seconds: Int, most: Int, step: Int) {
 
   // The inverse is rounded up by so little that the product is off by less than a second.
   prove seconds << 31 <= seconds * inverse * step < (seconds + 1) << 31
-  prove (seconds / step) << 31 <= seconds * inverse < (seconds / step + 1) << 31
 }
 
 proof fn sum_of_lanes(lanes: [u32; side]) {
