@@ -6,8 +6,10 @@
   is refused if such a time is over the tolerance, or is marked unreachable.
 - **Is "within an hour" judged by the original times or the stored ones?** The file only has the
   stored ones, so it's those. A caller who mustn't miss a place adds the tolerance to the limit.
-- **How much room is speed worth?** The tuning ticket puts time first, so a table with no noise takes
-  up to 1.8 times the room that it did in version 1, and a noisy one about the same.
+- **How much room is speed worth?** The tuning ticket puts time first, so a city with no noise takes
+  about twice the room that it did in version 1, and a noisy one about the same. It's more, 3 to 8
+  times in trials, if the tolerance is 0 and neighbors' times differ by hours, or if a huge number
+  such as 999,999 is used in place of `unreachable`. Longer legs would need a new format.
 
 ## Rules that always hold
 1. Every time that I'm told is within the promised number of seconds of the city's own.
@@ -25,6 +27,7 @@
 - The two directions stay separate where sharing would keep the promise but save no room. Sharing is decided for a whole tile, so one pair that can't share, or whose times are more than about 1.25 times the tolerance apart, keeps its tile separate. So does having no corrections on the way from the earlier group.
 - The same table and tolerance give the same bytes, on any number of cores.
 - A file has at most 64 hubs (255 in version 1), and has none if a trial on some of its tiles shows no saving.
+- Places that are slow to leave or to reach cost little room, while the delay is under about an hour for each second of tolerance.
 - A table may have no places, or one.
 - `shrink` writes version 2, which an app built with the earlier package refuses as an unknown version. Its answers for a table may differ from version 1's, within the tolerance.
 - A tile with a time of 2^29 seconds (17 years) or more is stored exactly, at 32 bits a pair.

@@ -108,7 +108,8 @@ measure other sizes, build with `stet build src/bench/main.stet -o tmp/bench`, a
   and with that time. So ruling out a far tile never loses a place.
 
 **Proved of shrinking**
-- `shrink` refuses exactly the tables that the list of calls says it does.
+- `shrink` refuses exactly the tables that the list of calls says it does, with the right reason. If
+  that's a place's time to itself, it names the first such place.
 - Each tile that it fits keeps the promise for the times that it was fitted to: every answer is within
   the tolerance, and a journey is a gap exactly if it can't be made. That's worked out from the hubs
   that the tile names and its digits as they're packed. A tile for one direction is never refused.
@@ -126,13 +127,14 @@ direction, whether or not they share a tile.
 **Only tested**
 - That `shrink` never panics, in its check or before it, how small its files are, and that it shares
   the tiles that it could.
-- That old files give the answers that they always did. Sample files pin both versions, and for
-  version 2 so does a file with every kind of tile.
+- That old files still open, and give the answers that they always did. Sample files pin both
+  versions, as do files at the limits of each header, and for version 2 one with every kind of tile.
 - That a file with a flipped bit, or one that's cut short, is refused. The checksum doesn't show who
   made a file, so a forged one can give wrong times.
 
 **What an app's compiler says.** `stet add` counts 97 unproved guards and 4 calls of `panic`. They're all
 in code that only `shrink` runs, so an app that only asks questions reaches none. Such an app can put
 `claim never panics` and `claim terminates` on its own function that opens a table and asks it, and both
-are proved (slow/proved-in-an-app.sh). The line `must not panic` in an app is refused at `time` and
-`reachable_within`, since the compiler can't carry these proofs across packages for that line.
+are proved (slow/proved-in-an-app.sh). It can also say `must only panic explicitly`. The line
+`must not panic` is refused in an app that calls `time` or `reachable_within`, at those calls and at
+`Table.open`, since the compiler can't carry these proofs across packages for that line.
