@@ -1,15 +1,7 @@
 # Notes
 
 ## Open questions
-- **What if the table says that a place is far from itself?** Some published tables put the time to
-  cross a neighborhood there. The spec wants both zero and an answer within the tolerance, so a table
-  is refused if such a time is over the tolerance, or is marked unreachable.
-- **Is "within an hour" judged by the original times or the stored ones?** The file only has the
-  stored ones, so it's those. A caller who mustn't miss a place adds the tolerance to the limit.
-- **How much room is speed worth?** The tuning ticket puts time first, so a city with no noise takes
-  about twice the room that it did in version 1, and a noisy one about the same. It's more, 3 to 8
-  times in trials, if the tolerance is 0 and neighbors' times differ by hours, or if a huge number
-  such as 999,999 is used in place of `unreachable`. Longer legs would need a new format.
+None.
 
 ## Rules that always hold
 1. Every time that I'm told is within the promised number of seconds of the city's own.
@@ -19,15 +11,20 @@
 5. The places listed as within reach are exactly those whose own answers are within my limit.
 6. A damaged file is refused, and no file can crash my app.
 7. A file that an earlier version wrote still opens, and gives me the same answers.
+8. A small file keeps the same promise as an ordinary one, and rules 1 to 6 hold for both.
+9. Asking for a small file never gives me a larger one than not asking.
 
 ## Other rules
 - A time is a whole number of seconds, up to 2^32 - 2. The next number means unreachable.
-- A place's time to itself may be anything up to the tolerance in the table, and is then answered as 0.
+- A place's time to itself may be anything up to the tolerance in the table, and is then answered as 0. If it's over the tolerance, or is marked unreachable, the table is refused.
+- "Within an hour" goes by the stored times, since the file has no others. A caller who mustn't miss a place adds the tolerance to the limit.
+- The city chooses between room and speed. An ordinary file puts time first, and may take several times the room of a small one. A small file is never larger than version 1 of the package made it. It may take as long to make as that did, plus an ordinary shrink, and be as slow to open and to ask as a file of version 1.
+- A small file is in version 1 of the format if that's smaller, and is otherwise the ordinary file. The two kinds' answers for a table may differ, within the tolerance.
 - The tolerance applies both ways, so an answer can be early, and two near places can be 0 s apart.
-- The two directions stay separate where sharing would keep the promise but save no room. Sharing is decided for a whole tile, so one pair that can't share, or whose times are more than about 1.25 times the tolerance apart, keeps its tile separate. So does having no corrections on the way from the earlier group.
-- The same table and tolerance give the same bytes, on any number of cores.
+- The two directions stay separate where sharing would keep the promise but save no room. Sharing is decided for a whole tile, so one pair that can't share keeps its tile separate. In version 2, so does a pair whose times are more than about 1.25 times the tolerance apart, or having no corrections on the way from the earlier group.
+- The same table and tolerance give the same bytes, on any number of cores, for each kind of file.
 - A file has at most 64 hubs (255 in version 1), and has none if a trial on some of its tiles shows no saving.
 - Places that are slow to leave or to reach cost little room, while the delay is under about an hour for each second of tolerance.
 - A table may have no places, or one.
-- `shrink` writes version 2, which an app built with the earlier package refuses as an unknown version. Its answers for a table may differ from version 1's, within the tolerance.
-- A tile with a time of 2^29 seconds (17 years) or more is stored exactly, at 32 bits a pair.
+- An ordinary file is in version 2, and a small one may be. An app built with the first package refuses that as an unknown version.
+- In version 2, a tile with a time of 2^29 seconds (17 years) or more is stored exactly, at 32 bits a pair.
