@@ -8,6 +8,9 @@ import random
 // slow streets to walk along, and straight metro lines.
 pub type Kind = driving | transit
 
+// A table of more places than this would have more bytes than a Size can count.
+pub type PlaceCount = Int where 0 <= it <= 1 << 27
+
 data Link { to: Int, seconds: Int }
 
 // The street corners are a square, `side` by `side`. Metro platforms are numbered after them.

@@ -1,10 +1,10 @@
 // Times the load that the package is tuned for. Each stage is a run of its own, so that its memory
 // can be measured apart from the others'.
 
-import hubtimes { Table }
+import hubtimes { BadTable, Table }
 import io
 import random
-import ../demo/city { Kind }
+import ../demo/city { Kind, PlaceCount }
 
 const usage = "usage: load make driving|transit PLACES TIMES | shrink TIMES FILE | ask FILE"
 
@@ -15,7 +15,7 @@ const journey_count = 20_000_000
 fn main() -> u8 {
   match Env.args() {
     [stage, kind, places, to] if stage == "make" => {
-      place_count = places.to_int() else return refuse()
+      place_count = PlaceCount.of(places.to_int() else -1) else return refuse()
       make(Kind.from_name(kind.utf8_lossy()) else return refuse(), place_count, "{to}")
     }
     [stage, from, to] if stage == "shrink" => shrink("{from}", "{to}")
@@ -37,8 +37,14 @@ fn make(kind: Kind, place_count: Size, to: Path) {
   io.save(to, bytes)
 }
 
+fn read_times(from: Path) -> List<u32> {
+  bytes = io.read(from)
+  if bytes.size % 4 != 0 { fail BadTable.not_square }
+  bytes.load_le32s(time => time)
+}
+
 fn shrink(from: Path, to: Path) {
-  times = io.read(from).load_le32s(time => time)
+  times = read_times(from)
   started = Clock.monotonic()
   bytes = hubtimes.shrink(times, times.size.isqrt(), tolerance)
   report("shrink", started, "{bytes.size.with_commas()} bytes")
@@ -52,6 +58,8 @@ fn ask(file: Path) {
   report("read and open", started, "{table.hubs().size} hubs")
 
   size = table.place_count()
+  if size == 0 { return }
+
   var rng = random.new(1)
   (started, total) = (Clock.monotonic(), 0)
   for _ in 0..journey_count { total += table.time(rng.below(size), rng.below(size)) else 0 }

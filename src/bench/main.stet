@@ -2,7 +2,7 @@
 
 import hubtimes { Arrival, Table }
 import random
-import ../../demo/city { Kind }
+import ../../demo/city { Kind, PlaceCount }
 
 const usage = "usage: bench [published_]driving|transit PLACES TOLERANCE [MOST_BITS_PER_PAIR]"
 
@@ -11,7 +11,7 @@ fn main() -> u8 {
   if args.size < 3 or args.size > 4 { return refuse(usage) }
   name = args[0].utf8_lossy()
   kind = Kind.from_name(name.trim_prefix("published_")) else return refuse(usage)
-  place_count = args[1].to_int() else return refuse(usage)
+  place_count = PlaceCount.of(args[1].to_int() else -1) else return refuse(usage)
   tolerance = u32.of(args[2].to_int() else -1) else return refuse(usage)
   most_bits =
     (if args.size == 4 { args[3].to_float() } else { F64.infinity() }) else return refuse(usage)
