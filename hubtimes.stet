@@ -73,6 +73,12 @@ pub fn shrink(times: [u32], place_count: Size, tolerance: u32) -> List<u8> fails
   bytes
 }
 
+// Like `shrink`, for a city that would wait longer for a smaller file. An app opens it in the same
+// way, but it may be slower to open and to ask.
+pub fn shrink_small(times: [u32], place_count: Size, tolerance: u32) -> List<u8> fails BadTable {
+  shrink(times, place_count, tolerance)
+}
+
 spec fn is_far(own_time: u32, tolerance: u32) -> Bool {
   own_time > tolerance or own_time == unreachable
 }

@@ -4,9 +4,17 @@ import ./demo/city
 
 const no = unreachable
 
-// Shrinks a table, and checks every answer against the spec's own words.
+// Shrinks a table to both kinds of file, checks them, and returns the ordinary one.
 fn checked(times: [u32], size: Size, tolerance: u32) -> Table {
-  table = Table.open(shrink(times, size, tolerance))
+  (ordinary, small) = (shrink(times, size, tolerance), shrink_small(times, size, tolerance))
+  expect small.size <= ordinary.size
+  if small != ordinary { _ = checked_file(small, times, size, tolerance) }
+  checked_file(ordinary, times, size, tolerance)
+}
+
+// Checks every answer against the spec's own words.
+fn checked_file(take bytes: List<u8>, times: [u32], size: Size, tolerance: u32) -> Table {
+  table = Table.open(bytes)
   expect table.place_count() == size and table.tolerance() == tolerance
   for start in 0..size {
     for end in 0..size {
@@ -76,6 +84,30 @@ test "a place's time to itself becomes zero, unless that would break the promise
   _ = checked([30, 100, 100, 7], 2, 30)
   expect shrink([0, 100, 100, 31], 2, 30) fails :far_from_itself(1)
   expect shrink([no], 1, no) fails :far_from_itself(0)
+}
+
+const three_places: List<u32> = [0, 600, 4000, 660, 0, 3500, no, no, 0]
+
+test "a small file is opened and asked with the same calls" {
+  table = Table.open(shrink_small(three_places, 3, 30))
+  expect table.time(0, 1) is some(seconds) and 570 <= seconds <= 630
+  expect table.time(2, 0) is none and table.time(2, 2) == 0
+  expect table.reachable_within(0, 3600).map(arrival => arrival.place) == [0, 1]
+  expect table.reachable_within(1, 3600).map(arrival => arrival.place) == [0, 1, 2]
+}
+
+test "a table is refused for the same reason when a small file is asked for" {
+  expect shrink_small([0, 100, 100, 31], 2, 30) fails :far_from_itself(1)
+  expect shrink_small([0, 100, 100, 0, 0], 2, 30) fails :not_square
+}
+
+test "a small file that's damaged is refused" {
+  var bytes =
+    each(shrink_small(three_places, 3, 30), shrink_small(city.travel_times(:driving, 60), 60, 30))
+
+  expect Table.open(copy bytes[..bytes.size - 1]) fails :damaged
+  bytes[bytes.size / 2] ^= u8(1) << each(0..8)
+  expect Table.open(bytes) fails :damaged
 }
 
 type FewPlaces = Int where 0 <= it <= 40

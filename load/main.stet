@@ -6,7 +6,8 @@ import io
 import random
 import ../demo/city { Kind, PlaceCount }
 
-const usage = "usage: load make driving|transit PLACES TIMES | shrink TIMES FILE | ask FILE"
+const usage =
+  "usage: load make driving|transit PLACES TIMES | shrink|shrink_small TIMES FILE | ask FILE"
 
 const tolerance = 30
 const open_count = 100
@@ -18,7 +19,8 @@ fn main() -> u8 {
       place_count = PlaceCount.of(places.to_int() else -1) else return refuse()
       make(Kind.from_name(kind.utf8_lossy()) else return refuse(), place_count, "{to}")
     }
-    [stage, from, to] if stage == "shrink" => shrink("{from}", "{to}")
+    [stage, from, to] if stage == "shrink" => shrink("{from}", "{to}", is_small: false)
+    [stage, from, to] if stage == "shrink_small" => shrink("{from}", "{to}", is_small: true)
     [stage, file] if stage == "ask" => ask("{file}")
     else => return refuse()
   }
@@ -43,10 +45,15 @@ fn read_times(from: Path) -> List<u32> {
   bytes.load_le32s(time => time)
 }
 
-fn shrink(from: Path, to: Path) {
+fn shrink(from: Path, to: Path, is_small: Bool) {
   times = read_times(from)
   started = Clock.monotonic()
-  bytes = hubtimes.shrink(times, times.size.isqrt(), tolerance)
+  bytes = if is_small {
+    hubtimes.shrink_small(times, times.size.isqrt(), tolerance)
+  } else {
+    hubtimes.shrink(times, times.size.isqrt(), tolerance)
+  }
+
   report("shrink", started, "{bytes.size.with_commas()} bytes")
   io.save(to, bytes)
 }

@@ -41,7 +41,7 @@ test "any bytes are shrunk if they're a table, and otherwise refused" (bytes: Li
       .filled_by(size, place => bytes.load_le32(place * (size + 1) * 4))
       .all(own_time => own_time <= tolerance)
 
-  expect run(["shrink", "times", "file"]) == if is_table { 0 } else { 1 }
+  expect run([each("shrink", "shrink_small"), "times", "file"]) == if is_table { 0 } else { 1 }
   expect Fs.files.has("file") == is_table
 }
 

@@ -4,10 +4,13 @@ import hubtimes { Arrival, Table }
 import random
 import ../../demo/city { Kind, PlaceCount }
 
-const usage = "usage: bench [published_]driving|transit PLACES TOLERANCE [MOST_BITS_PER_PAIR]"
+const usage =
+  "usage: bench [small] [published_]driving|transit PLACES TOLERANCE [MOST_BITS_PER_PAIR]"
 
 fn main() -> u8 {
-  args = Env.args()
+  var args = Env.args()
+  is_small = args.first() is some(first) and first == "small"
+  if is_small { _ = args.remove(0) }
   if args.size < 3 or args.size > 4 { return refuse(usage) }
   name = args[0].utf8_lossy()
   kind = Kind.from_name(name.trim_prefix("published_")) else return refuse(usage)
@@ -24,7 +27,12 @@ fn main() -> u8 {
   }
 
   started = Clock.monotonic()
-  bytes = hubtimes.shrink(times, place_count, tolerance)
+  bytes = if is_small {
+    hubtimes.shrink_small(times, place_count, tolerance)
+  } else {
+    hubtimes.shrink(times, place_count, tolerance)
+  }
+
   bits_per_pair = F64(bytes.size * 8) / F64(times.size)
   Console.print("shrink: {Clock.monotonic() - started}")
   Console.print("size: {bytes.size.with_commas()} bytes, {bits_per_pair.to_fixed(3)} bits a pair")
