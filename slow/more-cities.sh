@@ -6,3 +6,8 @@ set -e
 "$PROGRAM" transit 5000 30 1.9
 "$PROGRAM" transit 15000 30 1.39
 "$PROGRAM" published_driving 10000 30 0.66
+
+# These are version 1's limits, so speed is no reason to raise them.
+"$PROGRAM" small driving 5000 0 1.2
+"$PROGRAM" small transit 5000 30 1.15
+"$PROGRAM" small transit 15000 30 0.85
