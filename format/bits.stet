@@ -62,6 +62,11 @@ pub fn Writer.put(edit self, value: Int, width: Width) {
   }
 }
 
+pub fn Writer.append(edit self, other: Writer) {
+  for byte in other.bytes { @put(Int(byte), 8) }
+  @put(Int(other.pending), other.pending_bits)
+}
+
 // Returns what was written, with zeros to fill the last byte.
 pub fn Writer.finish(take self) -> List<u8> {
   if @pending_bits > 0 { @put(0, 8 - @pending_bits) }

@@ -26,6 +26,12 @@ test "fields read back as they were written" (fields: List<Field>) {
   }
 }
 
+test "appending is the same as writing on" (first: List<Field>, second: List<Field>) {
+  var joined = written(first)
+  joined.append(written(second))
+  expect joined.finish() == written(first + second).finish()
+}
+
 test width_for {
   0   => 0
   1   => 1

@@ -1,4 +1,5 @@
-// A shrunken table of version 1, which is still read but no longer written.
+// A shrunken table of version 1, which small files use. It's packed tighter than version 2, and is
+// slower to read.
 //
 // The places are put in an order, and each 16 in a row are a group. There's a
 // tile for the journeys from each group to each group. Everything is packed by bits:
@@ -23,10 +24,10 @@ import ./tile { Correction, Layout, Member, Record, side }
 
 pub const version = 1
 
-fn group_count(place_count: Int) -> Int { place_count.ceil_div(side) }
+pub fn group_count(place_count: Int) -> Int { place_count.ceil_div(side) }
 
 // A step is as long as a window, so that no correction can jump over one.
-fn full_step(tolerance: u32) -> promise.Step { 2 * Int(tolerance) + 1 }
+pub fn full_step(tolerance: u32) -> promise.Step { 2 * Int(tolerance) + 1 }
 
 // The tiles stay packed in `bytes`. Only what's small is unpacked beside them.
 pub type File {

@@ -1,26 +1,5 @@
 import ../bits { Writer }
-
-type Run = [u32; side]
-
-// Each list has a run for each hub.
-data GroupLegs { to_hubs: List<Run>, from_hubs: List<Run> }
-
-// This is how version 1 wrote them.
-fn GroupLegs.write(self, edit out: Writer) {
-  is_shared = @to_hubs == @from_hubs
-  runs = if is_shared { @to_hubs } else { @to_hubs + @from_hubs }
-  var longest = u32(0)
-  for run in runs {
-    for leg in run { longest = max(longest, leg) }
-  }
-
-  width = bits.width_for(longest)
-  out.put(width, 6)
-  out.put(Int(is_shared), 1)
-  for run in runs {
-    for leg in run { out.put(Int(leg), width) }
-  }
-}
+import ./writer { GroupLegs, Run }
 
 test "legs read back as they were written" (pairs: List<(Run, Run)>) {
   zeros = [u32(0); side]

@@ -20,6 +20,7 @@ import ../bits { Width }
 import ../promise { Step }
 
 pub const side = 16
+pub const cells = side * side
 pub const max_routes = 7
 
 pub type Member = Int where 0 <= it < side
@@ -28,7 +29,7 @@ pub type HubCount = Int where 0 <= it < 256
 // A time with its tolerance fits in this many bits, and so does a route's base.
 pub const max_base_width = 33
 
-const head_width = 8
+pub const head_width = 8
 
 // No correction comes to 2 to this power in seconds, so sums of them can't overflow.
 const max_correction_width = 44
@@ -40,7 +41,7 @@ pub data Route { hub: Int, base: Int }
 // has legs of no length.
 pub data Layout { hub_count: HubCount, base_width: Int where 0 <= it <= max_base_width, step: Step }
 
-fn Layout.hub_width(self) -> Width {
+pub fn Layout.hub_width(self) -> Width {
   claim result <= 8
   claim never panics
 
@@ -49,14 +50,14 @@ fn Layout.hub_width(self) -> Width {
 
 pub fn Layout.route_width(self) -> Int { @hub_width() + @base_width }
 
-fn Layout.step_width(self) -> Width {
+pub fn Layout.step_width(self) -> Width {
   claim result <= 33
   claim never panics
 
   bits.width_for(@step - 1)
 }
 
-fn all_ones(width: Width) -> Int { (1 << width) - 1 }
+pub fn all_ones(width: Width) -> Int { (1 << width) - 1 }
 
 // A record that's read where it lies. Positions are in bits.
 pub type Record {

@@ -1,61 +1,7 @@
 import ../bits { Writer }
+import ./writer { Tile }
 
-const cells = side * side
 const layout = Layout { hub_count: 5, base_width: 12, step: 61 }
-
-// The corrections go row by row, and have none for a journey that can't be made.
-data Tile { routes: List<Route>, step: Step, corrections: [Int?; cells] }
-
-// This is how version 1 wrote a tile.
-fn Tile.record(self) -> Writer {
-  var out = Writer.new()
-  if @routes.is_empty() {
-    out.put(0, head_width)
-    return out
-  }
-
-  has_gaps = @corrections.any(correction => correction is none)
-  var widths = [0; side]
-  for row in 0..side {
-    widths[row] = row_width(@corrections[row * side..][..side], has_gaps)
-  }
-
-  plane_count = bits.width_for(widths.max() else 0)
-  has_own_step = @step != layout.step
-
-  out.put(@routes.size, 3)
-  out.put(plane_count, 3)
-  out.put(Int(has_gaps), 1)
-  out.put(Int(has_own_step), 1)
-  if has_own_step { out.put(@step - 1, layout.step_width()) }
-  for route in @routes {
-    out.put(route.hub, layout.hub_width())
-    out.put(route.base, layout.base_width)
-  }
-
-  for plane in 0..plane_count {
-    for width in widths { out.put((width >> plane) & 1, 1) }
-  }
-
-  for row, width in widths {
-    if width == 0 { continue }
-    for correction in @corrections[row * side..][..side] {
-      out.put(correction else all_ones(width), width)
-    }
-  }
-
-  out
-}
-
-fn row_width(corrections: [Int?], has_gaps: Bool) -> Width {
-  var largest = 0, is_needed = false
-  for correction in corrections {
-    largest = max(largest, correction else 0)
-    is_needed |= correction != 0
-  }
-
-  if is_needed { bits.width_for(largest + Int(has_gaps)) } else { 0 }
-}
 
 fn padded(take record: Writer) -> List<u8> { record.finish() + List.filled(bits.padding, u8(0)) }
 
@@ -64,18 +10,18 @@ fn plain_tile() -> Tile {
 }
 
 test "a tile that its route explains has no corrections" {
-  expect plain_tile().record().size() == 8 + 3 + 12
+  expect plain_tile().record(layout).size() == 8 + 3 + 12
 }
 
 test "only the rows that need corrections have them" {
   var tile = plain_tile()
   tile.corrections[2 * side + 9] = 1
   tile.corrections[7 * side] = 5
-  expect tile.record().size() == 8 + 3 + 12 + 2 * 16 + 16 * 1 + 16 * 3
+  expect tile.record(layout).size() == 8 + 3 + 12 + 2 * 16 + 16 * 1 + 16 * 3
 }
 
 test "a tile without routes has no journeys" {
-  record = Tile { ..plain_tile(), routes: [] }.record()
+  record = Tile { ..plain_tile(), routes: [] }.record(layout)
   expect record.size() == 8
   expect Record.at(padded(record), 0, layout).correction(3, 4) is none
 }
@@ -92,8 +38,8 @@ test "a record reads back as it was written" (
   var tile = Tile { ..plain_tile(), routes, step }
   for (cell, steps) in changes { tile.corrections[Int(cell)] = steps.map(n => Int(n)) }
 
-  size = tile.record().size()
-  bytes = padded(tile.record())
+  size = tile.record(layout).size()
+  bytes = padded(tile.record(layout))
   expect is_sound(bytes, 0, size, layout) and not is_sound(bytes, 0, size - 1, layout)
 
   record = Record.at(bytes, 0, layout)
@@ -118,6 +64,6 @@ test "a record reads back as it was written" (
 test "a record is unsound if it names a missing hub, or could overflow" (is_hub: Bool) {
   var tile = plain_tile()
   if is_hub { tile.routes[0].hub = 6 } else { tile.corrections[255] = 1 << 50 }
-  record = tile.record()
+  record = tile.record(layout)
   expect not is_sound(padded(record), 0, record.size(), layout)
 }
