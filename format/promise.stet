@@ -1,6 +1,6 @@
-// The promise about one journey's time, and the plain arithmetic that keeps it. That arithmetic is
-// only a model: shrinking/fitting does it for whole tiles, with proofs of its own, and its tests
-// compare the two.
+// The promise about one journey's time, and the plain arithmetic that keeps it. shrinking/v1 uses
+// that arithmetic. For version 2 it's only a model: shrinking/fitting does it for whole tiles, with
+// proofs of its own, and its tests compare the two.
 
 must not panic
 
@@ -88,6 +88,16 @@ pub fn Window.steps_up(self, estimate: Estimate, step: Step) -> Int {
   claim (result == 0) == @has(estimate)
 
   if estimate >= @low { 0 } else { (@low - estimate + step - 1) / step }
+}
+
+// Returns how many steps to take off an estimate to bring it into the window.
+pub fn Window.steps_down(self, estimate: Estimate, step: Step) -> Int {
+  require estimate >= @low
+  require estimate <= @high or step <= @size()
+  claim result >= 0 and @has(estimate - result * step)
+  claim (result == 0) == @has(estimate)
+
+  if estimate <= @high { 0 } else { (estimate - @high + step - 1) / step }
 }
 
 // A window can reach past the range of real times. The original is inside that range, so moving an

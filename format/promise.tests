@@ -11,6 +11,8 @@ test is_kept {
 test "a correction is the fewest steps that reach the window" {
   window = Window { low: 70, high: 130 }
   expect [130, 70, 69, 9, 8].map(estimate => window.steps_up(estimate, 61)) == [0, 0, 1, 1, 2]
+  expect [70, 130, 131, 191, 192].map(estimate => window.steps_down(estimate, 61))
+    == [0, 0, 1, 1, 2]
 }
 
 test to_seconds {
