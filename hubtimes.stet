@@ -10,11 +10,12 @@ import ./format/file { File }
 import ./format/v1/file as v1
 import ./format/promise
 import ./shrinking/shrinker
+import ./shrinking/v1/shrinker as v1_shrinker
 
 // In a table, this stands for a journey that can't be made.
 pub const unreachable: u32 = promise.unreachable
 
-// Why `shrink` refused a table. `far_from_itself` has the first place whose time to itself is over
+// Why a table was refused. `far_from_itself` has the first place whose time to itself is over
 // the tolerance, so that an answer of zero would break the promise.
 pub type BadTable = not_square | far_from_itself(Size)
 
@@ -76,7 +77,42 @@ pub fn shrink(times: [u32], place_count: Size, tolerance: u32) -> List<u8> fails
 // Like `shrink`, for a city that would wait longer for a smaller file. An app opens it in the same
 // way, but it may be slower to open and to ask.
 pub fn shrink_small(times: [u32], place_count: Size, tolerance: u32) -> List<u8> fails BadTable {
-  shrink(times, place_count, tolerance)
+  claim (fails :not_square) == (times.size != place_count * place_count)
+  claim fails
+    == (times.size != place_count * place_count
+      or any place in 0..place_count { is_far(times[place * place_count + place], tolerance) })
+
+  claim if fails :far_from_itself(first) {
+    first < place_count and every place in 0..=first {
+      is_far(times[place * place_count + place], tolerance) == (place == first)
+    }
+  }
+
+  claim if succeeds {
+    Table.open(result) returns table
+      and table.place_count() == place_count
+      and table.tolerance() == tolerance
+      and every start in 0..place_count {
+        every end in 0..place_count {
+          is_fair_answer(table.time(start, end), times[start * place_count + end], tolerance)
+        }
+      }
+  }
+
+  claim if succeeds {
+    shrink(times, place_count, tolerance) returns ordinary and result.size <= ordinary.size
+  }
+
+  // Version 1 is usually smaller, but version 2 does better with the waits of a timetable.
+  ordinary = shrink(times, place_count, tolerance)
+  bytes = v1_shrinker.shrink(times, place_count, tolerance)
+  if bytes.size >= ordinary.size { return ordinary }
+
+  if not keeps_promise(bytes, times, place_count, tolerance) {
+    panic("a bug in hubtimes made a small file that breaks its promise")
+  }
+
+  bytes
 }
 
 spec fn is_far(own_time: u32, tolerance: u32) -> Bool {
@@ -101,7 +137,8 @@ pub type Table { file: AnyFile }
 
 type AnyFile = current(File) | first(v1.File)
 
-// Takes the bytes that `shrink` returned, in this version of the package or an earlier one.
+// Takes the bytes that `shrink` or `shrink_small` returned, in this version of the package or an
+// earlier one.
 pub fn Table.open(take bytes: List<u8>) -> Table fails Unreadable {
   claim if succeeds {
     envelope.is_sealed(old bytes, 1) or envelope.is_sealed(old bytes, 2)

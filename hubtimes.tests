@@ -96,6 +96,12 @@ test "a small file is opened and asked with the same calls" {
   expect table.reachable_within(1, 3600).map(arrival => arrival.place) == [0, 1, 2]
 }
 
+test "a small file is smaller, even for no places or one" {
+  size = each(0, 1, 2)
+  times = city.travel_times(:driving, size)
+  expect shrink_small(times, size, 30).size < shrink(times, size, 30).size
+}
+
 test "a table is refused for the same reason when a small file is asked for" {
   expect shrink_small([0, 100, 100, 31], 2, 30) fails :far_from_itself(1)
   expect shrink_small([0, 100, 100, 0, 0], 2, 30) fails :not_square

@@ -1,0 +1,29 @@
+// Turns a table into a file of version 1.
+
+import parallel
+import ../../format/bits
+import ../../format/v1/writer { Contents }
+import ./grid { Grid, longest_time }
+import ./network { Network }
+
+pub fn shrink(times: [u32], place_count: Size, tolerance: u32) -> List<u8> {
+  order = List.filled_by(place_count, place => place)
+  grid = Grid { times, order, tolerance }
+  base_width = bits.width_for(longest_time(times) + tolerance)
+  hubs = List<Int>()
+  network = Network.new(grid, hubs, base_width)
+
+  groups = grid.group_count()
+  records = parallel.filled_by(groups, first => {
+    List.filled_by(groups - first, i => network.records(grid, first, first + i))
+  })
+
+  writer.write(Contents {
+    tolerance,
+    layout: network.layout,
+    order,
+    hubs,
+    legs: network.legs,
+    records,
+  })
+}
