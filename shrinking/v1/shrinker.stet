@@ -4,10 +4,11 @@ import parallel
 import ../../format/bits
 import ../../format/v1/writer { Contents }
 import ./grid { Grid, longest_time }
+import ./grouping
 import ./network { Network }
 
 pub fn shrink(times: [u32], place_count: Size, tolerance: u32) -> List<u8> {
-  order = List.filled_by(place_count, place => place)
+  order = grouping.order_places(times, place_count)
   grid = Grid { times, order, tolerance }
   base_width = bits.width_for(longest_time(times) + tolerance)
   hubs = List<Int>()
