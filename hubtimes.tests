@@ -102,6 +102,11 @@ test "a small file is smaller, even for no places or one" {
   expect shrink_small(times, size, 30).size < shrink(times, size, 30).size
 }
 
+test "a city's small file is well under its ordinary one" {
+  (times, tolerance) = (city.travel_times(each(city.Kind.all), 200), each(u32(0), 30))
+  expect shrink_small(times, 200, tolerance).size * 10 <= shrink(times, 200, tolerance).size * 9
+}
+
 test "a table is refused for the same reason when a small file is asked for" {
   expect shrink_small([0, 100, 100, 31], 2, 30) fails :far_from_itself(1)
   expect shrink_small([0, 100, 100, 0, 0], 2, 30) fails :not_square
@@ -176,6 +181,7 @@ test "if every journey passes one place, that alone becomes a hub" {
   })
 
   expect checked(times, 96, 5).hubs() == [40]
+  expect Table.open(shrink_small(times, 96, 5)).hubs() == [40]
 
   // Rounding each time to the tolerance would take 9 bits a pair.
   expect shrink(times, 96, 5).size * 8 < times.size

@@ -5,13 +5,14 @@ import ../../format/bits
 import ../../format/v1/writer { Contents }
 import ./grid { Grid, longest_time }
 import ./grouping
+import ./hub_choice
 import ./network { Network }
 
 pub fn shrink(times: [u32], place_count: Size, tolerance: u32) -> List<u8> {
   order = grouping.order_places(times, place_count)
   grid = Grid { times, order, tolerance }
   base_width = bits.width_for(longest_time(times) + tolerance)
-  hubs = List<Int>()
+  hubs = hub_choice.choose(grid, base_width)
   network = Network.new(grid, hubs, base_width)
 
   groups = grid.group_count()
