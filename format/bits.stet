@@ -44,6 +44,7 @@ pub spec fn field_at(bytes: [u8], at: Int, width: Width) -> Int {
 
 pub type Writer { bytes: List<u8> = [], pending: u64 = 0, pending_bits: Int = 0 }
   where 0 <= pending_bits < 8
+  claim @pending >> @pending_bits == 0
 
 pub fn Writer.new() -> Writer { Writer {} }
 
