@@ -1,5 +1,6 @@
 // Shrinks a made-up city, checks every answer against the original, and prints sizes and times.
 
+import crc
 import hubtimes { Arrival, Table }
 import random
 import ../../demo/city { Kind, PlaceCount }
@@ -36,6 +37,7 @@ fn main() -> u8 {
   bits_per_pair = F64(bytes.size * 8) / F64(times.size)
   Console.print("shrink: {Clock.monotonic() - started}")
   Console.print("size: {bytes.size.with_commas()} bytes, {bits_per_pair.to_fixed(3)} bits a pair")
+  Console.print("checksum: {crc.crc32(0, bytes).hex(8)}")
 
   opened = Clock.monotonic()
   table = Table.open(bytes)
