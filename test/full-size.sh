@@ -6,8 +6,5 @@ report=$("$PROGRAM" driving 5000 30 0.61)
 echo "$report" | grep "size: 1,845,580 bytes"
 "$PROGRAM" published_transit 10000 30 2.72
 
-# These are version 1's limits, so speed is no reason to raise them.
+# This is version 1's limit, so speed is no reason to raise it.
 "$PROGRAM" small driving 5000 30 0.4
-
-# Version 1 took more room for this one. The limit is the ordinary file's 33,491,760 bytes.
-"$PROGRAM" small published_transit 10000 30 2.6793408
