@@ -1,7 +1,9 @@
 # Notes
 
 ## Open questions
-None.
+- **Do the rules on how version 2 stores a tile bind a small file?** The ticket wants every rule here to
+  hold for one, and also version 1's size, which rules out storing a tile at 32 bits a pair. So the lines
+  below that say "in version 2" only hold for a small file that's in that version.
 
 ## Rules that always hold
 1. Every time that I'm told is within the promised number of seconds of the city's own.
@@ -11,7 +13,7 @@ None.
 5. The places listed as within reach are exactly those whose own answers are within my limit.
 6. A damaged file is refused, and no file can crash my app.
 7. A file that an earlier version wrote still opens, and gives me the same answers.
-8. A small file keeps the same promise as an ordinary one, and rules 1 to 6 hold for both.
+8. A small file keeps the same promise as an ordinary one, and the rules above hold for both.
 9. Asking for a small file never gives me a larger one than not asking.
 
 ## Other rules

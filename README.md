@@ -2,7 +2,7 @@
 A Stet package that shrinks a table of travel times between every pair of places. An app can ask the
 shrunken file for one journey, or for everything in reach, without expanding it. Each answer is
 within a tolerance that you choose. For 10,000 places and 30 seconds, 400 MB becomes 8 MB for
-driving, or 33 MB for transit with a timetable's waits.
+driving (6 MB as a small file), or 33 MB for transit with a timetable's waits.
 
 ## Using it
 Add the package with `stet add DIR local/hubtimes`, where DIR is this folder.
@@ -37,16 +37,72 @@ fn main() {
 | Call | What it does |
 |-|-|
 | `shrink(times, place_count, tolerance)` | Returns the file's bytes. It fails if the table isn't square, or a place's time to itself is unreachable or over the tolerance. A tolerance of 0 loses nothing. |
-| `Table.open(bytes)` | Checks a file and keeps it packed, with about 46 more bytes for each place. It fails if the file is damaged, or of another format. Files of version 1 still open, and give the same answers, but are slower to ask. |
+| `shrink_small(times, place_count, tolerance)` | The same, but takes longer to make a small file. See below for how to choose. |
+| `Table.open(bytes)` | Checks a file of either kind and keeps it packed, with up to about 46 more bytes for each place. It fails if the file is damaged, or of another format. Files from earlier versions still open, and give the same answers. |
 | `table.time(start, end)` | Returns the seconds, or none if the journey can't be made. |
 | `table.reachable_within(start, limit)` | Returns each place whose `time` is at most the limit, in order of their numbers. To miss none that the original had in reach, add the tolerance to the limit. |
 | `table.place_count()`, `tolerance()`, `hubs()` | Describe the file. |
+
+If your table has the time to cross a neighborhood as its time to itself, set those times to zero
+first. A place is always zero seconds from itself, so a table that says otherwise by more than the
+tolerance is refused.
 
 Asking about a place that the table doesn't have is a panic, so check a user's number against
 `place_count()`. For a larger example, build demo/main.stet with
 `stet build demo/main.stet -o tmp/demo`, and run `tmp/demo`.
 
+## An ordinary file or a small one
+Call `shrink_small` if the download matters most, and `shrink` if the app asks a great many questions
+or the table is shrunk often. Both keep the same promise, and an app needn't know which it has.
+
+A small file is never larger than the ordinary one. It takes 8 to 16 times as long to make, and is
+then several times as slow to open and to ask. It saves most where times have little noise, the
+tolerance is 0, or a number such as 999,999 stands for a place that can't be entered. With a
+timetable's waits it may save nothing, and then it's the ordinary file.
+
+These figures are for made-up cities, and no real one has been tried. Each cell has **ordinary /
+small**. The machine had four shared cores, whose times can vary twofold from run to run. Shrinking
+uses all the cores, and questions one.
+
+| City | Places | Tolerance | File, MB | Bits a pair | Shrink, s | Open, ms | One journey, ns | All within an hour, µs |
+|-|-:|-:|-:|-:|-:|-:|-:|-:|
+| Driving | 5,000 | 30 s | 1.8 / 1.1 | 0.59 / 0.37 | 0.07 / 0.55 | 0.2 / 1.1 | 16 / 40 | 8 / 30 |
+| Driving | 5,000 | 0 s | 6.2 / 3.5 | 1.97 / 1.12 | 0.07 / 0.58 | 0.3 / 1.1 | 31 / 51 | 10 / 33 |
+| Transit | 5,000 | 30 s | 5.7 / 3.4 | 1.84 / 1.08 | 0.07 / 0.84 | 0.3 / 1.8 | 36 / 77 | 6 / 32 |
+| Transit | 15,000 | 30 s | 38 / 22 | 1.35 / 0.80 | 0.39 / 5.7 | 1.3 / 15 | 77 / 245 | 11 / 122 |
+
+To measure other sizes of those cities (demo/city.stet), build with
+`stet build src/bench/main.stet -o tmp/bench`, and run `tmp/bench driving 5000 30` or
+`tmp/bench small driving 5000 30`. A table that's the same both ways stores its corrections and its
+times to the hubs only once.
+
+These are for a street grid of 2,000 places (test/street-grids.stet):
+
+| Street grid | Tolerance | File, bytes |
+|-|-:|-:|
+| Plain | 30 s | 358,760 / 210,150 |
+| Plain | 0 s | 996,873 / 488,136 |
+| One place in ten takes 999,999 s to enter | 30 s | 1,223,369 / 308,462 |
+| One place in ten takes 8 hours to leave | 0 s | 2,523,605 / 955,249 |
+
+Ordinary files are tuned for time, on two rougher cities of 10,000 places at a tolerance of 30 seconds.
+Both have a few impossible journeys, and each ride in the transit one waits up to two minutes.
+
+| | Driving | Transit |
+|-|-:|-:|
+| File, MB | 8.0 / 5.9 | 33.5 / the same file |
+| Shrink, s | 0.17 / 1.7 | 0.23 / 3.7 |
+| Read and open the file 100 times, s | 0.12 / 0.43 | 0.36 |
+| 20 million random journeys, s | 0.57 / 1.3 | 2.0 |
+| All within 15, 30 and 60 minutes of each place, s | 0.19 / 0.98 | 0.15 |
+| The app's peak memory, MB | 12 / 10 | 37 |
+
+To run this load, build with `stet build load/main.stet -o tmp/load`, and then run
+`tmp/load make transit 10000 tmp/times`, `tmp/load shrink tmp/times tmp/file` (or `shrink_small`) and
+`tmp/load ask tmp/file`.
+
 ## How it works
+An ordinary file is in version 2 of the format, and is made like this:
 1. Places are put in groups of 16 neighbors, judging by their times alone. The journeys from one group
    to another are a *tile*.
 2. Up to 64 hubs are chosen one at a time, each the place that explains the most of what's left, and
@@ -57,45 +113,12 @@ Asking about a place that the table doesn't have is a panic, so check a user's n
    a digit in the smallest base that will do.
 5. One tile serves both directions if that keeps the promise and saves room.
 
-format/ has the file's layout and its reader, starting at file.stet, and format/v1/ the reader for
-version 1. shrinking/ makes the tiles, starting at shrinker.stet, and format/writer.stet lays them out
-in a file. The lemmas are in the proofs/ folder beside each.
+`shrink_small` makes that file and one in version 1, and returns the smaller. Version 1 has up to 255
+hubs and seven routes in a tile, only corrects the rows that need it, and packs everything by bits.
 
-## Sizes and times
-These are for made-up cities (demo/city.stet), and no real one has been tried. The machine had four
-cores of a shared Xeon, whose times vary by a quarter from run to run. Shrinking and opening use all
-the cores, and questions one.
-
-The package is tuned for time first, on two cities of 10,000 places at a tolerance of 30 seconds. Both
-have a few impossible journeys, and each ride in the transit one waits up to two minutes. The figures
-in brackets are for version 1, timed in turns with these.
-
-| | Driving | Transit |
-|-|-:|-:|
-| Shrink | 0.44 s (4.4) | 0.59 s (10.1) |
-| Read and open the file 100 times | 0.27 s (1.3) | 1.2 s (5.7) |
-| 20 million random journeys | 1.4 s (4.1) | 3.3 s (9.4) |
-| All within 15, 30 and 60 minutes of each place | 0.50 s (3.8) | 0.36 s (5.1) |
-| File | 8.0 MB (5.9) | 33.5 MB (35.7) |
-| The app's peak memory | 12 MB (8) | 36 MB (37) |
-
-A journey's time is mostly spent waiting for memory, and an opening's in reading the file. To run this
-load, build with `stet build load/main.stet -o tmp/load`, and then run
-`tmp/load make transit 10000 tmp/times`, `tmp/load shrink tmp/times tmp/file` and
-`tmp/load ask tmp/file`.
-
-The speed costs room where a table has no noise. These cities have neither waits nor gaps:
-
-| City | Places | Tolerance | File | Bits a pair | Shrink | Open | One journey | All within an hour |
-|-|-:|-:|-:|-:|-:|-:|-:|-:|
-| Driving | 5,000 | 30 s | 1.8 MB (1.1) | 0.59 | 0.18 s | 0.6 ms | 50 ns | 30 µs |
-| Driving | 5,000 | 0 s | 6.2 MB (3.5) | 1.97 | 0.15 s | 0.6 ms | 50 ns | 15 µs |
-| Transit | 5,000 | 30 s | 5.7 MB (3.4) | 1.84 | 0.2 s | 0.6 ms | 65 ns | 10 µs |
-| Transit | 15,000 | 30 s | 38 MB (22) | 1.35 | 0.8 s | 4 ms | 115 ns | 25 µs |
-
-A table that's the same both ways stores its corrections and its times to the hubs only once. To
-measure other sizes, build with `stet build src/bench/main.stet -o tmp/bench`, and run
-`tmp/bench driving 5000 30`.
+format/ has the file's layout and its reader, starting at file.stet. shrinking/ makes the tiles,
+starting at shrinker.stet, and format/writer.stet lays them out in a file. format/v1/ and
+shrinking/v1/ do the same for version 1. The lemmas are in the proofs/ folder beside each.
 
 ## What's proved, checked and tested
 **Proved, for any bytes at all and in both versions**
@@ -108,32 +131,38 @@ measure other sizes, build with `stet build src/bench/main.stet -o tmp/bench`, a
   and with that time. So ruling out a far tile never loses a place.
 
 **Proved of shrinking**
-- `shrink` refuses exactly the tables that the list of calls says it does, with the right reason. If
-  that's a place's time to itself, it names the first such place.
-- Each tile that it fits keeps the promise for the times that it was fitted to: every answer is within
-  the tolerance, and a journey is a gap exactly if it can't be made. That's worked out from the hubs
-  that the tile names and its digits as they're packed. A tile for one direction is never refused.
-- A tile that's offered for both directions keeps the promise for each of them.
+- `shrink` and `shrink_small` refuse exactly the tables that the list of calls says, with the right
+  reason. If that's a place's time to itself, they name the first such place.
+- The file from `shrink_small` is never larger than the one from `shrink`.
+- In version 2, each tile that's fitted keeps the promise for the times that it was fitted to: every
+  answer is within the tolerance, and a journey is a gap exactly if it can't be made. That's worked out
+  from the hubs that the tile names and its digits as they're packed. A tile for one direction is never
+  refused, and one that's offered for both keeps the promise for each of them.
+- In version 1, each tile that's fitted gives every journey a time in the range that was asked for, or a
+  gap where one was asked for. That's worked out from its routes and corrections before they're packed.
+  One journey's range is within the tolerance, and a pair's shared range suits both directions.
 
-Those proofs stop at the tile. Picking its times out of the table, choosing which offers to take and
+Those proofs stop at the tile. Picking its times out of the table, choosing which tiles to share and
 laying the tiles out in the file aren't proved, and are covered by this check:
 
-**Checked on every call.** Before `shrink` returns a file, it opens it and compares every pair with the
-table, and it would panic if one were wrong. It's proved that this check is enough: any file that
-`shrink` returns opens, has your number of places and tolerance, and gives a `time` for each journey
-that's within the tolerance, or none exactly where the table says unreachable. That holds for each
-direction, whether or not they share a tile.
+**Checked on every call.** Before `shrink` or `shrink_small` returns a file, it opens it and compares
+every pair with the table, and it would panic if one were wrong. It's proved that this check is enough:
+any file that either returns opens, has your number of places and tolerance, and gives a `time` for each
+journey that's within the tolerance, or none exactly where the table says unreachable. That holds for
+each direction, whether or not they share a tile.
 
 **Only tested**
-- That `shrink` never panics, in its check or before it, how small its files are, and that it shares
-  the tiles that it could.
+- That `shrink` and `shrink_small` never panic, in their check or before it, that they share the tiles
+  that they could, and that the bytes are the same on any number of cores.
+- How small the files are. Small files are held to the sizes that version 1 of the package made, for the
+  benchmark's cities, the street grids and 60 drawn tables.
 - That old files still open, and give the answers that they always did. Sample files pin both
   versions, as do files at the limits of each header, and for version 2 one with every kind of tile.
 - That a file with a flipped bit, or one that's cut short, is refused. The checksum doesn't show who
   made a file, so a forged one can give wrong times.
 
-**What an app's compiler says.** `stet add` counts 97 unproved guards and 4 calls of `panic`. They're all
-in code that only `shrink` runs, so an app that only asks questions reaches none. Such an app can put
+**What an app's compiler says.** `stet add` counts 160 unproved guards and 7 calls of `panic`. They're all
+in code that only shrinking runs, so an app that only asks questions reaches none. Such an app can put
 `claim never panics` and `claim terminates` on its own function that opens a table and asks it, and both
 are proved (slow/proved-in-an-app.sh). It can also say `must only panic explicitly`. The line
 `must not panic` is refused in an app that calls `time` or `reachable_within`, at those calls and at

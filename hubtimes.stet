@@ -88,6 +88,7 @@ pub fn shrink_small(times: [u32], place_count: Size, tolerance: u32) -> List<u8>
     }
   }
 
+  // As in `shrink`, this holds because the file is checked.
   claim if succeeds {
     Table.open(result) returns table
       and table.place_count() == place_count

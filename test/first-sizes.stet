@@ -4,8 +4,8 @@ import hubtimes { unreachable }
 import random
 import ../demo/city
 
-// Version 1 (commit 7505a94) took these bytes for the table of each seed. If one is passed, mend
-// the package, and never raise it.
+// Version 1 (commit 7505a94) took these bytes for the table of each seed. If a file is larger,
+// mend the package, and never raise the number.
 const first_sizes: List<Int> = [
   10706, 3022, 188626, 10476, 60988, 39536, 1480, 900, 1405, 26171,
   931, 4233, 5162, 9111, 2558, 2257, 27, 1293, 8960, 2334,
