@@ -3,8 +3,11 @@
 
 pub module
 
+part by_code
+
 import masks
 import parallel
+import ./format/coded
 import ./format/envelope
 import ./format/file { File }
 import ./format/v1/file as v1
@@ -133,27 +136,42 @@ fn keeps_promise(bytes: [u8], times: [u32], place_count: Size, tolerance: u32) -
   table.place_count() == place_count and table.tolerance() == tolerance and table.is_true_to(times)
 }
 
-// A shrunken table that's ready for questions.
-pub type Table { file: AnyFile }
+// A shrunken table that's ready for questions. A code's position among the `codes` is its place.
+pub type Table { file: AnyFile, codes: Set<Text>? }
+  claim if @codes is some(codes) { codes.size == @file.place_count() }
 
 type AnyFile = current(File) | first(v1.File)
 
-// Takes the bytes that `shrink` or `shrink_small` returned, in this version of the package or an
-// earlier one.
+// Takes the bytes of any file that this version of the package made, or an earlier one.
 pub fn Table.open(take bytes: List<u8>) -> Table fails Unreadable {
   claim if succeeds {
-    envelope.is_sealed(old bytes, 1) or envelope.is_sealed(old bytes, 2)
+    envelope.is_sealed(old bytes, 1)
+      or envelope.is_sealed(old bytes, 2)
+      or envelope.is_sealed(old bytes, 3)
   }
 
   claim never panics
   claim terminates
 
-  is_first = envelope.version_of(bytes) == v1.version
-  Table { file: if is_first { :first(v1.open(bytes)) } else { :current(file.open(bytes)) } }
+  if envelope.version_of(bytes) != coded.version {
+    return Table { file: AnyFile.open(bytes), codes: none }
+  }
+
+  coded.Contents { codes, times } = coded.open(bytes)
+  opened = AnyFile.open(times) catch _ { fail :damaged }
+  if codes.size != opened.place_count() { fail :damaged }
+  Table { file: opened, codes }
 }
 
-pub inline fn Table.place_count(self) -> Size {
-  match @file {
+fn AnyFile.open(take bytes: List<u8>) -> AnyFile fails Unreadable {
+  is_first = envelope.version_of(bytes) == v1.version
+  if is_first { :first(v1.open(bytes)) } else { :current(file.open(bytes)) }
+}
+
+pub inline fn Table.place_count(self) -> Size { @file.place_count() }
+
+inline fn AnyFile.place_count(self) -> Size {
+  match self {
     :current(opened) => opened.place_count()
     :first(opened) => opened.place_count()
   }

@@ -338,5 +338,5 @@ test "files of version 2 give the answers that they always did" {
 
 test "failures explain themselves" {
   expect "{BadTable.far_from_itself(4)}" == "the time from place 4 to itself is over the tolerance"
-  expect "{Unreadable.unknown_version(9)}" == "the table has format 9, and only 1 and 2 can be read"
+  expect "{Unreadable.unknown_version(9)}" == "the table has format 9, and only 1 to 3 can be read"
 }

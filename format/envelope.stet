@@ -1,5 +1,5 @@
 // What every version of the file has in common. It starts with "HUBT" and a byte for the version,
-// has an order of its places, and ends with the CRC-64 of all the bytes before that.
+// and ends with the CRC-64 of all the bytes before that. Versions 1 and 2 have an order of places.
 
 import crc
 import parallel
@@ -14,7 +14,7 @@ Unreadable is Shown {
   fn text(self) -> Text {
     match self {
       :wrong_format => "this isn't a shrunken table of travel times"
-      :unknown_version(number) => "the table has format {number}, and only 1 and 2 can be read"
+      :unknown_version(number) => "the table has format {number}, and only 1 to 3 can be read"
       :damaged => "the table is damaged or incomplete"
     }
   }

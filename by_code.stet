@@ -1,0 +1,42 @@
+// Questions that name places by the city's own codes.
+
+part of hubtimes
+
+// No place has this code. In a file without codes, that's so of every code.
+pub data UnknownCode { code: Text }
+
+UnknownCode is Shown {
+  fn text(self) -> Text { "no place has the code \"{@code}\"" }
+}
+
+// A file has codes if it was made from `Rows`, even from none.
+pub fn Table.has_codes(self) -> Bool { @codes is not none }
+
+// Returns none if the file has no codes.
+pub fn Table.code_of(self, place: Size) -> Str? {
+  require place < @place_count()
+
+  (try @codes).key_at(place)
+}
+
+// Codes are compared exactly, so case, spaces and leading zeros count.
+pub fn Table.place_of(self, code: Str) -> Size fails UnknownCode {
+  @codes?.position(code) else fail UnknownCode { code }
+}
+
+// Like `time`. If both codes are unknown, the failure names the start.
+pub fn Table.time_by_code(self, start: Str, end: Str) -> u32? fails UnknownCode {
+  @time(@place_of(start), @place_of(end))
+}
+
+// The code is borrowed from the table.
+pub data CodedArrival { code: Str, seconds: u32 }
+
+// Like `reachable_within`, and in the same order.
+pub fn Table.reachable_by_code(self, start: Str, limit: u32) -> List<CodedArrival>
+    fails UnknownCode {
+  codes = @codes else fail UnknownCode { code: start }
+  @reachable_within(@place_of(start), limit).map(arrival => {
+    CodedArrival { code: codes.key_at(arrival.place), seconds: arrival.seconds }
+  })
+}
