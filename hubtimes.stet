@@ -3,7 +3,7 @@
 
 pub module
 
-part by_code
+part by_code, from_rows
 
 import masks
 import parallel
@@ -12,6 +12,7 @@ import ./format/envelope
 import ./format/file { File }
 import ./format/v1/file as v1
 import ./format/promise
+import ./shrinking/journeys { Journeys, Square }
 import ./shrinking/shrinker
 import ./shrinking/v1/shrinker as v1_shrinker
 

@@ -14,13 +14,13 @@ import ./envelope { Unreadable, checksum_size }
 
 pub const version = 3
 
-pub type Code = Text where 1 <= it.size <= 255
+pub fn is_code(text: Str) -> Bool { 1 <= text.size <= 255 }
 
 // The codes are in the order of their places, and the times are a whole file.
 pub data Contents { codes: Set<Text>, times: List<u8> }
 
-pub fn write(codes: [Code], times: [u8]) -> List<u8> {
-  require times.size >= checksum_size
+pub fn write(codes: [Text], times: [u8]) -> List<u8> {
+  require codes.all(code => is_code(code)), times.size >= checksum_size
 
   var bytes = envelope.start(version).finish()
   for code in codes {

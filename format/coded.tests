@@ -17,10 +17,10 @@ test "a file of version 3 is read and written as the format says" {
 }
 
 test "any codes come back whole" (texts: List<Text>) {
-  var codes = (texts + ["x".repeat(255), "\u{0}"]).filter_map(text => Code.of(text)).sorted()
+  var codes = (texts + ["x".repeat(255), "\u{0}"]).filter(text => is_code(text)).sorted()
   codes.dedup()
   contents = open(write(codes, two_places))
-  expect contents.codes.keys() == codes.map(code => "{code}") and contents.times == two_places
+  expect contents.codes.keys() == codes and contents.times == two_places
 }
 
 test "codes that are repeated or out of order are refused" {

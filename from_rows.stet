@@ -1,0 +1,89 @@
+// Shrinks a city's own rows to a file that has its codes.
+
+part of hubtimes
+
+// The first row at fault. Rows are counted from 1, repeats included.
+pub data BadRow { number: Int, fault: RowFault }
+
+// These are tried in order. `far_from_itself` has the place's code, and `differs` has the start's
+// and the end's.
+pub type RowFault = bad_code | far_from_itself(Text) | differs(Text, Text)
+
+BadRow is Shown {
+  fn text(self) -> Text {
+    "row {@number} " + match @fault {
+      :bad_code => "has a code that's empty or over 255 bytes"
+      :far_from_itself(code) => "has a time from \"{code}\" to itself that's over the tolerance"
+      :differs(start, end) =>
+        "differs from an earlier one on the time from \"{start}\" to \"{end}\""
+    }
+  }
+}
+
+// The rows that a city has handed over so far. They take 4 bytes for each pair of places, whether
+// or not it has a row.
+pub type Rows { tolerance: u32, journeys: Journeys, count: Int, refusal: BadRow? }
+
+pub fn Rows.new(tolerance: u32) -> Rows {
+  Rows { tolerance, journeys: Journeys.new(), count: 0, refusal: none }
+}
+
+// A code has 1 to 255 bytes, and `seconds` may be `unreachable`. Once a row is refused, every later
+// call fails in the same way, so that no file can be made without it.
+pub fn Rows.add(edit self, start: Str, end: Str, seconds: u32) fails BadRow {
+  if @refusal is some(first) { fail first }
+
+  @count += 1
+  fault: RowFault = if not coded.is_code(start) or not coded.is_code(end) {
+    :bad_code
+  } else if start == end and not promise.is_kept(seconds, 0, @tolerance) {
+    :far_from_itself(start)
+  } else if not @journeys.add(start, end, seconds) {
+    :differs(start, end)
+  } else {
+    return
+  }
+
+  refusal = BadRow { number: @count, fault }
+  @refusal = refusal
+  fail refusal
+}
+
+// Returns an ordinary file with codes. Places are numbered in the order of their codes' bytes, and
+// a journey with no row can't be made, unless it's from a place to itself.
+pub fn Rows.shrink(take self) -> List<u8> fails BadRow { @into_file(is_small: false) }
+
+// The same, with the times that `shrink_small` gives.
+pub fn Rows.shrink_small(take self) -> List<u8> fails BadRow { @into_file(is_small: true) }
+
+fn Rows.into_file(take self, is_small: Bool) -> List<u8> fails BadRow {
+  Rows { tolerance, journeys: all_journeys, refusal, .. } = take self
+  if refusal is some(first) { fail first }
+
+  square = all_journeys.into_square()
+  bytes = coded.write(square.codes, shrunken_times(square, tolerance, is_small))
+  if not reads_back(bytes, square, tolerance) {
+    panic("a bug in hubtimes made a file with codes that breaks its promise")
+  }
+
+  bytes
+}
+
+fn shrunken_times(square: Square, tolerance: u32, is_small: Bool) -> List<u8> {
+  {
+    if is_small {
+      shrink_small(square.times, square.codes.size, tolerance)
+    } else {
+      shrink(square.times, square.codes.size, tolerance)
+    }
+  } catch _ {
+    panic("rows that were accepted make a good table")
+  }
+}
+
+fn reads_back(bytes: [u8], square: Square, tolerance: u32) -> Bool {
+  table = Table.open(copy bytes) catch _ { return false }
+  table.codes?.keys() == square.codes
+    and table.tolerance() == tolerance
+    and table.is_true_to(square.times)
+}

@@ -1,0 +1,140 @@
+type Row = (Text, Text, u32)
+
+fn file_of(rows: [Row], tolerance: u32, is_small: Bool) -> List<u8> {
+  var all = Rows.new(tolerance)
+  for (start, end, seconds) in rows { all.add(start, end, seconds) }
+  if is_small { all.shrink_small() } else { all.shrink() }
+}
+
+fn table_of(rows: [Row], tolerance: u32 = 30) -> Table {
+  Table.open(file_of(rows, tolerance, each(false, true)))
+}
+
+fn codes_in(table: Table) -> List<Text> {
+  List.filled_by(table.place_count(), place => copy (table.code_of(place) else panic("no code")))
+}
+
+const town_rows: List<Row> = [
+  ("Mill", "Dock", 660),
+  ("Dock", "Mill", 600),
+  ("Dock", "Zoo", 4000),
+  ("Mill", "Zoo", 3500),
+]
+
+// by_code.tests asks this file its questions, and damages it.
+test "rows give the times of their square table, with their codes" {
+  is_small = each(false, true)
+  town: List<u32> = [0, 600, 4000, 660, 0, 3500, unreachable, unreachable, 0]
+  times = if is_small { shrink_small(town, 3, 30) } else { shrink(town, 3, 30) }
+  expect file_of(town_rows, 30, is_small) == coded.write(["Dock", "Mill", "Zoo"], times)
+}
+
+test "neither order nor repeats change the file" {
+  is_small = each(false, true)
+  bytes = file_of(town_rows, 30, is_small)
+  for order in 0..24 {
+    var left = copy town_rows
+    rows = [left.remove(order / 6), left.remove(order / 2 % 3), left.remove(order % 2), left[0]]
+    expect file_of(rows, 30, is_small) == bytes
+  }
+
+  expect file_of(town_rows + town_rows, 30, is_small) == bytes
+  expect file_of(town_rows.flat_map(row => [row, row]), 30, is_small) == bytes
+}
+
+test "places are numbered by their codes' bytes, and rows are never turned round or chained" {
+  rows: List<Row> = [
+    ("9", "10", 100),
+    ("010", "9", 200),
+    ("Öst", "a", 300),
+    ("a", "Z", 400),
+    ("1", "1", 0),
+  ]
+
+  table = table_of(rows, tolerance: 0)
+  expect codes_in(table) == ["010", "1", "10", "9", "Z", "a", "Öst"]
+  expect table.time_by_code("9", "10") == 100 and table.time_by_code("010", "9") == 200
+  for (start, end) in [("10", "9"), ("9", "010"), ("Öst", "Z")] {
+    expect table.time_by_code(start, end) is none
+  }
+}
+
+fn check_refused(rows: [Row], number: Int, fault: RowFault) {
+  for is_small in [false, true] {
+    expect file_of(rows, 30, is_small) fails BadRow { number, fault }
+  }
+}
+
+test "a row that differs from an earlier one is refused" {
+  check_refused([("A", "B", 600), ("B", "A", 700), ("A", "B", 601)], 3, :differs("A", "B"))
+  check_refused([("A", "B", unreachable), ("A", "B", 600)], 2, :differs("A", "B"))
+  check_refused([("A", "B", 600), ("A", "B", unreachable)], 2, :differs("A", "B"))
+  check_refused([("A", "A", 30), ("A", "A", 0)], 2, :differs("A", "A"))
+  check_refused([("A", "A", 0), ("A", "A", 0), ("A", "A", 30)], 3, :differs("A", "A"))
+}
+
+test "a place that's far from itself is refused, at any tolerance if it's unreachable" {
+  check_refused([("B", "B", 0), ("B", "B", 31), ("A", "A", unreachable)], 2, :far_from_itself("B"))
+  expect file_of([("A", "A", unreachable)], u32.max_value(), false) fails BadRow {
+    number: 1,
+    fault: :far_from_itself("A"),
+  }
+}
+
+test "a code has 1 to 255 bytes" {
+  for code in ["", "Ö".repeat(128)] {
+    check_refused([("A", "B", 600), ("A", code, 600)], 2, :bad_code)
+    check_refused([(code, "A", 600)], 1, :bad_code)
+    check_refused([(code, code, 31)], 1, :bad_code)
+  }
+
+  longest = "x".repeat(255)
+  expect codes_in(table_of([("A", "B", 600), ("A", longest, 600)])) == ["A", "B", longest]
+}
+
+test "a caller who carries on after a refusal gets it again, and no file" {
+  var rows = Rows.new(30)
+  rows.add("A", "B", 600)
+  for (end, seconds) in [("B", u32(601)), ("B", 600), ("C", 5), ("", 5)] {
+    expect rows.add("A", end, seconds) fails BadRow { number: 2, fault: :differs("A", "B") }
+  }
+
+  expect rows.shrink() fails BadRow { number: 2, fault: :differs("A", "B") }
+  expect rows.shrink_small() fails BadRow { number: 2, fault: :differs("A", "B") }
+}
+
+test "no rows give a file with codes and no places" {
+  table = table_of([])
+  expect table.has_codes() and table.place_count() == 0
+  expect table.reachable_by_code("A", 0) fails UnknownCode { code: "A" }
+}
+
+test "a row that's unreachable still names its places" {
+  table = table_of([("A", "B", unreachable)])
+  expect codes_in(table) == ["A", "B"]
+  expect table.time_by_code("A", "B") is none and table.time_by_code("B", "A") is none
+}
+
+test "a place that's near itself is zero seconds away" {
+  table = table_of([("A", "A", 30)])
+  expect table.place_count() == 1 and table.time_by_code("A", "A") == 0
+}
+
+test "the check at the end rejects a file that's wrong for the rows" {
+  bytes = file_of([("A", "B", 100)], 0, false)
+  times: List<u32> = [0, 100, unreachable, 0]
+  expect reads_back(bytes, Square { codes: ["A", "B"], times }, 0)
+  expect not reads_back(bytes, Square { codes: ["A", "C"], times }, 0)
+  expect not reads_back(bytes, Square { codes: ["A", "B"], times: [0, 101, unreachable, 0] }, 0)
+  expect not reads_back(bytes, Square { codes: ["A", "B"], times }, 1)
+  expect not reads_back(shrink(times, 2, 0), Square { codes: ["A", "B"], times }, 0)
+}
+
+test "a refused row explains itself" {
+  expect "{BadRow { number: 2, fault: :bad_code }}"
+    == "row 2 has a code that's empty or over 255 bytes"
+  expect "{BadRow { number: 2, fault: :far_from_itself("B") }}"
+    == `row 2 has a time from "B" to itself that's over the tolerance`
+  expect "{BadRow { number: 3, fault: :differs("A", "B") }}"
+    == `row 3 differs from an earlier one on the time from "A" to "B"`
+}
