@@ -1,3 +1,5 @@
+import random
+
 type Row = (Text, Text, u32)
 
 fn file_of(rows: [Row], tolerance: u32, is_small: Bool) -> List<u8> {
@@ -137,4 +139,106 @@ test "a refused row explains itself" {
     == `row 2 has a time from "B" to itself that's over the tolerance`
   expect "{BadRow { number: 3, fault: :differs("A", "B") }}"
     == `row 3 differs from an earlier one on the time from "A" to "B"`
+}
+
+// This and `model_time` are the rules put plainly, as a search through all the rows.
+fn model_refusal(rows: [Row], tolerance: u32) -> BadRow? {
+  for i, (start, end, seconds) in rows {
+    number = i + 1
+    if [start.size, end.size].any(size => size == 0 or size > 255) {
+      return BadRow { number, fault: :bad_code }
+    }
+
+    if start == end and (seconds == unreachable or seconds > tolerance) {
+      return BadRow { number, fault: :far_from_itself(start) }
+    }
+
+    if rows[..i].any(row => row.0 == start and row.1 == end and row.2 != seconds) {
+      return BadRow { number, fault: :differs(start, end) }
+    }
+  }
+
+  none
+}
+
+fn model_time(rows: [Row], start: Str, end: Str) -> u32 {
+  row = rows.first_where(one => one.0 == start and one.1 == end)
+  row?.2 else if start == end { 0 } else { unreachable }
+}
+
+const odd_codes: List<Text> = [
+  "a",
+  "A",
+  "a ",
+  "aa",
+  "a\u{0}",
+  "0",
+  "00",
+  "é",
+  "e\u{301}",
+  "😀",
+  "\u{FFFD}",
+]
+
+// Returns up to 150 rows among the codes, some of them repeats and few of them at fault.
+fn drawn_rows(edit rng: random.Rng, codes: [Text], times: [u32], tolerance: u32) -> List<Row> {
+  var rows = List<Row>()
+  for _ in 0..rng.below(150) {
+    (start, end) = (codes[rng.below(codes.size)], codes[rng.below(codes.size)])
+    seconds = times[rng.below(times.size)]
+    rows.push((start, end, seconds))
+    if model_refusal(rows, tolerance) is not none and rng.below(60) != 0 { rows.pop() }
+  }
+
+  rows
+}
+
+test "any rows are refused or answered as a search through them says" (
+  more_codes: List<Text>,
+  more_times: List<u32>,
+  tolerance: u32,
+  is_small: Bool,
+  seed: u16,
+) {
+  var rng = random.new(seed)
+  times = more_times + [0, tolerance, unreachable - 1, unreachable]
+  var rows = drawn_rows(edit rng, odd_codes + more_codes, times, tolerance)
+  if model_refusal(rows, tolerance) is some(refusal) {
+    expect file_of(rows, tolerance, is_small) fails BadRow {
+      number: refusal.number,
+      fault: refusal.fault,
+    }
+
+    return
+  }
+
+  bytes = file_of(rows, tolerance, is_small)
+  table = Table.open(bytes)
+  codes = Set.of(rows.flat_map(row => [row.0, row.1])).keys().sorted_by(code => copy code.bytes)
+  expect codes_in(table) == codes
+
+  square = codes.flat_map(start => codes.map(end => model_time(rows, start, end)))
+  plain = if is_small {
+    shrink_small(square, codes.size, tolerance)
+  } else {
+    shrink(square, codes.size, tolerance)
+  }
+
+  expect bytes.size <= plain.size + codes.sum(code => code.size + 4) + 100
+  by_number = Table.open(plain)
+  for from, start in codes {
+    for to, end in codes {
+      (answer, original) = (table.time_by_code(start, end), model_time(rows, start, end))
+      expect answer == by_number.time(from, to) and answer == table.time(from, to)
+      expect (answer is none) == (original == unreachable)
+      if answer is some(seconds) { expect (Int(seconds) - original).abs() <= tolerance }
+    }
+
+    limit = times[rng.below(times.size)]
+    expect table.reachable_by_code(start, limit).map(one => (table.place_of(one.code), one.seconds))
+      == by_number.reachable_within(from, limit).map(one => (one.place, one.seconds))
+  }
+
+  rng.shuffle(edit rows)
+  expect file_of(rows + rows, tolerance, is_small) == bytes
 }
