@@ -17,7 +17,6 @@ test "a journey keeps its first time, whatever that is" {
   expect journeys.into_square().times == [0, first, second, 0]
 }
 
-// With 100 places, a border's closed cells fill several words.
 test "every journey has a cell of its own" {
   var journeys = Journeys.new()
   times = List.filled_by(100 * 100, i => if i % 3 == 0 { no } else { u32(i) })
