@@ -15,17 +15,42 @@ pub fn Table.has_codes(self) -> Bool { @codes is not none }
 // Returns none if the file has no codes.
 pub fn Table.code_of(self, place: Size) -> Str? {
   require place < @place_count()
+  claim (result is not none) == @has_codes()
+  claim never panics
+  claim terminates
 
   (try @codes).key_at(place)
 }
 
+// Whether some place has this code.
+pub spec fn Table.knows(self, code: Str) -> Bool { @codes is some(codes) and codes.has(code) }
+
 // Codes are compared exactly, so case, spaces and leading zeros count.
 pub fn Table.place_of(self, code: Str) -> Size fails UnknownCode {
+  claim succeeds == @knows(code)
+  claim if succeeds { result < @place_count() and @code_of(result) == code }
+  claim every place in 0..@place_count() {
+    (@code_of(place) == code) == (succeeds and result == place)
+  }
+
+  claim if fails UnknownCode(unknown) { unknown.code == code }
+  claim never panics
+  claim terminates
+
   @codes?.position(code) else fail UnknownCode { code }
 }
 
 // Like `time`. If both codes are unknown, the failure names the start.
 pub fn Table.time_by_code(self, start: Str, end: Str) -> u32? fails UnknownCode {
+  claim succeeds == (@knows(start) and @knows(end))
+  claim if succeeds { result == @time(@place_of(start), @place_of(end)) }
+  claim if fails UnknownCode(unknown) {
+    unknown.code == if @knows(start) { end } else { start }
+  }
+
+  claim never panics
+  claim terminates
+
   @time(@place_of(start), @place_of(end))
 }
 
