@@ -225,6 +225,7 @@ test "any rows are refused or answered as a search through them says" (
   }
 
   expect bytes.size <= plain.size + codes.sum(code => code.size + 4) + 100
+  expect bytes.size <= file_of(rows, tolerance, is_small: false).size
   by_number = Table.open(plain)
   for from, start in codes {
     for to, end in codes {
