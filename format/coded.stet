@@ -40,20 +40,19 @@ pub fn open(take bytes: List<u8>) -> Contents fails Unreadable {
   claim never panics
   claim terminates
 
-  var input = envelope.open(bytes, version), codes = Set<Text>()
+  input = envelope.open(bytes, version)
+  var at = input.at / 8, codes = Set<Text>()
+  bytes.truncate(input.end / 8)
   loop {
-    decreases input.end - input.at
-
-    size = input.next(8)
+    size = bytes.get(at) else fail :damaged
+    at += 1
     if size == 0 { break }
-    code_at = input.skip(size, 8) / 8
-    code = bytes[code_at..][..size].utf8() else fail :damaged
+    code = bytes.slice(at, at + size)?.utf8() else fail :damaged
     if not codes.is_empty() and code <= codes.key_at(codes.size - 1) { fail :damaged }
     codes.add(code)
+    at += size
   }
 
-  (times_at, times_end) = (input.at / 8, input.end / 8)
-  bytes.truncate(times_end)
-  bytes.remove_range(0, times_at)
+  bytes.remove_range(0, at)
   Contents { codes, times: envelope.with_checksum(bytes) }
 }

@@ -1,0 +1,47 @@
+// The whole job, from a city's comma-separated text to a question by code. README.md shows this.
+
+import csv
+import hubtimes { Rows, Table, unreachable }
+
+// A journey that can't be made has no row, or an empty time.
+const published = """
+  from,to,seconds
+  Mill,Dock,660
+  Dock,Mill,600
+  Dock,Zoo,4000
+  Mill,Zoo,3500
+  Zoo,Mill,
+  """
+
+data Row { from: Text, to: Text, seconds: u32? }
+Row is csv.Csv
+
+fn main() {
+  // The city does this once, and publishes the bytes.
+  var rows = Rows.new(tolerance: 30), reader = csv.named_reader(published, ',')
+  while reader.next() {
+    row = reader.decode<Row>()
+    rows.add(row.from, row.to, row.seconds else unreachable)
+  }
+
+  bytes = rows.shrink()
+
+  // An app needs only those bytes.
+  table = Table.open(bytes)
+  for (start, end) in [("Dock", "Mill"), ("Zoo", "Dock"), ("Dock", "Moon")] {
+    Console.print(describe(table, start, end))
+  }
+
+  for arrival in table.reachable_by_code("Dock", 3600) {
+    Console.print("{arrival.code} is {arrival.seconds} s away")
+  }
+}
+
+// These codes may come from a user, so an unknown one is caught.
+fn describe(table: Table, start: Str, end: Str) -> Text {
+  answer = table.time_by_code(start, end) catch unknown { return "there's no {unknown.code} here" }
+  match answer {
+    some(seconds) => "{start} to {end} takes about {seconds} s"
+    none => "there's no way from {start} to {end}"
+  }
+}
