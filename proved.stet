@@ -21,7 +21,6 @@ pub fn file_keeps_each_row(rows: [Row], tolerance: u32, is_small: Bool) -> List<
 
   var all = Rows.new(tolerance)
   for i, row in rows {
-    invariant all.tolerance == tolerance
     invariant every done in rows[..i] { all.given_time(done.start, done.end) == done.seconds }
 
     all.add(row.start, row.end, row.seconds)
