@@ -1,7 +1,7 @@
 # Notes
 
 ## Open questions
-None.
+- **Does the limit of 1.5 GB bind times that are pure noise?** It's taken to be for a city's times. With 10,000 places, a small file of over about 215 MB (17 bits a pair) takes more, and up to 2 GB, most of it in `shrink_small` itself. An ordinary file stayed under the limit even then.
 
 ## Rules that always hold
 1. Every time that I'm told is within the promised number of seconds of the city's own.

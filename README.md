@@ -7,6 +7,86 @@ driving (6 MB as a small file), or 33 MB for transit with a timetable's waits.
 ## Using it
 Add the package with `stet add DIR local/hubtimes`, where DIR is this folder.
 
+### From a city's rows, with its codes
+This is demo/from_csv.stet. Reading the text is your part, and `stet doc csv` shows how to read a
+large file a piece at a time.
+
+```stet
+import csv
+import local/hubtimes { Rows, Table, unreachable }
+
+// A journey that can't be made has no row, or an empty time.
+const published = """
+  from,to,seconds
+  Mill,Dock,660
+  Dock,Mill,600
+  Dock,Zoo,4000
+  Mill,Zoo,3500
+  Zoo,Mill,
+  """
+
+data Row { from: Text, to: Text, seconds: u32? }
+Row is csv.Csv
+
+fn main() {
+  // The city does this once, and publishes the bytes.
+  var rows = Rows.new(tolerance: 30), reader = csv.named_reader(published, ',')
+  while reader.next() {
+    row = reader.decode<Row>()
+    rows.add(row.from, row.to, row.seconds else unreachable)
+  }
+
+  bytes = rows.shrink()
+
+  // An app needs only those bytes.
+  table = Table.open(bytes)
+  for (start, end) in [("Dock", "Mill"), ("Zoo", "Dock"), ("Dock", "Moon")] {
+    Console.print(describe(table, start, end))
+  }
+
+  for arrival in table.reachable_by_code("Dock", 3600) {
+    Console.print("{arrival.code} is {arrival.seconds} s away")
+  }
+}
+
+// These codes may come from a user, so an unknown one is caught.
+fn describe(table: Table, start: Str, end: Str) -> Text {
+  answer = table.time_by_code(start, end) catch unknown { return "there's no {unknown.code} here" }
+  match answer {
+    some(seconds) => "{start} to {end} takes about {seconds} s"
+    none => "there's no way from {start} to {end}"
+  }
+}
+```
+
+| Call | What it does |
+|-|-|
+| `Rows.new(tolerance)` | Starts with no rows. The places needn't be listed or counted. |
+| `rows.add(start, end, seconds)` | Takes one row, in any order. `seconds` may be `unreachable`. It fails with a `BadRow`, as below. |
+| `rows.shrink()`, `rows.shrink_small()` | Return the bytes of an ordinary or a small file, with the codes in it. They use the rows up, or a copy if you go on using them. |
+| `table.has_codes()` | Says whether the file was made from rows. |
+| `table.code_of(place)` | Returns a place's code, or none if the file has no codes. |
+| `table.place_of(code)` | Returns a code's place. |
+| `table.time_by_code(start, end)` | Returns the seconds, or none if the journey can't be made. |
+| `table.reachable_by_code(start, limit)` | Returns the `code` and `seconds` of each place that `reachable_within` lists, in the same order. |
+
+The last three fail with an `UnknownCode`, whose `code` is the one that no place has, or the start if
+both are unknown. Catch it wherever a code comes from a user. In a file without codes, every code is
+unknown. The calls by number, below, work on a file with codes too.
+
+A code is any text of 1 to 255 bytes, and is compared exactly, so case, spaces and leading zeros count.
+The places are all the codes at either end of a row, numbered from 0 in the order of their bytes. A
+journey with no row can't be made, except that a place is zero seconds from itself. A row says nothing
+of the way back, and rows are never chained. A row may be repeated exactly.
+
+A `BadRow` has the row's `number`, counted from 1, and the first `fault` of these that applies:
+1. `bad_code`: a code is empty or too long.
+2. `far_from_itself(code)`: a place's time to itself is unreachable or over the tolerance.
+3. `differs(start, end)`: an earlier row gave this journey anything different.
+
+After that, `add` and both ways of shrinking fail with the same `BadRow`, so no file is made.
+
+### From a square table
 ```stet
 import local/hubtimes { Table, unreachable }
 
@@ -38,7 +118,7 @@ fn main() {
 |-|-|
 | `shrink(times, place_count, tolerance)` | Returns the file's bytes. It fails if the table isn't square, or a place's time to itself is unreachable or over the tolerance. A tolerance of 0 loses nothing. |
 | `shrink_small(times, place_count, tolerance)` | The same, but takes longer to make a small file. See below for how to choose. |
-| `Table.open(bytes)` | Checks a file of either kind and keeps it packed, with up to about 46 more bytes for each place. It fails if the file is damaged, or of another format. Files from earlier versions still open, and give the same answers. |
+| `Table.open(bytes)` | Checks a file of either kind and keeps it packed, with up to about 46 more bytes for each place, and any codes in a hash table. It fails if the file is damaged, or of another format. Files from earlier versions still open, and give the same answers. |
 | `table.time(start, end)` | Returns the seconds, or none if the journey can't be made. |
 | `table.reachable_within(start, limit)` | Returns each place whose `time` is at most the limit, in order of their numbers. To miss none that the original had in reach, add the tolerance to the limit. |
 | `table.place_count()`, `tolerance()`, `hubs()` | Describe the file. |
@@ -101,6 +181,28 @@ To run this load, build with `stet build load/main.stet -o tmp/load`, and then r
 `tmp/load make transit 10000 tmp/times`, `tmp/load shrink tmp/times tmp/file` (or `shrink_small`) and
 `tmp/load ask tmp/file`.
 
+## What rows and codes cost
+The codes add their own bytes to the file, plus 1 a place, plus 6. A journey by short codes takes 0.2
+to 0.5 µs among 10,000 places.
+
+**Memory grows with the square of the places,** however few rows there are, and whatever their order.
+`Rows` holds a little over 4 bytes for each pair of places, and twice that while it puts them in order
+to shrink them. These are for a street grid with waits, with a row for every pair:
+
+| Places | Rows | Peak memory | Ordinary file, rows sorted | Rows scattered | Small file, rows scattered |
+|-:|-:|-:|-:|-:|-:|
+| 5,000 | 25 million | 0.2 GB | 1.4 s | | |
+| 10,000 | 100 million | 0.8 GB | 5 s | 16 s | 18 s |
+| 20,000 | 400 million | 3.2 GB | 21 s | | |
+
+Scattered rows with codes of 255 bytes took 32 s for 10,000 places. Times that hardly shrink take more
+memory, since the peak is also about 4 bytes a pair plus 2.5 times an ordinary file, or 5 times a small
+one. So 10,000 places pass 1.5 GB only for a small file of over about 215 MB, which takes times that are
+random by more than a day at a tolerance of 0. Wholly random ones took 2 GB.
+
+To measure this, build with `stet build test/all-rows.stet -o tmp/all-rows`, and run
+`tmp/all-rows scattered` or `tmp/all-rows by_start small`.
+
 ## How it works
 An ordinary file is in version 2 of the format, and is made like this:
 1. Places are put in groups of 16 neighbors, judging by their times alone. The journeys from one group
@@ -116,12 +218,16 @@ An ordinary file is in version 2 of the format, and is made like this:
 `shrink_small` makes that file and one in version 1, and returns the smaller. Version 1 has up to 255
 hubs and seven routes in a tile, only corrects the rows that need it, and packs everything by bits.
 
+A file with codes is in version 3, which holds the codes and a file of version 1 or 2 under one
+checksum (format/coded.stet). An app built with an earlier package refuses it as an unknown version.
+shrinking/journeys.stet turns the rows into a square table.
+
 format/ has the file's layout and its reader, starting at file.stet. shrinking/ makes the tiles,
 starting at shrinker.stet, and format/writer.stet lays them out in a file. format/v1/ and
 shrinking/v1/ do the same for version 1. The lemmas are in the proofs/ folder beside each.
 
 ## What's proved, checked and tested
-**Proved, for any bytes at all and in both versions**
+**Proved, for any bytes at all and in every version**
 - `Table.open` never panics, and always ends. If it accepts the bytes, the same is true of `time` and
   `reachable_within`, for places that the table has. Running out of memory isn't covered.
 - `Table.open` accepts a file only if it has a known version and ends with the checksum of the rest.
@@ -129,11 +235,18 @@ shrinking/v1/ do the same for version 1. The lemmas are in the proofs/ folder be
 - `time` says that a place is zero seconds from itself.
 - `reachable_within` lists exactly the places whose `time` is within the limit, each once, in order,
   and with that time. So ruling out a far tile never loses a place.
+- In a file that opens with codes, each place has a code, and that code finds that place alone.
+- No code makes a question panic or hang. A question fails exactly if no place has one of its codes, and
+  names that code, or the start if both are unknown. Otherwise it gives the same answer as by number.
 
 **Proved of shrinking**
 - `shrink` and `shrink_small` refuse exactly the tables that the list of calls says, with the right
   reason. If that's a place's time to itself, they name the first such place.
 - The file from `shrink_small` is never larger than the one from `shrink`.
+- `rows.add` refuses exactly the rows that the three faults describe, with the right number, fault and
+  codes. Shrinking rows fails exactly if one was refused, and with that first refusal.
+- The square table that's made from rows has just their codes, in order, and each row's time under its
+  own two codes. A journey with no row is unreachable there, or 0 from a place to itself.
 - In version 2, each tile that's fitted keeps the promise for the times that it was fitted to: every
   answer is within the tolerance, and a journey is a gap exactly if it can't be made. That's worked out
   from the hubs that the tile names and its digits as they're packed. A tile for one direction is never
@@ -151,17 +264,25 @@ any file that either returns opens, has your number of places and tolerance, and
 journey that's within the tolerance, or none exactly where the table says unreachable. That holds for
 each direction, whether or not they share a tile.
 
+A file from rows is read back again with its codes in it, and that too is proved to be enough. It opens,
+has just the rows' codes, and answers any two of them within the tolerance of their own row, or with
+none exactly where the row says unreachable or two different places have no row.
+
 **Only tested**
 - That `shrink` and `shrink_small` never panic, in their check or before it, that they share the tiles
   that they could, and that the bytes are the same on any number of cores.
+- That shrinking rows never panics, that neither order nor repeats change the bytes, that the times are
+  those of the same square table in the same kind of file, and the room that the codes take. So it's
+  only tested that a small file with codes is never larger than the ordinary one.
 - How small the files are. Small files are held to the sizes that version 1 of the package made, for the
   benchmark's cities, the street grids and 60 drawn tables.
-- That old files still open, and give the answers that they always did. Sample files pin both
-  versions, as do files at the limits of each header, and for version 2 one with every kind of tile.
+- That old files still open, and give the answers that they always did. Sample files pin versions
+  1 and 2, as do files at the limits of each header, and for version 2 one with every kind of tile. A
+  file that's put together by hand pins version 3.
 - That a file with a flipped bit, or one that's cut short, is refused. The checksum doesn't show who
   made a file, so a forged one can give wrong times.
 
-**What an app's compiler says.** `stet add` counts 160 unproved guards and 7 calls of `panic`. They're all
+**What an app's compiler says.** `stet add` counts 175 unproved guards and 10 calls of `panic`. They're all
 in code that only shrinking runs, so an app that only asks questions reaches none. Such an app can put
 `claim never panics` and `claim terminates` on its own function that opens a table and asks it, and both
 are proved (slow/proved-in-an-app.sh). It can also say `must only panic explicitly`. The line
