@@ -282,8 +282,9 @@ none exactly where the row says unreachable or two different places have no row.
 - That a file with a flipped bit, or one that's cut short, is refused. The checksum doesn't show who
   made a file, so a forged one can give wrong times.
 
-**What an app's compiler says.** `stet add` counts 175 unproved guards and 10 calls of `panic`. They're all
-in code that only shrinking runs, so an app that only asks questions reaches none. Such an app can put
+**What an app's compiler says.** `stet add` counts 171 unproved guards and 10 calls of `panic`. One guard is
+in `reachable_by_code`, whose claims prove that it never fails. The rest are all in code that only
+shrinking runs, so an app that only asks questions reaches none. Such an app can put
 `claim never panics` and `claim terminates` on its own function that opens a table and asks it, and both
 are proved (slow/proved-in-an-app.sh). It can also say `must only panic explicitly`. The line
 `must not panic` is refused in an app that calls `time` or `reachable_within`, at those calls and at

@@ -162,8 +162,12 @@ fn reads_back(bytes: [u8], square: Square, tolerance: u32) -> Bool {
   require square.times.size == square.codes.size * square.codes.size
   claim if result {
     Table.open(copy bytes) returns table
-      and table.codes is some(codes)
-      and codes.keys() == square.codes
+      and table.has_codes()
+      and table.place_count() == square.codes.size
+      and (every code: Text { table.knows(code) == square.codes.has(code) })
+      and (every code: Text {
+        if table.place_of(code) returns place { square.codes[place] == code }
+      })
       and table.tolerance() == tolerance
       and every start in 0..square.codes.size { table.is_fair_row(square.times, start) }
   }

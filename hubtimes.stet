@@ -139,7 +139,7 @@ fn keeps_promise(bytes: [u8], times: [u32], place_count: Size, tolerance: u32) -
 
 // A shrunken table that's ready for questions. A code's position among the `codes` is its place.
 pub type Table { file: AnyFile, codes: Set<Text>? }
-  claim if @codes is some(codes) { codes.size == @file.place_count() }
+  where if codes is some(all) { all.size == file.place_count() }
 
 type AnyFile = current(File) | first(v1.File)
 
