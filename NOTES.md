@@ -1,7 +1,7 @@
 # Notes
 
 ## Open questions
-- **Does the limit of 1.5 GB bind times that are pure noise?** It's taken to be for a city's times. With 10,000 places, a small file of over about 215 MB (17 bits a pair) takes more, and up to 2 GB, most of it in `shrink_small` itself. An ordinary file stayed under the limit even then.
+- **What should a forgiven code find if the city has two that are alike, such as Dock and dock, or 01 and 1?** The ticket says that the spelling makes no difference, but rules 10 and 11 outrank it. So such a file opens, each of the city's own spellings finds its own place, and any other spelling of them, such as DOCK or "Dock ", is unknown. The failure doesn't say that several places fit.
 
 ## Rules that always hold
 1. Every time that I'm told is within the promised number of seconds of the city's own.
@@ -15,7 +15,9 @@
 9. Asking for a small file never gives me a larger one than not asking.
 10. Asking by two codes gives me the time of the city's row for those very codes, within the tolerance.
 11. In any file that opens with codes, each place has one code, and that code finds that place alone.
-12. Every rule here holds for a file with codes.
+12. Every rule here holds for a file with codes, whether or not they're forgiven.
+13. A forgiven code gets the same answers as the city's own spelling of it, and is never a guess between two places.
+14. If my app doesn't choose to have codes forgiven, they're compared exactly, and it pays nothing for the choice.
 
 ## Other rules
 - A time is a whole number of seconds, up to 2^32 - 2. The next number means unreachable.
@@ -36,4 +38,8 @@
 - Neither the order of the rows nor exact repeats change the file's bytes. A repeat counts when rows are numbered.
 - Once a row is refused, no file is made. Each later row, and each try at shrinking, gets that first refusal again.
 - A file whose codes are repeated, out of order, not UTF-8, or more or fewer than its places is refused as damaged.
-- The 100 million rows of 10,000 places shrink in under a minute and 1.5 GB, in any order. With short codes, a journey takes about a microsecond or less.
+- An app chooses to have codes forgiven as it opens a file, and no file's bytes change. Then these make no difference, in the user's spelling or the city's: the case of A to Z, spaces and tabs at either end, and leading zeros where the rest is just the digits 0 to 9. Codes come back as the city spelled them, and an unknown one as it was typed.
+- A typed code may be of any length. If a city has a code that's only spaces and tabs, the empty code is a forgiven spelling of it. The empty code is never a spelling of 0.
+- Rows are never forgiven, so Dock and dock in a city's rows are two places.
+- The 100 million rows of 10,000 places shrink in under a minute and 1.5 GB, in any order. That limit on memory is for a city's times, and doesn't bind pure noise.
+- With short codes, forgiven or not, a journey takes about a microsecond or less.
