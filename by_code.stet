@@ -60,6 +60,18 @@ pub data CodedArrival { code: Str, seconds: u32 }
 // Like `reachable_within`, and in the same order.
 pub fn Table.reachable_by_code(self, start: Str, limit: u32) -> List<CodedArrival>
     fails UnknownCode {
+  claim succeeds == @knows(start)
+  claim if succeeds {
+    by_number = @reachable_within(@place_of(start), limit)
+    result.size == by_number.size and every i, arrival in by_number {
+      result[i].code == @code_of(arrival.place) and result[i].seconds == arrival.seconds
+    }
+  }
+
+  claim if fails UnknownCode(unknown) { unknown.code == start }
+  claim never panics
+  claim terminates
+
   codes = @codes else fail UnknownCode { code: start }
   @reachable_within(@place_of(start), limit).map(arrival => {
     CodedArrival { code: codes.key_at(arrival.place), seconds: arrival.seconds }
