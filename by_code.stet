@@ -2,11 +2,19 @@
 
 part of hubtimes
 
-// No place has this code. In a file without codes, that's so of every code.
+// This code, as it was typed, finds no place. In a file without codes, that's so of every code.
 pub data UnknownCode { code: Text }
 
 UnknownCode is Shown {
   fn text(self) -> Text { "no place has the code \"{@code}\"" }
+}
+
+// Like `open`, but questions forgive the case of A to Z, spaces and tabs at either end of a code,
+// and the leading zeros of one that's otherwise just digits.
+pub fn Table.open_forgiving(take bytes: List<u8>) -> Table fails Unreadable {
+  var table = Table.open(bytes)
+  table.spellings = table.codes.map(codes => Spellings.new(codes))
+  table
 }
 
 // A file has codes if it was made from `Rows`, even from none.
@@ -25,7 +33,8 @@ pub fn Table.code_of(self, place: Size) -> Str? {
 // Whether some place has this code.
 pub spec fn Table.knows(self, code: Str) -> Bool { @codes is some(codes) and codes.has(code) }
 
-// Codes are compared exactly, so case, spaces and leading zeros count.
+// The city's own spelling always finds its place. If codes are forgiven, so does one that's like
+// that place's code and no other's.
 pub fn Table.place_of(self, code: Str) -> Size fails UnknownCode {
   claim succeeds == @knows(code)
   claim if succeeds { result < @place_count() and @code_of(result) == code }
@@ -37,7 +46,7 @@ pub fn Table.place_of(self, code: Str) -> Size fails UnknownCode {
   claim never panics
   claim terminates
 
-  @codes?.position(code) else fail UnknownCode { code }
+  @codes?.position(code) else @spellings?.place_like(code) else fail UnknownCode { code }
 }
 
 // Like `time`. If both codes are unknown, the failure names the start.

@@ -15,6 +15,7 @@ import ./format/promise
 import ./shrinking/journeys { Journeys, Square }
 import ./shrinking/shrinker
 import ./shrinking/v1/shrinker as v1_shrinker
+import ./spelling { Spellings }
 
 // In a table, this stands for a journey that can't be made.
 pub const unreachable: u32 = promise.unreachable
@@ -138,7 +139,8 @@ fn keeps_promise(bytes: [u8], times: [u32], place_count: Size, tolerance: u32) -
 }
 
 // A shrunken table that's ready for questions. A code's position among the `codes` is its place.
-pub type Table { file: AnyFile, codes: Set<Text>? }
+// It has `spellings` only if codes are forgiven.
+pub type Table { file: AnyFile, codes: Set<Text>?, spellings: Spellings? = none }
   where if codes is some(all) { all.size == file.place_count() }
 
 type AnyFile = current(File) | first(v1.File)
