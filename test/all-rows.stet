@@ -32,8 +32,15 @@ fn main() -> u8 {
   )
 
   table = Table.open(bytes)
-  time_journeys(table, codes)
+  time_journeys(table, codes, "code")
   if not keeps_promise(table, codes) { return refuse("an answer breaks the promise") }
+
+  opening = Clock.monotonic()
+  forgiving = Table.open_forgiving(bytes)
+  Console.print("opening with codes forgiven: {Clock.monotonic() - opening}")
+  typed = codes.map(code => " {code.lower_ascii()}\t")
+  time_journeys(forgiving, typed, "forgiven code")
+  if not keeps_promise(forgiving, typed) { return refuse("a forgiven answer breaks the promise") }
   0
 }
 
@@ -62,7 +69,7 @@ fn seconds_between(start: Int, end: Int) -> u32 {
   u32(60 * (start % 100 - end % 100).abs() + 45 * (start / 100 - end / 100).abs() + noise % 121)
 }
 
-fn time_journeys(table: Table, codes: [Text]) {
+fn time_journeys(table: Table, codes: [Text], kind: Str) {
   var rng = random.new(1), total = 0
   count = 1_000_000
   started = Clock.monotonic()
@@ -71,7 +78,7 @@ fn time_journeys(table: Table, codes: [Text]) {
   }
 
   nanos = (Clock.monotonic() - started).micros() * 1000 / count
-  Console.print("one journey by code: {nanos} ns, for a mean of {total / count} s")
+  Console.print("one journey by {kind}: {nanos} ns, for a mean of {total / count} s")
 }
 
 fn keeps_promise(table: Table, codes: [Text]) -> Bool {

@@ -1,5 +1,5 @@
 // Hands over the 4 million rows of a street grid of 2,000 places, last first, and compares each
-// kind of file with the one from the square table.
+// kind of file with the one from the square table. It also asks by forgiven codes.
 
 import crc
 import hubtimes { Rows, Table }
@@ -23,8 +23,18 @@ fn main() {
   compare(rows.shrink_small(), Table.open(small), codes, most_bytes: 228_250)
 
   exact = rows_of(times, codes, tolerance: 0)
-  for bytes in [(copy exact).shrink(), exact.shrink_small()] {
-    check(Table.open(bytes).time_by_code("N0000", "N1999") == 4695, "the time across the grid")
+  check_exact((copy exact).shrink(), file_size: 1_008_879)
+  check_exact(exact.shrink_small(), file_size: 500_142)
+}
+
+fn check_exact(bytes: List<u8>, file_size: Int) {
+  check(bytes.size == file_size, "the exact file's size")
+  check(Table.open(bytes).time_by_code("N0000", "N1999") == 4695, "the time across the grid")
+  forgiving = Table.open_forgiving(bytes)
+  check(forgiving.time_by_code("n0000", " n1999") == 4695, "the time by forgiven codes")
+  for code in ["N0", "1999"] {
+    _ = forgiving.place_of(code) catch _ { continue }
+    fail Wrong { what: "finding {code}" }
   }
 }
 
