@@ -12,6 +12,20 @@ UnknownCode is Shown {
 // Like `open`, but questions forgive the case of A to Z, spaces and tabs at either end of a code,
 // and the leading zeros of one that's otherwise just digits.
 pub fn Table.open_forgiving(take bytes: List<u8>) -> Table fails Unreadable {
+  claim if succeeds {
+    Table.open(old bytes) returns exact
+      and identical(result.file, exact.file)
+      and identical(result.codes, exact.codes)
+      and result.forgives_codes() == exact.has_codes()
+  }
+
+  claim if fails Unreadable(reason) {
+    Table.open(old bytes) fails Unreadable(same) and same == reason
+  }
+
+  claim never panics
+  claim terminates
+
   var table = Table.open(bytes)
   table.spellings = table.codes.map(codes => Spellings.new(codes))
   table
@@ -30,22 +44,34 @@ pub fn Table.code_of(self, place: Size) -> Str? {
   (try @codes).key_at(place)
 }
 
-// Whether some place has this code.
-pub spec fn Table.knows(self, code: Str) -> Bool { @codes is some(codes) and codes.has(code) }
+// Whether the file has codes, and was opened with `open_forgiving`.
+pub spec fn Table.forgives_codes(self) -> Bool { @spellings is not none }
+
+// Whether some place has this code or, if codes are forgiven, just one has a code that's like it.
+pub spec fn Table.knows(self, code: Str) -> Bool {
+  @codes is some(codes)
+    and (codes.has(code) or any place in 0..codes.size { @is_forgiven_as(code, place) })
+}
+
+// Whether codes are forgiven, and this one is like that place's code and no other's.
+pub spec fn Table.is_forgiven_as(self, code: Str, place: Int) -> Bool {
+  @forgives_codes() and @codes is some(codes) and spelling.is_only_like(codes, place, code)
+}
 
 // The city's own spelling always finds its place. If codes are forgiven, so does one that's like
 // that place's code and no other's.
 pub fn Table.place_of(self, code: Str) -> Size fails UnknownCode {
   claim succeeds == @knows(code)
-  claim if succeeds { result < @place_count() and @code_of(result) == code }
+  claim if succeeds { result < @place_count() }
   claim every place in 0..@place_count() {
-    (@code_of(place) == code) == (succeeds and result == place)
+    (@code_of(place) == code or @is_forgiven_as(code, place)) == (succeeds and result == place)
   }
 
   claim if fails UnknownCode(unknown) { unknown.code == code }
   claim never panics
   claim terminates
 
+  prove if @spellings?.place_like(code) is some(place) { @is_forgiven_as(code, place) }
   @codes?.position(code) else @spellings?.place_like(code) else fail UnknownCode { code }
 }
 

@@ -142,6 +142,7 @@ fn keeps_promise(bytes: [u8], times: [u32], place_count: Size, tolerance: u32) -
 // It has `spellings` only if codes are forgiven.
 pub type Table { file: AnyFile, codes: Set<Text>?, spellings: Spellings? = none }
   where if codes is some(all) { all.size == file.place_count() }
+  claim if @spellings is some(spellings) { @codes is some(all) and spellings.is_for(all) }
 
 type AnyFile = current(File) | first(v1.File)
 
@@ -153,6 +154,7 @@ pub fn Table.open(take bytes: List<u8>) -> Table fails Unreadable {
       or envelope.is_sealed(old bytes, 3)
   }
 
+  claim if succeeds { not result.forgives_codes() }
   claim never panics
   claim terminates
 

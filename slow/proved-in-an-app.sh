@@ -21,19 +21,21 @@ fn ask(take bytes: List<u8>, start: Size, end: Size) -> (u32?, Int) {
   (table.time(start, end), table.reachable_within(start, 3600).size)
 }
 
-fn ask_by_code(take bytes: List<u8>, start: Str, end: Str) -> (u32?, Int) {
+fn ask_by_code(take bytes: List<u8>, start: Str, end: Str, forgives: Bool) -> (u32?, Int) {
   claim never panics
   claim terminates
 
-  table = Table.open(bytes)
+  table = if forgives { Table.open_forgiving(bytes) } else { Table.open(bytes) }
   (table.time_by_code(start, end), table.reachable_by_code(start, 3600).size)
 }
 
 fn main() {
   (seconds, count) = ask(Random.bytes(100), 0, 1)
   Console.print("{seconds else 0} {count}")
-  (coded_seconds, coded_count) = ask_by_code(Random.bytes(100), "Dock", "Mill")
-  Console.print("{coded_seconds else 0} {coded_count}")
+  for forgives in [false, true] {
+    (coded_seconds, coded_count) = ask_by_code(Random.bytes(100), "Dock", "Mill", forgives)
+    Console.print("{coded_seconds else 0} {coded_count}")
+  }
 }
 END
 stet prove
