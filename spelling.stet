@@ -73,6 +73,7 @@ pub fn Spellings.new(codes: Set<Text>) -> Spellings {
 
   var places = Map<List<u8>, Size?>()
   for place in 0..codes.size {
+    // A form keeps its place until a second code has it, and never gets one back.
     invariant is_index_of(places, codes, place)
 
     form = plain_form(codes.key_at(place))
