@@ -70,11 +70,12 @@ fn describe(table: Table, start: Str, end: Str) -> Text {
 | `table.time_by_code(start, end)` | Returns the seconds, or none if the journey can't be made. |
 | `table.reachable_by_code(start, limit)` | Returns the `code` and `seconds` of each place that `reachable_within` lists, in the same order. |
 
-The last three fail with an `UnknownCode`, whose `code` is the one that no place has, or the start if
+The last three fail with an `UnknownCode`, whose `code` is the one that found no place, or the start if
 both are unknown. Catch it wherever a code comes from a user. In a file without codes, every code is
 unknown. The calls by number, below, work on a file with codes too.
 
 A code is any text of 1 to 255 bytes, and is compared exactly, so case, spaces and leading zeros count.
+That's always so in rows, and in questions unless the app has codes forgiven, as below.
 The places are all the codes at either end of a row, numbered from 0 in the order of their bytes. A
 journey with no row can't be made, except that a place is zero seconds from itself. A row says nothing
 of the way back, and rows are never chained. A row may be repeated exactly.
@@ -85,6 +86,29 @@ A `BadRow` has the row's `number`, counted from 1, and the first `fault` of thes
 3. `differs(start, end)`: an earlier row gave this journey anything different.
 
 After that, `add` and both ways of shrinking fail with the same `BadRow`, so no file is made.
+
+### Forgiving the way that a code is typed
+If codes come from a search box or a spreadsheet, open the file with `Table.open_forgiving` in place of
+`Table.open`. That works on any file, including those already published, and only affects the table
+that it returns.
+
+```stet
+table = Table.open_forgiving(bytes)
+Console.print(describe(table, "dock", " MILL "))  // This has the time from Dock to Mill.
+```
+
+Then these make no difference to `place_of`, `time_by_code` and `reachable_by_code`, whether in the
+user's spelling or the city's:
+- The case of the letters A to Z. Other letters, such as Ö and ö, still differ.
+- Spaces and tabs at either end. Those inside still count, and so does a line break.
+- Leading zeros, where the code is otherwise just the digits 0 to 9. So 1001 finds 01001, and 0 finds
+  000, but A1 doesn't find 0A1.
+
+Codes come back as the city spelled them, and an `UnknownCode` has the code just as it was typed.
+
+**A city may have two codes that are alike,** such as Dock and dock, or 01 and 1. Each of those then
+finds its own place when it's typed exactly. Any other spelling of them, such as DOCK, is unknown, since
+a guess could give the wrong place's times. The city's other codes are forgiven as usual.
 
 ### From a square table
 ```stet
@@ -119,6 +143,7 @@ fn main() {
 | `shrink(times, place_count, tolerance)` | Returns the file's bytes. It fails if the table isn't square, or a place's time to itself is unreachable or over the tolerance. A tolerance of 0 loses nothing. |
 | `shrink_small(times, place_count, tolerance)` | The same, but takes longer to make a small file. See below for how to choose. |
 | `Table.open(bytes)` | Checks a file of either kind and keeps it packed, with up to about 46 more bytes for each place, and any codes in a hash table. It fails if the file is damaged, or of another format. Files from earlier versions still open, and give the same answers. |
+| `Table.open_forgiving(bytes)` | The same, but codes are forgiven, as above. It keeps a second hash table of them. |
 | `table.time(start, end)` | Returns the seconds, or none if the journey can't be made. |
 | `table.reachable_within(start, limit)` | Returns each place whose `time` is at most the limit, in order of their numbers. To miss none that the original had in reach, add the tolerance to the limit. |
 | `table.place_count()`, `tolerance()`, `hubs()` | Describe the file. |
@@ -183,7 +208,8 @@ To run this load, build with `stet build load/main.stet -o tmp/load`, and then r
 
 ## What rows and codes cost
 The codes add their own bytes to the file, plus 1 a place, plus 6. A journey by short codes takes 0.2
-to 0.5 µs among 10,000 places.
+to 0.5 µs among 10,000 places, or 0.4 to 0.6 µs if both have to be forgiven. Opening that file with
+codes forgiven takes a few milliseconds.
 
 **Memory grows with the square of the places,** however few rows there are, and whatever their order.
 `Rows` holds a little over 4 bytes for each pair of places, and twice that while it puts them in order
@@ -220,7 +246,7 @@ hubs and seven routes in a tile, only corrects the rows that need it, and packs 
 
 A file with codes is in version 3, which holds the codes and a file of version 1 or 2 under one
 checksum (format/coded.stet). An app built with an earlier package refuses it as an unknown version.
-shrinking/journeys.stet turns the rows into a square table.
+shrinking/journeys.stet turns the rows into a square table, and spelling.stet finds a forgiven code.
 
 format/ has the file's layout and its reader, starting at file.stet. shrinking/ makes the tiles,
 starting at shrinker.stet, and format/writer.stet lays them out in a file. format/v1/ and
@@ -235,9 +261,17 @@ shrinking/v1/ do the same for version 1. The lemmas are in the proofs/ folder be
 - `time` says that a place is zero seconds from itself.
 - `reachable_within` lists exactly the places whose `time` is within the limit, each once, in order,
   and with that time. So ruling out a far tile never loses a place.
-- In a file that opens with codes, each place has a code, and that code finds that place alone.
-- No code makes a question panic or hang. A question fails exactly if no place has one of its codes, and
-  names that code, or the start if both are unknown. Otherwise it gives the same answer as by number.
+- `Table.open_forgiving` never panics, and always ends. It accepts just the files that `Table.open` does,
+  with the same times and codes, and refuses the others for the same reason.
+- In a file that opens with codes, each place has a code, and that code finds that place alone, whether
+  or not codes are forgiven. After `Table.open`, nothing else finds a place.
+- After `Table.open_forgiving`, another spelling finds a place exactly if it's like that place's code, by
+  the three rules above, and like no other's. It then gets the same journeys and the same places in reach
+  as the city's spelling gets after `Table.open`.
+- With codes forgiven or not, no code makes a question panic or hang. A question fails exactly if one of
+  its codes finds no place, and names that code as it was typed, or the start if both are unknown.
+  Otherwise it gives the same answer as by number. So `reachable_by_code` has the places of
+  `reachable_within`, in the same order, each with its own code and time, at every limit.
 
 **Proved of shrinking**
 - `shrink` and `shrink_small` refuse exactly the tables that the list of calls says, with the right
@@ -266,7 +300,8 @@ each direction, whether or not they share a tile.
 
 A file from rows is read back again with its codes in it, and that too is proved to be enough. It opens,
 has just the rows' codes, and answers any two of them within the tolerance of their own row, or with
-none exactly where the row says unreachable or two different places have no row.
+none exactly where the row says unreachable or two different places have no row. With codes forgiven,
+each row's own two codes still get that row's time, even if the city has others like them.
 
 **Only tested**
 - That `shrink` and `shrink_small` never panic, in their check or before it, that they share the tiles
@@ -282,9 +317,9 @@ none exactly where the row says unreachable or two different places have no row.
 - That a file with a flipped bit, or one that's cut short, is refused. The checksum doesn't show who
   made a file, so a forged one can give wrong times.
 
-**What an app's compiler says.** `stet add` counts 171 unproved guards and 10 calls of `panic`. One guard is
-in `reachable_by_code`, whose claims prove that it never fails. The rest are all in code that only
-shrinking runs, so an app that only asks questions reaches none. Such an app can put
+**What an app's compiler says.** `stet add` counts 173 unproved guards and 10 calls of `panic`. Three guards
+are in `time_by_code` and `reachable_by_code`, whose claims prove that they never fail. The rest are all
+in code that only shrinking runs, so an app that only asks questions reaches none. Such an app can put
 `claim never panics` and `claim terminates` on its own function that opens a table and asks it, and both
 are proved (slow/proved-in-an-app.sh). It can also say `must only panic explicitly`. The line
 `must not panic` is refused in an app that calls `time` or `reachable_within`, at those calls and at
