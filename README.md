@@ -253,44 +253,45 @@ starting at shrinker.stet, and format/writer.stet lays them out in a file. forma
 shrinking/v1/ do the same for version 1. The lemmas are in the proofs/ folder beside each.
 
 ## What's proved, checked and tested
-**Proved, for any bytes at all and in every version**
+Reading a file is proved. That a new file is within the tolerance is checked each time that one is made.
+No proof covers running out of memory.
+
+**Proved of reading, for any bytes at all and in every version**
 - `Table.open` never panics, and always ends. If it accepts the bytes, the same is true of `time` and
-  `reachable_within`, for places that the table has. Running out of memory isn't covered.
+  `reachable_within`, for places that the table has.
 - `Table.open` accepts a file only if it has a known version and ends with the checksum of the rest.
   That this is the CRC-64, and so catches damage, is only tested.
 - `time` says that a place is zero seconds from itself.
 - `reachable_within` lists exactly the places whose `time` is within the limit, each once, in order,
-  and with that time. So ruling out a far tile never loses a place.
+  and with that time. That's the file's time and not the city's, so a place that's within the tolerance
+  of the limit may fall on either side of it.
 - `Table.open_forgiving` never panics, and always ends. It accepts just the files that `Table.open` does,
   with the same times and codes, and refuses the others for the same reason.
 - In a file that opens with codes, each place has a code, and that code finds that place alone, whether
   or not codes are forgiven. After `Table.open`, nothing else finds a place.
-- After `Table.open_forgiving`, another spelling finds a place exactly if it's like that place's code, by
-  the three rules above, and like no other's. It then gets the same journeys and the same places in reach
-  as the city's spelling gets after `Table.open`.
+- After `Table.open_forgiving`, another spelling finds a place exactly if it matches that place's code,
+  and no other's, once case, spaces and zeros are forgiven as above. It then gets the same journeys and
+  the same places in reach as the city's spelling gets after `Table.open`.
 - With codes forgiven or not, no code makes a question panic or hang. A question fails exactly if one of
   its codes finds no place, and names that code as it was typed, or the start if both are unknown.
   Otherwise it gives the same answer as by number. So `reachable_by_code` has the places of
   `reachable_within`, in the same order, each with its own code and time, at every limit.
 
-**Proved of shrinking**
-- `shrink` and `shrink_small` refuse exactly the tables that the list of calls says, with the right
-  reason. If that's a place's time to itself, they name the first such place.
+**Proved of shrinking, for any call that doesn't panic or hang**
+- `shrink` and `shrink_small` refuse a table exactly if it isn't square, or a place's time to itself is
+  unreachable or over the tolerance. They give the right reason, and name the first such place.
 - The file from `shrink_small` is never larger than the one from `shrink`.
 - `rows.add` refuses exactly the rows that the three faults describe, with the right number, fault and
   codes. Shrinking rows fails exactly if one was refused, and with that first refusal.
 - The square table that's made from rows has just their codes, in order, and each row's time under its
   own two codes. A journey with no row is unreachable there, or 0 from a place to itself.
-- In version 2, each tile that's fitted keeps the promise for the times that it was fitted to: every
-  answer is within the tolerance, and a journey is a gap exactly if it can't be made. That's worked out
-  from the hubs that the tile names and its digits as they're packed. A tile for one direction is never
-  refused, and one that's offered for both keeps the promise for each of them.
-- In version 1, each tile that's fitted gives every journey a time in the range that was asked for, or a
-  gap where one was asked for. That's worked out from its routes and corrections before they're packed.
-  One journey's range is within the tolerance, and a pair's shared range suits both directions.
+- In both versions, the corrections that are worked out for a tile (the journeys between two groups of 16
+  places) bring each journey within the tolerance, and mark just the impossible ones as impossible. If
+  the tile serves both directions, that holds for each. In version 2 the proof includes packing the
+  corrections, and that a tile for one direction can always be made. In version 1 it stops before packing.
 
-Those proofs stop at the tile. Picking its times out of the table, choosing which tiles to share and
-laying the tiles out in the file aren't proved, and are covered by this check:
+That last proof is of one tile at a time. Picking a tile's times out of the table, choosing which tiles
+to share and laying the tiles out in the file aren't proved, and are covered by this check:
 
 **Checked on every call.** Before `shrink` or `shrink_small` returns a file, it opens it and compares
 every pair with the table, and it would panic if one were wrong. It's proved that this check is enough:
@@ -301,14 +302,15 @@ each direction, whether or not they share a tile.
 A file from rows is read back again with its codes in it, and that too is proved to be enough. It opens,
 has just the rows' codes, and answers any two of them within the tolerance of their own row, or with
 none exactly where the row says unreachable or two different places have no row. With codes forgiven,
-each row's own two codes still get that row's time, even if the city has others like them.
+each row's own two codes still get that answer, even if the city has others like them.
 
 **Only tested**
-- That `shrink` and `shrink_small` never panic, in their check or before it, that they share the tiles
-  that they could, and that the bytes are the same on any number of cores.
-- That shrinking rows never panics, that neither order nor repeats change the bytes, that the times are
-  those of the same square table in the same kind of file, and the room that the codes take. So it's
-  only tested that a small file with codes is never larger than the ordinary one.
+- That adding rows and every way of shrinking always end, and never panic, in the check or before it.
+- That the two directions share the tiles that they could, and that the bytes are the same on any number
+  of cores.
+- For a file from rows: that neither order nor repeats change the bytes, that the times are those of the
+  same square table in the same kind of file, the room that the codes take, and that the small file is
+  never larger than the ordinary one.
 - How small the files are. Small files are held to the sizes that version 1 of the package made, for the
   benchmark's cities, the street grids and 60 drawn tables.
 - That old files still open, and give the answers that they always did. Sample files pin versions
@@ -319,8 +321,10 @@ each row's own two codes still get that row's time, even if the city has others 
 
 **What an app's compiler says.** `stet add` counts 173 unproved guards and 10 calls of `panic`. Three guards
 are in `time_by_code` and `reachable_by_code`, whose claims prove that they never fail. The rest are all
-in code that only shrinking runs, so an app that only asks questions reaches none. Such an app can put
-`claim never panics` and `claim terminates` on its own function that opens a table and asks it, and both
-are proved (slow/proved-in-an-app.sh). It can also say `must only panic explicitly`. The line
-`must not panic` is refused in an app that calls `time` or `reachable_within`, at those calls and at
-`Table.open`, since the compiler can't carry these proofs across packages for that line.
+in code that only shrinking runs.
+
+An app that only asks questions can put `claim never panics` and `claim terminates` on its own function
+that opens a table and asks it, and both are proved (slow/proved-in-an-app.sh). It can also say
+`must only panic explicitly`. The line `must not panic` is refused in an app that calls `time` or
+`reachable_within`, at those calls and at `Table.open`, since the compiler can't carry these proofs
+across packages for that line.
