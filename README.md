@@ -253,8 +253,8 @@ starting at shrinker.stet, and format/writer.stet lays them out in a file. forma
 shrinking/v1/ do the same for version 1. The lemmas are in the proofs/ folder beside each.
 
 ## What's proved, checked and tested
-Reading a file is proved. That a new file is within the tolerance is checked each time that one is made.
-No proof covers running out of memory.
+It's proved that no file crashes the reader, and that its ways of asking agree. That a new file is within
+the tolerance is checked each time that one is made. No proof covers running out of memory.
 
 **Proved of reading, for any bytes at all and in every version**
 - `Table.open` never panics, and always ends. If it accepts the bytes, the same is true of `time` and
