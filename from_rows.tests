@@ -61,6 +61,12 @@ test "places are numbered by their codes' bytes, and rows are never turned round
   }
 }
 
+test "a space or a tab at the end of a row's code makes another place" {
+  other = each(" Mill", "Mill\t")
+  table = table_of([("Mill", "Dock", 660), ("Dock", other, 600)], tolerance: 0)
+  expect table.time_by_code("Dock", other) == 600 and table.time_by_code("Dock", "Mill") is none
+}
+
 fn check_refused(rows: [Row], number: Int, fault: RowFault) {
   for is_small in [false, true] {
     expect file_of(rows, 30, is_small) fails BadRow { number, fault }
