@@ -32,7 +32,8 @@ fn main() {
   // The city does this once, and publishes the bytes.
   var rows = Rows.new(tolerance: 30), reader = csv.named_reader(published, ',')
   while reader.next() {
-    row = reader.decode<Row>()
+    // `rows.add` takes codes exactly, so the spaces and tabs around them are dropped here.
+    row = reader.decode<Row>(csv.RecordOptions { trim_cells: true })
     rows.add(row.from, row.to, row.seconds else unreachable)
   }
 
@@ -58,6 +59,10 @@ fn describe(table: Table, start: Str, end: Str) -> Text {
   }
 }
 ```
+
+The example ignores spaces and tabs at either end of a code, so it reads `Dock, Mill,600` as you'd
+expect. **The package itself takes a row's codes exactly.** To `rows.add`, " Mill" and "Mill" are two
+places, so trim the codes if you read your rows in another way.
 
 | Call | What it does |
 |-|-|

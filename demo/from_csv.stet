@@ -20,7 +20,8 @@ fn main() {
   // The city does this once, and publishes the bytes.
   var rows = Rows.new(tolerance: 30), reader = csv.named_reader(published, ',')
   while reader.next() {
-    row = reader.decode<Row>()
+    // `rows.add` takes codes exactly, so the spaces and tabs around them are dropped here.
+    row = reader.decode<Row>(csv.RecordOptions { trim_cells: true })
     rows.add(row.from, row.to, row.seconds else unreachable)
   }
 
