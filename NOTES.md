@@ -18,6 +18,7 @@
 12. Every rule here holds for a file with codes, whether or not they're forgiven.
 13. A forgiven code gets the same answers as the city's own spelling of it, and is never a guess between two places.
 14. If my app doesn't choose to have codes forgiven, they're compared exactly, and it pays nothing for the choice.
+15. A regular numbering of my city's places, such as row by row, costs about the room that a shuffled one does.
 
 ## Other rules
 - A time is a whole number of seconds, up to 2^32 - 2. The next number means unreachable.
@@ -27,13 +28,13 @@
 - A small file has its times in version 1 of the format if that's smaller, and is otherwise the ordinary file. The two kinds' answers for a table may differ, within the tolerance.
 - The tolerance applies both ways, so an answer can be early, and two near places can be 0 s apart.
 - The two directions stay separate where sharing would keep the promise but save no room. Sharing is decided for a whole tile, so one pair that can't share keeps its tile separate. In version 2, so does a pair whose times are more than about 1.25 times the tolerance apart, or having no corrections on the way from the earlier group.
-- The same table and tolerance give the same bytes, on any number of cores, for each kind of file.
+- The same table and tolerance give the same bytes, on any number of cores, for each kind of file. A later package may give an ordinary file other bytes, and so other answers within the tolerance.
 - A file has at most 64 hubs (255 in version 1), and has none if a trial on some of its tiles shows no saving.
 - Places that are slow to leave or to reach cost little room, while the delay is under about an hour for each second of tolerance.
 - A table may have no places, or one.
 - An ordinary file has its times in version 2, and a small one may. The lines here on version 2 bind only times stored in that version. An app built with the first package refuses that as an unknown version.
 - In version 2, a tile with a time of 2^29 seconds (17 years) or more is stored exactly, at 32 bits a pair.
-- A file made from rows is in version 3, which holds the codes beside times in version 1 or 2. An app built with an earlier package refuses it as an unknown version. A file made from a square table has no codes, and keeps its bytes.
+- A file made from rows is in version 3, which holds the codes beside times in version 1 or 2. An app built with an earlier package refuses it as an unknown version. A file made from a square table has no codes.
 - The times of a file with codes are those that the same square table gives in the same kind of file. That table has a place's time to itself as its row gave it, or 0 if there's no row. The codes add at most their own bytes, plus 4 a place, plus 100.
 - Neither the order of the rows nor exact repeats change the file's bytes. A repeat counts when rows are numbered.
 - Once a row is refused, no file is made. Each later row, and each try at shrinking, gets that first refusal again.

@@ -236,8 +236,8 @@ To measure this, build with `stet build test/all-rows.stet -o tmp/all-rows`, and
 
 ## How it works
 An ordinary file is in version 2 of the format, and is made like this:
-1. Places are put in groups of 16 neighbors, judging by their times alone. The journeys from one group
-   to another are a *tile*.
+1. Places are put in groups of 16 neighbors, judging by their times alone. They're shuffled first, so a
+   regular numbering costs no more than any other. The journeys from one group to another are a *tile*.
 2. Up to 64 hubs are chosen one at a time, each the place that explains the most of what's left, and
    as many are kept as make the file smallest. Each group stores its rounded times to and from them.
    Where times are noisy, those are means over the hub's whole group.

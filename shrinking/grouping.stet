@@ -5,6 +5,7 @@
 // along the direction in which those differ most, and cut in two, and then so is each part.
 
 import parallel
+import random
 import ../format/promise { unreachable }
 import ../format/digits { side }
 
@@ -14,13 +15,23 @@ const direction_rounds = 8
 // About this many places are enough to find a direction.
 const max_voters = 1024
 
+// A city whose numbers came from the same shuffle could undo it, so this isn't a common seed.
+const shuffle_seed = 0x4855_4254
+
 type Profile = [F32; landmark_count]
 
 pub fn order_places(times: [u32], place_count: Size) -> List<Int> {
   var order = List.filled_by(place_count, place => place)
   if place_count <= side { return order }
 
-  profiles = parallel.filled_by(place_count, place => profile_of(times, place_count, place))
+  // Landmarks and voters are picked at even steps. In the city's own order, such as a grid's row by
+  // row, those could all be on one street, and would say nothing about the way across it.
+  var rng = random.new(shuffle_seed)
+  rng.shuffle(edit order)
+  landmarks = List.filled_by(landmark_count, k => order[k * place_count / landmark_count]).sorted()
+
+  profiles =
+    parallel.filled_by(place_count, place => profile_of(times, place_count, landmarks, place))
   var bounds: List<Int> = [0, place_count]
 
   // Each round but the last adds a part, and no part is empty, so there can't be more rounds.
@@ -40,10 +51,9 @@ pub fn order_places(times: [u32], place_count: Size) -> List<Int> {
   order
 }
 
-simd fn profile_of(times: [u32], place_count: Size, place: Int) -> Profile {
+simd fn profile_of(times: [u32], place_count: Size, landmarks: [Int], place: Int) -> Profile {
   var outward = [u32(0); landmark_count], back = [u32(0); landmark_count]
-  for k in 0..landmark_count {
-    landmark = k * place_count / landmark_count
+  for k, landmark in landmarks {
     outward[k] = times[place * place_count + landmark]
     back[k] = times[landmark * place_count + place]
   }

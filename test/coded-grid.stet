@@ -15,15 +15,15 @@ fn main() {
   codes = List.filled_by(size, place => "N{place.zero_pad(4)}")
   rows = rows_of(times, codes, tolerance: 30)
 
-  // The package made these same bytes before it had codes.
+  // A file from a square table has no codes, and its bytes only change on purpose.
   (ordinary, small) = (hubtimes.shrink(times, size, 30), hubtimes.shrink_small(times, size, 30))
-  check(ordinary.size == 358_760 and crc.crc32(0, ordinary) == 0xfa12bafb, "the ordinary file")
+  check(ordinary.size == 359_416 and crc.crc32(0, ordinary) == 0xeef5c8bc, "the ordinary file")
   check(small.size == 210_150 and crc.crc32(0, small) == 0x4508705a, "the small file")
   compare((copy rows).shrink(), Table.open(ordinary), codes, most_bytes: 376_860)
   compare(rows.shrink_small(), Table.open(small), codes, most_bytes: 228_250)
 
   exact = rows_of(times, codes, tolerance: 0)
-  check_exact((copy exact).shrink(), file_size: 1_008_879)
+  check_exact((copy exact).shrink(), file_size: 1_029_103)
   check_exact(exact.shrink_small(), file_size: 500_142)
 }
 
