@@ -2,14 +2,52 @@
 
 import hubtimes { unreachable }
 import parallel
+import random
 import ../demo/city
 
-type Direction = to_leave | to_reach
+type Direction = to_leave | to_reach | both
 
-// The slow places are those whose number leaves 3 when divided by `one_in`.
-data Delay { one_in: Int, seconds: u32, direction: Direction }
+// The slow places are those whose number leaves 3 when divided by `one_in`. If the delay is uneven,
+// each of them has its own share of it.
+data Delay { one_in: Int, seconds: u32, direction: Direction, is_uneven: Bool = false }
 
 fn main() {
+  check_drawn_delays()
+  check_driving_city()
+}
+
+// However long they take, a few slow places add at most half to a file.
+fn check_drawn_delays() {
+  var rng = random.new(1), larger_count = 0
+  for seed in 0..6 {
+    (kind, place_count) = (city.Kind.all[seed % 2], 3000 + rng.below(2000))
+    times = if seed < 4 {
+      city.travel_times(kind, place_count, seed)
+    } else {
+      city.published_times(kind, place_count, seed)
+    }
+
+    for _ in 0..15 {
+      tolerance = [u32(0), 5, 30, 60, 120, 300][rng.below(6)]
+      delay = Delay {
+        one_in: 150 + rng.below(4000 >> rng.below(8)),
+        seconds: u32((300 + rng.below(300)) << rng.below(12)),
+        direction: Direction.all[rng.below(3)],
+        is_uneven: rng.below(3) == 0,
+      }
+
+      (plain, slow) = (file_size(times, tolerance), file_size(delay.added_to(times), tolerance))
+      if slow * 2 > plain * 3 {
+        Log.line("city {seed} at {tolerance} s grows from {plain} to {slow} bytes with {delay}")
+        larger_count += 1
+      }
+    }
+  }
+
+  if larger_count > 0 { fail TooLarge {} }
+}
+
+fn check_driving_city() {
   driving = city.travel_times(:driving, 5000)
   for (delay, tolerance, most_bytes) in [
     (Delay { one_in: 199, seconds: 28_800, direction: :to_leave }, 120, 1_400_000),
@@ -36,12 +74,14 @@ fn Delay.added_to(self, times: [u32]) -> List<u32> {
     times[i] + match @direction {
       :to_leave => @seconds_at(start)
       :to_reach => @seconds_at(end)
+      :both => @seconds_at(start) + @seconds_at(end)
     }
   })
 }
 
 fn Delay.seconds_at(self, place: Int) -> u32 {
-  if place % @one_in == 3 { @seconds } else { 0 }
+  if place % @one_in != 3 { return 0 }
+  if @is_uneven { u32(@seconds * (place * 7919 % 101) / 100) } else { @seconds }
 }
 
 type TooLarge {}
