@@ -94,7 +94,7 @@ pub fn Network.new(grid: Grid, hubs: [Hub], tolerance: u32, finest_unit: Unit) -
 
   // Legs that are nearly the same both ways are stored once. Digits make up any difference.
   to_hubs = parallel.map(outward, spread => rounded(spread, unit, max_leg))
-  from_hubs = if are_alike(outward, back, F32(tolerance) / 2.0) {
+  from_hubs = if are_worth_sharing(outward, back, grid.group_count(), hubs.size, tolerance) {
     to_hubs
   } else {
     parallel.map(back, spread => rounded(spread, unit, max_leg))
@@ -130,16 +130,28 @@ fn usual_longest(spreads: [Spread]) -> F32 {
   if longest.is_empty() { 0.0 } else { F32(longest[longest.size * 49 / 50]) }
 }
 
-// Whether nine in ten spreads are that close to the way back, for every member.
-fn are_alike(outward: [Spread], back: [Spread], margin: F32) -> Bool {
-  var unlike_count = 0
+// Whether nine in ten spreads are close to the way back, for every member, and the digits that make
+// up for the rest take less room than legs of their own.
+simd fn are_worth_sharing(
+  outward: [Spread],
+  back: [Spread],
+  group_count: Int,
+  hub_count: Int,
+  tolerance: u32,
+) -> Bool {
+  step = F32(tile.step_for(tolerance, 0))
+  var unlike_count = 0, digit_bits = 0
   for i, spread in outward {
-    var is_unlike = false
-    for k in 0..side { is_unlike |= (spread[k] - back[i][k]).abs() > margin }
-    unlike_count += Int(is_unlike)
+    var differences = [F32(0); side]
+    for k in 0..side { differences[k] = (spread[k] - back[i][k]).abs() }
+    widest = fold(differences, larger)
+    unlike_count += Int(widest > F32(tolerance) / 2.0)
+    digit_bits += u64((widest / step).to_int_clamped()).bit_width()
   }
 
-  unlike_count * 10 <= outward.size
+  // A group's tiles are divided among its spreads, and about half of the hubs will be kept.
+  digits_size = digit_bits * group_count * (digits.cells / 8) / max(hub_count, 1)
+  unlike_count * 10 <= outward.size and digits_size <= outward.size * side / 2
 }
 
 // Drops all but the first `count` hubs.

@@ -29,6 +29,14 @@ test "a hub that stands for its group evens out the waits" {
   expect found.to_hubs[0] == [0; side] and found.is_shared()
 }
 
+test "legs are shared despite a few groups, unless their digits would take more room" {
+  (unlike_groups, seconds, is_shared) = each((1, 9000, true), (6, 20, true), (6, 9000, false))
+  outward = List.filled(300 * 64, [F32(0); side])
+  var back = copy outward
+  for edit spread in back[..unlike_groups * 64] { spread[5] = F32(seconds) }
+  expect are_worth_sharing(outward, back, 300, 64, 30) == is_shared
+}
+
 test "a tile that a hub explains needs no record" {
   var rng = random.new(1)
   (ways_in, ways_out) = (rng.bytes(32), rng.bytes(32))
