@@ -19,6 +19,7 @@
 13. A forgiven code gets the same answers as the city's own spelling of it, and is never a guess between two places.
 14. If my app doesn't choose to have codes forgiven, they're compared exactly, and it pays nothing for the choice.
 15. A regular numbering of my city's places, such as row by row, costs about the room that a shuffled one does.
+16. A few places that are slow to leave or to reach never make my city's file several times as large.
 
 ## Other rules
 - A time is a whole number of seconds, up to 2^32 - 2. The next number means unreachable.
@@ -30,7 +31,7 @@
 - The two directions stay separate where sharing would keep the promise but save no room. Sharing is decided for a whole tile, so one pair that can't share keeps its tile separate. In version 2, so does a pair whose times are more than about 1.25 times the tolerance apart, or having no corrections on the way from the earlier group.
 - The same table and tolerance give the same bytes, on any number of cores, for each kind of file. A later package may give an ordinary file other bytes, and so other answers within the tolerance.
 - A file has at most 64 hubs (255 in version 1), and has none if a trial on some of its tiles shows no saving.
-- Places that are slow to leave or to reach cost little room, while the delay is under about an hour for each second of tolerance.
+- In a city of thousands of places, up to about one in 150 can be slow to leave or to reach for little room, even if they take two weeks. More of them can double a file, and cost more still if the delay is over about an hour for each second of tolerance.
 - A table may have no places, or one.
 - An ordinary file has its times in version 2, and a small one may. The lines here on version 2 bind only times stored in that version. An app built with the first package refuses that as an unknown version.
 - In version 2, a tile with a time of 2^29 seconds (17 years) or more is stored exactly, at 32 bits a pair.

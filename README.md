@@ -2,7 +2,7 @@
 A Stet package that shrinks a table of travel times between every pair of places. An app can ask the
 shrunken file for one journey, or for everything in reach, without expanding it. Each answer is
 within a tolerance that you choose. For 10,000 places and 30 seconds, 400 MB becomes 8 MB for
-driving (6 MB as a small file), or 33 MB for transit with a timetable's waits.
+driving (6 MB as a small file), or 34 MB for transit with a timetable's waits.
 
 ## Using it
 Add the package with `stet add DIR local/hubtimes`, where DIR is this folder.
@@ -176,10 +176,10 @@ uses all the cores, and questions one.
 
 | City | Places | Tolerance | File, MB | Bits a pair | Shrink, s | Open, ms | One journey, ns | All within an hour, µs |
 |-|-:|-:|-:|-:|-:|-:|-:|-:|
-| Driving | 5,000 | 30 s | 1.8 / 1.1 | 0.59 / 0.37 | 0.07 / 0.55 | 0.2 / 1.1 | 16 / 40 | 8 / 30 |
-| Driving | 5,000 | 0 s | 6.2 / 3.5 | 1.97 / 1.12 | 0.07 / 0.58 | 0.3 / 1.1 | 31 / 51 | 10 / 33 |
-| Transit | 5,000 | 30 s | 5.7 / 3.4 | 1.84 / 1.08 | 0.07 / 0.84 | 0.3 / 1.8 | 36 / 77 | 6 / 32 |
-| Transit | 15,000 | 30 s | 38 / 22 | 1.35 / 0.80 | 0.39 / 5.7 | 1.3 / 15 | 77 / 245 | 11 / 122 |
+| Driving | 5,000 | 30 s | 1.8 / 1.1 | 0.58 / 0.37 | 0.07 / 0.55 | 0.2 / 1.1 | 16 / 40 | 8 / 30 |
+| Driving | 5,000 | 0 s | 6.0 / 3.5 | 1.93 / 1.12 | 0.07 / 0.58 | 0.3 / 1.1 | 31 / 51 | 10 / 33 |
+| Transit | 5,000 | 30 s | 5.6 / 3.4 | 1.78 / 1.08 | 0.07 / 0.84 | 0.3 / 1.8 | 36 / 77 | 6 / 32 |
+| Transit | 15,000 | 30 s | 37 / 22 | 1.31 / 0.80 | 0.39 / 5.7 | 1.3 / 15 | 77 / 245 | 11 / 122 |
 
 To measure other sizes of those cities (demo/city.stet), build with
 `stet build src/bench/main.stet -o tmp/bench`, and run `tmp/bench driving 5000 30` or
@@ -190,17 +190,25 @@ These are for a street grid of 2,000 places (test/street-grids.stet):
 
 | Street grid | Tolerance | File, bytes |
 |-|-:|-:|
-| Plain | 30 s | 358,760 / 210,150 |
-| Plain | 0 s | 996,873 / 488,136 |
-| One place in ten takes 999,999 s to enter | 30 s | 1,223,369 / 308,462 |
-| One place in ten takes 8 hours to leave | 0 s | 2,523,605 / 955,249 |
+| Plain | 30 s | 359,416 / 210,150 |
+| Plain | 0 s | 1,017,097 / 488,136 |
+| One place in ten takes 999,999 s to enter | 30 s | 788,752 / 308,462 |
+| One place in ten takes 8 hours to leave | 0 s | 1,688,425 / 955,249 |
+
+**A few slow places cost little room.** At a tolerance of 120 seconds, the driving city of 5,000 places
+has an ordinary file of 1,017,528 bytes. If 26 of its places take 8 hours to leave, that's 1,176,220
+bytes, or 16% more (test/slow-places.stet). Many slow places cost more, as in the table above.
+
+**A regular numbering costs no more than a shuffled one.** A street grid 80 wide and 128 high takes 6.5 to
+6.7 MB at a tolerance of 30 seconds, whether it's numbered by rows, by columns or at random
+(test/numberings.stet).
 
 Ordinary files are tuned for time, on two rougher cities of 10,000 places at a tolerance of 30 seconds.
 Both have a few impossible journeys, and each ride in the transit one waits up to two minutes.
 
 | | Driving | Transit |
 |-|-:|-:|
-| File, MB | 8.0 / 5.9 | 33.5 / the same file |
+| File, MB | 8.1 / 5.9 | 33.6 / the same file |
 | Shrink, s | 0.17 / 1.7 | 0.23 / 3.7 |
 | Read and open the file 100 times, s | 0.12 / 0.43 | 0.36 |
 | 20 million random journeys, s | 0.57 / 1.3 | 2.0 |
@@ -237,7 +245,9 @@ To measure this, build with `stet build test/all-rows.stet -o tmp/all-rows`, and
 ## How it works
 An ordinary file is in version 2 of the format, and is made like this:
 1. Places are put in groups of 16 neighbors, judging by their times alone. They're shuffled first, so a
-   regular numbering costs no more than any other. The journeys from one group to another are a *tile*.
+   regular numbering costs no more than any other. Places that are far from all the others, such as
+   those that are slow to leave, are grouped together. The journeys from one group to another are a
+   *tile*.
 2. Up to 64 hubs are chosen one at a time, each the place that explains the most of what's left, and
    as many are kept as make the file smallest. Each group stores its rounded times to and from them.
    Where times are noisy, those are means over the hub's whole group.
@@ -317,7 +327,8 @@ each row's own two codes still get that answer, even if the city has others like
   same square table in the same kind of file, the room that the codes take, and that the small file is
   never larger than the ordinary one.
 - How small the files are. Small files are held to the sizes that version 1 of the package made, for the
-  benchmark's cities, the street grids and 60 drawn tables.
+  benchmark's cities, the street grids and 60 drawn tables. In drawn cities, neither a regular numbering
+  nor a few slow places may add more than half to an ordinary file.
 - That old files still open, and give the answers that they always did. Sample files pin versions
   1 and 2, as do files at the limits of each header, and for version 2 one with every kind of tile. A
   file that's put together by hand pins version 3.

@@ -3,6 +3,9 @@
 //
 // There's no map, so a place is described by its times to some landmarks. The places are sorted
 // along the direction in which those differ most, and cut in two, and then so is each part.
+//
+// A place that's far from all the others, such as one that's slow to leave, costs its whole group
+// wide digits. So those places come last, where they share as few groups as they can.
 
 import parallel
 import random
@@ -20,7 +23,8 @@ const shuffle_seed = 0x4855_4254
 
 type Profile = [F32; landmark_count]
 
-pub fn order_places(times: [u32], place_count: Size) -> List<Int> {
+// A place isn't set apart for a delay of up to `longest_leg` seconds, since legs can explain that.
+pub fn order_places(times: [u32], place_count: Size, longest_leg: Int) -> List<Int> {
   var order = List.filled_by(place_count, place => place)
   if place_count <= side { return order }
 
@@ -32,7 +36,17 @@ pub fn order_places(times: [u32], place_count: Size) -> List<Int> {
 
   profiles =
     parallel.filled_by(place_count, place => profile_of(times, place_count, landmarks, place))
-  var bounds: List<Int> = [0, place_count]
+
+  // The slow places that fill out the others' last group are a part of their own, so that the cuts
+  // of the rest fall between groups.
+  usual_count = put_slow_last(edit order, times, landmarks, longest_leg)
+  var bounds: List<Int> = [
+    0,
+    usual_count,
+    min(usual_count.round_up(side), place_count),
+    place_count,
+  ]
+  bounds.dedup()
 
   // Each round but the last adds a part, and no part is empty, so there can't be more rounds.
   for _ in 0..place_count {
@@ -49,6 +63,39 @@ pub fn order_places(times: [u32], place_count: Size) -> List<Int> {
   }
 
   order
+}
+
+// Returns how many places aren't slow.
+fn put_slow_last(edit order: [Int], times: [u32], landmarks: [Int], longest_leg: Int) -> Int {
+  place_count = order.size
+  spacings = parallel.map(landmarks, landmark => {
+    others = landmarks.filter(other => other != landmark)
+    others.map(other => time_apart(times, place_count, landmark, other)).min()
+      else panic("there are other landmarks")
+  })
+
+  // This goes by the city's own scale, so that places aren't slow just because all times are long.
+  limit = 4 * spacings.sorted()[landmark_count / 2] + longest_leg
+  are_slow = parallel.filled_by(place_count, place => is_slow(times, order, place, limit))
+  order.sort_by_int(place => Int(are_slow[place]))
+  place_count - are_slow.count(verdict => verdict)
+}
+
+// Whether too few places are within the limit to fill a group. A small city needs fewer, since its
+// landmarks are closer together. As the places are shuffled, the search usually ends early.
+fn is_slow(times: [u32], places: [Int], place: Int, limit: Int) -> Bool {
+  var missing = min(places.size.ceil_div(landmark_count), side)
+  for other in places {
+    if other != place and time_apart(times, places.size, place, other) <= limit { missing -= 1 }
+    if missing == 0 { return false }
+  }
+
+  true
+}
+
+// Returns the slower of the two ways, so a journey that can't be made counts as the longest.
+fn time_apart(times: [u32], place_count: Size, one: Int, other: Int) -> Int {
+  max(times[one * place_count + other], times[other * place_count + one])
 }
 
 simd fn profile_of(times: [u32], place_count: Size, landmarks: [Int], place: Int) -> Profile {

@@ -14,9 +14,10 @@ import ./hub_choice
 import ./network { Between, Network, Tiler }
 
 pub fn shrink(times: [u32], place_count: Size, tolerance: u32) -> List<u8> {
-  order = grouping.order_places(times, place_count)
+  unit = finest_unit(times, tolerance)
+  order = grouping.order_places(times, place_count, longest_leg: 255 * unit)
   grid = Grid.new(times, order)
-  choice = hub_choice.choose(grid, tolerance, finest_unit(times, tolerance))
+  choice = hub_choice.choose(grid, tolerance, unit)
   network = choice.network
 
   var positions = List.filled(place_count, u32(0))

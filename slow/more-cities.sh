@@ -12,5 +12,5 @@ set -e
 "$PROGRAM" small transit 5000 30 1.15
 "$PROGRAM" small transit 15000 30 0.85
 
-# Version 1 took more room for this one. The limit is the ordinary file's 33,500,220 bytes.
-"$PROGRAM" small published_transit 10000 30 2.6800176
+# Version 1 took more room for this one. The limit is the ordinary file's 33,551,928 bytes.
+"$PROGRAM" small published_transit 10000 30 2.68415424
