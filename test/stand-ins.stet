@@ -2,59 +2,66 @@
 // 10,000 places still have to shrink within 1.5 GB. Each row is worked out as it's handed over, so
 // that the run's peak memory is the package's own.
 
-import hubtimes { Rows, Table }
+import hubtimes { Rows, Table, unreachable }
 import random
 import unix { Process }
 
-// In a street grid, one row in `one_in` has these seconds in place of its own.
-data StandIn { seconds: u32, one_in: Int }
+// A street grid that's 100 wide, where one row in `one_in` has a stand-in in place of its own time.
+// If `stand_in` is none, each of those has a random time.
+data City { size: Int, tolerance: u32, stand_in: u32?, one_in: Int, is_both_ways: Bool = false }
 
+// A run's peak never falls, so the smaller cities come first.
 fn main() {
-  for (stand_in, tolerance) in [
-    (StandIn { seconds: 2_147_483_647, one_in: 100 }, u32(30)),
-    (StandIn { seconds: 2_147_483_647, one_in: 50 }, u32(30)),
-    (StandIn { seconds: 999_999, one_in: 50 }, u32(0)),
-  ] {
-    check_city(stand_in, tolerance)
+  var rng = random.new(1)
+  for _ in 0..16 {
+    city = City {
+      size: 4000,
+      tolerance: [u32(0), 30][rng.below(2)],
+      stand_in: [some(u32(999_999)), some(2_147_483_647), some(unreachable - 1), none][rng.below(
+        4
+      )],
+      one_in: 1 + rng.below(1000 >> rng.below(10)),
+      is_both_ways: rng.below(2) == 0,
+    }
+
+    city.check(is_small: rng.below(3) > 0)
   }
+
+  City { size: 10_000, tolerance: 30, stand_in: 2_147_483_647, one_in: 100 }.check(is_small: true)
+  City { size: 10_000, tolerance: 30, stand_in: 2_147_483_647, one_in: 50 }.check(is_small: true)
+  City { size: 10_000, tolerance: 0, stand_in: 999_999, one_in: 50 }.check(is_small: true)
 }
 
-fn check_city(stand_in: StandIn, tolerance: u32) {
-  size = 10_000
-  codes = List.filled_by(size, place => "N{place.zero_pad(4)}")
-  var rows = Rows.new(tolerance), rng = random.new(1), marked = List<(Int, Int)>()
-  for start in 0..size {
-    for end in 0..size {
-      if start == end { continue }
-      var seconds = u32(60 * (start % 100 - end % 100).abs() + 45 * (start / 100 - end / 100).abs())
-      if rng.below(stand_in.one_in) == 0 {
-        seconds = stand_in.seconds
-        if marked.size < 10_000 { marked.push((start, end)) }
-      }
+// This is README.md's limit, whatever the times. For 10,000 places it comes to 1.4 GB. The fixed
+// part covers the free memory that the allocator keeps from one city to the next.
+fn City.most_memory(self) -> Int { 13 * @size * @size + 100_000_000 }
 
-      rows.add(codes[start], codes[end], seconds)
+fn City.check(self, is_small: Bool) {
+  codes = List.filled_by(@size, place => "N{place.zero_pad(4)}")
+  var rows = Rows.new(@tolerance)
+  for start in 0..@size {
+    for end in 0..@size {
+      if start != end { rows.add(codes[start], codes[end], @seconds(start, end)) }
     }
   }
 
-  bytes = rows.shrink_small()
-  peak = peak_memory()
-  Console.print("{stand_in}: {bytes.size.with_commas()} bytes, and a peak of {peak.with_commas()}")
-  if peak >= 1_500_000_000 { fail Wrong { what: "the peak memory" } }
+  bytes = if is_small { rows.shrink_small() } else { rows.shrink() }
+  :ok(_, _, peak) = Process.resource_usage() else panic("the system reports memory")
+  Console.print("{self}: {bytes.size.with_commas()} bytes, and a peak of {peak.with_commas()}")
+  if peak > @most_memory() { fail Wrong { what: "the peak memory" } }
 
   table = Table.open(bytes)
-  for (start, end) in marked {
-    answer = table.time_by_code(codes[start], codes[end])
-      else fail Wrong { what: "a stand-in's way" }
-    if (Int(answer) - stand_in.seconds).abs() > tolerance {
-      fail Wrong { what: "a stand-in's time" }
-    }
+  for end in 1..@size {
+    answer = table.time_by_code(codes[0], codes[end]) else fail Wrong { what: "having no way" }
+    if (Int(answer) - @seconds(0, end)).abs() > @tolerance { fail Wrong { what: "a time" } }
   }
 }
 
-// This is the most that the run has held so far.
-fn peak_memory() -> Int {
-  :ok(_, _, peak) = Process.resource_usage() else panic("the system reports memory")
-  peak
+fn City.seconds(self, start: Int, end: Int) -> u32 {
+  (from, to) = if @is_both_ways { (min(start, end), max(start, end)) } else { (start, end) }
+  var rng = random.new(from * @size + to)
+  if rng.below(@one_in) == 0 { return @stand_in else u32(rng.below(unreachable)) }
+  u32(60 * (start % 100 - end % 100).abs() + 45 * (start / 100 - end / 100).abs())
 }
 
 type Wrong { what: Text }
