@@ -20,6 +20,7 @@
 14. If my app doesn't choose to have codes forgiven, they're compared exactly, and it pays nothing for the choice.
 15. A regular numbering of my city's places, such as row by row, costs about the room that a shuffled one does.
 16. A few places that are slow to leave or to reach never make my city's file several times as large.
+17. The 100 million rows of 10,000 places shrink in under a minute and 1.5 GB, in any order, with stand-ins for "no way" or without.
 
 ## Other rules
 - A time is a whole number of seconds, up to 2^32 - 2. The next number means unreachable.
@@ -43,5 +44,4 @@
 - An app chooses to have codes forgiven as it opens a file, and no file's bytes change. Then these make no difference, in the user's spelling or the city's: the case of A to Z, spaces and tabs at either end, and leading zeros where the rest is just the digits 0 to 9. Codes come back as the city spelled them, and an unknown one as it was typed.
 - A typed code may be of any length. If a city has a code that's only spaces and tabs, the empty code is a forgiven spelling of it. The empty code is never a spelling of 0.
 - Rows are never forgiven, so Dock and dock in a city's rows are two places.
-- The 100 million rows of 10,000 places shrink in under a minute and 1.5 GB, in any order. That limit on memory is for a city's times, and doesn't bind pure noise.
 - With short codes, forgiven or not, a journey takes about a microsecond or less.

@@ -85,6 +85,11 @@ The places are all the codes at either end of a row, numbered from 0 in the orde
 journey with no row can't be made, except that a place is zero seconds from itself. A row says nothing
 of the way back, and rows are never chained. A row may be repeated exactly.
 
+**Mark a journey that can't be made as impossible,** by giving it `unreachable` or no row. A stand-in such
+as 999,999 or 2,147,483,647 is stored and answered as a real time, since nothing tells it from one, and
+it can swell either kind of file. For a street grid of 10,000 places with 2,147,483,647 in one row in
+100, even the small file has 273 MB. With `unreachable` in those rows it has 12 MB.
+
 A `BadRow` has the row's `number`, counted from 1, and the first `fault` of these that applies:
 1. `bad_code`: a code is empty or too long.
 2. `far_from_itself(code)`: a place's time to itself is unreachable or over the tolerance.
@@ -235,9 +240,9 @@ to shrink them. These are for a street grid with waits, with a row for every pai
 | 20,000 | 400 million | 3.2 GB | 21 s | | |
 
 Scattered rows with codes of 255 bytes took 32 s for 10,000 places. Times that hardly shrink take more
-memory, since the peak is also about 4 bytes a pair plus 2.5 times an ordinary file, or 5 times a small
-one. So 10,000 places pass 1.5 GB only for a small file of over about 215 MB, which takes times that are
-random by more than a day at a tolerance of 0. Wholly random ones took 2 GB.
+memory. Whatever the times, and for either kind of file, allow 13 bytes a pair plus 0.1 GB, which is
+1.4 GB for 10,000 places. The most that was measured for those is 1.28 GB, with stand-ins or with wholly
+random times (test/stand-ins.stet).
 
 To measure this, build with `stet build test/all-rows.stet -o tmp/all-rows`, and run
 `tmp/all-rows scattered` or `tmp/all-rows by_start small`.
@@ -329,6 +334,7 @@ each row's own two codes still get that answer, even if the city has others like
 - How small the files are. Small files are held to the sizes that version 1 of the package made, for the
   benchmark's cities, the street grids and 60 drawn tables. In drawn cities, neither a regular numbering
   nor a few slow places may add more than half to an ordinary file.
+- The peak memory of shrinking rows, for drawn cities with stand-ins and noise.
 - That old files still open, and give the answers that they always did. Sample files pin versions
   1 and 2, as do files at the limits of each header, and for version 2 one with every kind of tile. A
   file that's put together by hand pins version 3.

@@ -110,10 +110,13 @@ pub fn shrink_small(times: [u32], place_count: Size, tolerance: u32) -> List<u8>
   }
 
   // Version 1 is usually smaller, but version 2 does better with the waits of a timetable.
-  ordinary = shrink(times, place_count, tolerance)
-  bytes = v1_shrinker.shrink(times, place_count, tolerance)
-  if bytes.size >= ordinary.size { return ordinary }
+  var ordinary = shrink(times, place_count, tolerance)
+  draft = v1_shrinker.shrink(times, place_count, tolerance)
+  if draft.file_size() >= ordinary.size { return ordinary }
 
+  // Each of the three may be as large as the table, so one has to go before the last is made.
+  ordinary = []
+  bytes = draft.into_file()
   if not keeps_promise(bytes, times, place_count, tolerance) {
     panic("a bug in hubtimes made a small file that breaks its promise")
   }

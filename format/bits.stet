@@ -53,23 +53,42 @@ pub fn Writer.size(self) -> Int { @bytes.size * 8 + @pending_bits }
 
 pub fn Writer.put(edit self, value: Int, width: Width) {
   require 0 <= value < 1 << width
+  claim @size() == (old self).size() + width
 
   @pending |= u64(value) << @pending_bits
   @pending_bits += width
   while @pending_bits >= 8 {
+    invariant @bytes.size * 8 + @pending_bits == (old self).size() + width
+
     @bytes.push(u8.wrap(@pending))
     @pending >>= 8
     @pending_bits -= 8
   }
 }
 
+// Makes room for that many more bits, with none to spare.
+pub fn Writer.reserve_exact(edit self, size: Size) {
+  claim @size() == (old self).size()
+
+  @bytes.reserve_exact((@pending_bits + size).ceil_div(8))
+}
+
 pub fn Writer.append(edit self, other: Writer) {
-  for byte in other.bytes { @put(Int(byte), 8) }
+  claim @size() == (old self).size() + other.size()
+
+  for i, byte in other.bytes {
+    invariant @size() == (old self).size() + i * 8
+
+    @put(Int(byte), 8)
+  }
+
   @put(Int(other.pending), other.pending_bits)
 }
 
 // Returns what was written, with zeros to fill the last byte.
 pub fn Writer.finish(take self) -> List<u8> {
+  claim result.size == (old self).size().ceil_div(8)
+
   if @pending_bits > 0 { @put(0, 8 - @pending_bits) }
   take @bytes
 }

@@ -73,6 +73,8 @@ fn draft_of(grid: Grid, network: Network, positions: [u32], group: Int, toleranc
     offers.push(Offer { column, both_ways })
   }
 
+  // Every strip is held until the file is written, and spare room in huge pages takes real memory.
+  tiler.records.shrink_to_fit()
   Draft { strip: Strip { tiles, records: take tiler.records }, offers }
 }
 

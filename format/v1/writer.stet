@@ -17,19 +17,43 @@ pub fn Records.size(self) -> Int {
   }
 }
 
-pub data Contents {
-  tolerance: u32,
-  layout: Layout,
-  order: [Int],
-  hubs: [Int],
-  legs: [GroupLegs],
-  // Each group has a list, for itself and then each later group.
-  records: [List<Records>],
+// The records for a group with itself and then with each later group, end to end.
+pub type Strip { records: Writer, starts: List<Starts> }
+
+// Where a strip has the record for the way there, and for the way back unless that's the same.
+data Starts { there: Int, back: Int? }
+
+pub fn Strip.of(row: [Records]) -> Strip {
+  var joined = Writer.new(), starts = List<Starts>()
+  joined.reserve_exact(row.sum(records => records.size()))
+  for records in row {
+    at = joined.size()
+    match records {
+      :one(both) => {
+        starts.push(Starts { there: at, back: none })
+        joined.append(both)
+      }
+      :two(there, back) => {
+        starts.push(Starts { there: at, back: at + there.size() })
+        joined.append(there)
+        joined.append(back)
+      }
+    }
+  }
+
+  Strip { records: joined, starts }
 }
 
-pub fn write(contents: Contents) -> List<u8> {
-  (index, records) = indexed(contents.records)
-  entry_width = bits.width_for(records.size() * 2)
+fn records_size(strips: [Strip]) -> Int { strips.sum(strip => strip.records.size()) }
+
+pub data Contents { tolerance: u32, layout: Layout, order: [Int], hubs: [Int], legs: [GroupLegs] }
+
+// A file whose records are yet to be copied into it. That doubles their memory, so a caller can ask
+// for the size first. The `head` is all that comes before them.
+pub type Draft { head: Writer, strips: List<Strip> }
+
+pub fn Draft.new(contents: Contents, take strips: List<Strip>) -> Draft {
+  entry_width = bits.width_for(records_size(strips) * 2)
   place_count = contents.order.size
 
   var out = envelope.start(file.version)
@@ -41,37 +65,52 @@ pub fn write(contents: Contents) -> List<u8> {
   for place in contents.order { out.put(place, place_width(place_count)) }
   for place in contents.hubs { out.put(place, place_width(place_count)) }
   for group in contents.legs { group.write(edit out) }
-  for entry in index { out.put(entry, entry_width) }
-  out.append(records)
+  for entry in index_of(strips) { out.put(entry, entry_width) }
+  Draft { head: out, strips }
+}
+
+// Returns the number of bytes that the file will have.
+pub fn Draft.file_size(self) -> Int {
+  (@head.size() + records_size(@strips)).ceil_div(8) + envelope.checksum_size
+}
+
+pub fn Draft.into_file(take self) -> List<u8> {
+  claim result.size == (old self).file_size()
+
+  file_size = @file_size()
+  Draft { head, strips } = take self
+  var out = head
+  out.reserve_exact(file_size * 8 - out.size())
+  for i, strip in strips {
+    invariant out.size() == (old @head).size() + strips[..i].sum(done => done.records.size())
+
+    out.append(strip.records)
+  }
+
   envelope.with_checksum(out.finish())
 }
 
-// Joins the records, and returns each tile's index entry too.
-fn indexed(all_records: [List<Records>]) -> (List<Int>, Writer) {
-  groups = all_records.size
-  var index = List.filled(groups * groups, 0), joined = Writer.new()
-  for first, row in all_records {
-    for i, records in row {
+// Returns each tile's entry.
+fn index_of(strips: [Strip]) -> List<Int> {
+  groups = strips.size
+  var index = List.filled(groups * groups, 0), strip_at = 0
+  for first, strip in strips {
+    for i, starts in strip.starts {
       second = first + i
-      entry = joined.size() * 2
-      match records {
-        :one(both) => {
-          index[second * groups + first] = entry + 1
-          joined.append(both)
-        }
-        :two(there, back) => {
-          index[second * groups + first] = entry + there.size() * 2
-          joined.append(there)
-          joined.append(back)
-        }
+      entry = (strip_at + starts.there) * 2
+      index[second * groups + first] = match starts.back {
+        some(back) => (strip_at + back) * 2
+        none => entry + 1
       }
 
       // This comes last, so that a group's journeys within itself aren't mirrored.
       index[first * groups + second] = entry
     }
+
+    strip_at += strip.records.size()
   }
 
-  (index, joined)
+  index
 }
 
 pub type Run = [u32; side]

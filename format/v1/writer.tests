@@ -18,17 +18,17 @@ test "a file gives each tile its own record, or its mirror image's" {
     :two(flat_record(2000), flat_record(3000))
   }
 
-  records: List<List<Records>> = [[:one(flat_record(1000)), across], [:one(flat_record(4000))]]
+  strips: List<Strip> = [
+    Strip.of([:one(flat_record(1000)), across]),
+    Strip.of([:one(flat_record(4000))]),
+  ]
   order = List.filled_by(20, position => 19 - position)
-  opened = file.open(write(Contents {
-    tolerance: 0,
-    layout,
-    order,
-    hubs: [7],
-    legs: [group, group],
-    records,
-  }))
+  draft =
+    Draft.new(Contents { tolerance: 0, layout, order, hubs: [7], legs: [group, group] }, strips)
+  (file_size, bytes) = (draft.file_size(), draft.into_file())
+  expect bytes.size == file_size
 
+  opened = file.open(bytes)
   expect opened.hubs == [7] and opened.place_count() == 20
   expect opened.time(18, 14) == 1001 and opened.time(1, 0) == 4002
   expect opened.time(14, 1) == 2005

@@ -1,14 +1,14 @@
-// Turns a table into a file of version 1.
+// Turns a table into the draft of a file of version 1.
 
 import parallel
 import ../../format/bits
-import ../../format/v1/writer { Contents }
+import ../../format/v1/writer { Contents, Draft, Strip }
 import ./grid { Grid, longest_time }
 import ./grouping
 import ./hub_choice
 import ./network { Network }
 
-pub fn shrink(times: [u32], place_count: Size, tolerance: u32) -> List<u8> {
+pub fn shrink(times: [u32], place_count: Size, tolerance: u32) -> Draft {
   order = grouping.order_places(times, place_count)
   grid = Grid { times, order, tolerance }
   base_width = bits.width_for(longest_time(times) + tolerance)
@@ -16,16 +16,9 @@ pub fn shrink(times: [u32], place_count: Size, tolerance: u32) -> List<u8> {
   network = Network.new(grid, hubs, base_width)
 
   groups = grid.group_count()
-  records = parallel.filled_by(groups, first => {
-    List.filled_by(groups - first, i => network.records(grid, first, first + i))
+  strips = parallel.filled_by(groups, first => {
+    Strip.of(List.filled_by(groups - first, i => network.records(grid, first, first + i)))
   })
 
-  writer.write(Contents {
-    tolerance,
-    layout: network.layout,
-    order,
-    hubs,
-    legs: network.legs,
-    records,
-  })
+  Draft.new(Contents { tolerance, layout: network.layout, order, hubs, legs: network.legs }, strips)
 }
