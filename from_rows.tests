@@ -89,6 +89,14 @@ test "a place that's far from itself is refused, at any tolerance if it's unreac
   }
 }
 
+test "a place with no way to itself is refused as one that's over the tolerance is" {
+  seconds = each(unreachable, u32(31))
+  check_refused([("Dock", "Mill", 600), ("Dock", "Dock", seconds)], 2, :far_from_itself("Dock"))
+  expect shrink([0, 600, 660, seconds], 2, 30) fails :far_from_itself(1)
+  expect table_of([("Dock", "Mill", 600), ("Dock", "Dock", 30)]).time_by_code("Dock", "Dock") == 0
+  expect Table.open(shrink([0, 600, 660, 30], 2, 30)).time(1, 1) == 0
+}
+
 test "a code has 1 to 255 bytes" {
   for code in ["", "Ö".repeat(128)] {
     check_refused([("A", "B", 600), ("A", code, 600)], 2, :bad_code)
@@ -142,7 +150,8 @@ test "a refused row explains itself" {
   expect "{BadRow { number: 2, fault: :bad_code }}"
     == "row 2 has a code that's empty or over 255 bytes"
   expect "{BadRow { number: 2, fault: :far_from_itself("B") }}"
-    == `row 2 has a time from "B" to itself that's over the tolerance`
+    == `row 2 has a bad time from "B" to itself: a place's time to itself can't be impossible or `
+      + "over the tolerance, and 0 will do"
   expect "{BadRow { number: 3, fault: :differs("A", "B") }}"
     == `row 3 differs from an earlier one on the time from "A" to "B"`
 }

@@ -337,6 +337,8 @@ test "files of version 2 give the answers that they always did" {
 }
 
 test "failures explain themselves" {
-  expect "{BadTable.far_from_itself(4)}" == "the time from place 4 to itself is over the tolerance"
+  expect "{BadTable.far_from_itself(4)}"
+    == "the table has a bad time from place 4 to itself: a place's time to itself can't be "
+      + "impossible or over the tolerance, and 0 will do"
   expect "{Unreadable.unknown_version(9)}" == "the table has format 9, and only 1 to 3 can be read"
 }
