@@ -156,6 +156,29 @@ test "a refused row explains itself" {
     == `row 3 differs from an earlier one on the time from "A" to "B"`
 }
 
+// Returns what a city is told of a place's time to itself, in a row or in a square table.
+fn complaint_about(own_time: u32, tolerance: u32, is_row: Bool) -> Text? {
+  if is_row {
+    _ = file_of([("A", "A", own_time)], tolerance, false) catch refusal { return "{refusal}" }
+  } else {
+    _ = shrink([own_time], 1, tolerance) catch refusal { return "{refusal}" }
+  }
+
+  none
+}
+
+test "a refusal of a time to itself names its true cause, and a cure that works" (
+  seconds: u32?,
+  tolerance: u32,
+  is_row: Bool,
+) {
+  own_time = seconds else unreachable
+  complaint = complaint_about(own_time, tolerance, is_row) else return
+  is_cured_by_tolerance = complaint_about(own_time, u32.max_value(), is_row) is none
+  expect complaint.contains(if is_cured_by_tolerance { "over the tolerance" } else { "impossible" })
+  expect complaint.contains("0 will do") and complaint_about(0, tolerance, is_row) is none
+}
+
 // This and `model_time` are the rules put plainly, as a search through all the rows.
 fn model_refusal(rows: [Row], tolerance: u32) -> BadRow? {
   for i, (start, end, seconds) in rows {
