@@ -92,7 +92,8 @@ it can swell either kind of file. For a street grid of 10,000 places with 2,147,
 
 A `BadRow` has the row's `number`, counted from 1, and the first `fault` of these that applies:
 1. `bad_code`: a code is empty or too long.
-2. `far_from_itself(code)`: a place's time to itself is unreachable or over the tolerance.
+2. `far_from_itself(code)`: a place's time to itself is unreachable or over the tolerance. A time of 0
+   will do, and so will leaving the row out.
 3. `differs(start, end)`: an earlier row gave this journey anything different.
 
 After that, `add` and both ways of shrinking fail with the same `BadRow`, so no file is made.

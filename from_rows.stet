@@ -13,7 +13,7 @@ BadRow is Shown {
   fn text(self) -> Text {
     "row {@number} " + match @fault {
       :bad_code => "has a code that's empty or over 255 bytes"
-      :far_from_itself(code) => "has a time from \"{code}\" to itself that's over the tolerance"
+      :far_from_itself(code) => "has a bad time from \"{code}\" to itself: {own_time_rule}"
       :differs(start, end) =>
         "differs from an earlier one on the time from \"{start}\" to \"{end}\""
     }

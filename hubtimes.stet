@@ -20,18 +20,22 @@ import ./spelling { Spellings }
 // In a table, this stands for a journey that can't be made.
 pub const unreachable: u32 = promise.unreachable
 
-// Why a table was refused. `far_from_itself` has the first place whose time to itself is over
-// the tolerance, so that an answer of zero would break the promise.
+// Why a table was refused. `far_from_itself` has the first place whose time to itself is
+// unreachable or over the tolerance, so that an answer of zero would break the promise.
 pub type BadTable = not_square | far_from_itself(Size)
 
 BadTable is Shown {
   fn text(self) -> Text {
     match self {
       :not_square => "the table doesn't have one time for each pair of places"
-      :far_from_itself(place) => "the time from place {place} to itself is over the tolerance"
+      :far_from_itself(place) =>
+        "the table has a bad time from place {place} to itself: {own_time_rule}"
     }
   }
 }
+
+const own_time_rule =
+  "a place's time to itself can't be impossible or over the tolerance, and 0 will do"
 
 // Why `Table.open` refused a file: `wrong_format`, `unknown_version(u8)` or `damaged`.
 pub type Unreadable = envelope.Unreadable
