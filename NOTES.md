@@ -1,7 +1,7 @@
 # Notes
 
 ## Open questions
-- **What should a forgiven code find if the city has two that are alike, such as Dock and dock, or 01 and 1?** The ticket says that the spelling makes no difference, but rules 10 and 11 outrank it. So such a file opens, each of the city's own spellings finds its own place, and any other spelling of them, such as DOCK or "Dock ", is unknown. The failure doesn't say that several places fit.
+None.
 
 ## Rules that always hold
 1. Every time that I'm told is within the promised number of seconds of the city's own.
@@ -43,5 +43,7 @@
 - A file whose codes are repeated, out of order, not UTF-8, or more or fewer than its places is refused as damaged.
 - An app chooses to have codes forgiven as it opens a file, and no file's bytes change. Then these make no difference, in the user's spelling or the city's: the case of A to Z, spaces and tabs at either end, and leading zeros where the rest is just the digits 0 to 9. Codes come back as the city spelled them, and an unknown one as it was typed.
 - A typed code may be of any length. If a city has a code that's only spaces and tabs, the empty code is a forgiven spelling of it. The empty code is never a spelling of 0.
+- If a city has codes that are alike, such as Dock and dock, each exact spelling finds its own place, and any other is unknown. The failure doesn't say that several fit, and the city gets no warning.
+- There's no limit on the number of places in rows.
 - Rows are never forgiven, so Dock and dock in a city's rows are two places.
 - With short codes, forgiven or not, a journey takes about a microsecond or less.
