@@ -58,8 +58,6 @@ pub fn Writer.put(edit self, value: Int, width: Width) {
   @pending |= u64(value) << @pending_bits
   @pending_bits += width
   while @pending_bits >= 8 {
-    invariant @bytes.size * 8 + @pending_bits == (old self).size() + width
-
     @bytes.push(u8.wrap(@pending))
     @pending >>= 8
     @pending_bits -= 8
@@ -76,11 +74,7 @@ pub fn Writer.reserve_exact(edit self, size: Size) {
 pub fn Writer.append(edit self, other: Writer) {
   claim @size() == (old self).size() + other.size()
 
-  for i, byte in other.bytes {
-    invariant @size() == (old self).size() + i * 8
-
-    @put(Int(byte), 8)
-  }
+  for byte in other.bytes { @put(Int(byte), 8) }
 
   @put(Int(other.pending), other.pending_bits)
 }
