@@ -203,11 +203,11 @@ These are for a street grid of 2,000 places (test/street-grids.stet):
 
 **A few slow places cost little room.** At a tolerance of 120 seconds, the driving city of 5,000 places
 has an ordinary file of 1,017,528 bytes. If 26 of its places take 8 hours to leave, that's 1,176,220
-bytes, or 16% more (test/slow-places.stet). Many slow places cost more, as in the table above.
+bytes, or 16% more (checks/slow-places.stet). Many slow places cost more, as in the table above.
 
 **A regular numbering costs no more than a shuffled one.** A street grid 80 wide and 128 high takes 6.5 to
 6.7 MB at a tolerance of 30 seconds, whether it's numbered by rows, by columns or at random
-(test/numberings.stet).
+(checks/numberings.stet).
 
 Ordinary files are tuned for time, on two rougher cities of 10,000 places at a tolerance of 30 seconds.
 Both have a few impossible journeys, and each ride in the transit one waits up to two minutes.
@@ -243,7 +243,7 @@ to shrink them. These are for a street grid with waits, with a row for every pai
 Scattered rows with codes of 255 bytes took 32 s for 10,000 places. Times that hardly shrink take more
 memory. Whatever the times, and for either kind of file, allow 13 bytes a pair plus 0.1 GB, which is
 1.4 GB for 10,000 places. The most that was measured for those is 1.28 GB, with stand-ins or with wholly
-random times (test/stand-ins.stet).
+random times (checks/stand-ins.stet).
 
 To measure this, build with `stet build test/all-rows.stet -o tmp/all-rows`, and run
 `tmp/all-rows scattered` or `tmp/all-rows by_start small`.
@@ -342,7 +342,7 @@ each row's own two codes still get that answer, even if the city has others like
 - That a file with a flipped bit, or one that's cut short, is refused. The checksum doesn't show who
   made a file, so a forged one can give wrong times.
 
-**What an app's compiler says.** `stet add` counts 173 unproved guards and 10 calls of `panic`. Three guards
+**What an app's compiler says.** `stet add` counts 194 unproved guards and 11 calls of `panic`. Three guards
 are in `time_by_code` and `reachable_by_code`, whose claims prove that they never fail. The rest are all
 in code that only shrinking runs.
 
