@@ -90,7 +90,7 @@ as 999,999 or 2,147,483,647 is stored and answered as a real time, since nothing
 it can swell either kind of file. For a street grid of 10,000 places with 2,147,483,647 in one row in
 100, even the small file has 273 MB. With `unreachable` in those rows it has 12 MB.
 
-A `BadRow` has the row's `number`, counted from 1, and the first `fault` of these that applies:
+A `BadRow` has the row's `number`, counted from 1 with repeats included, and the first `fault` of these that applies:
 1. `bad_code`: a code is empty or too long.
 2. `far_from_itself(code)`: a place's time to itself is unreachable or over the tolerance. A time of 0
    will do, and so will leaving the row out.
@@ -119,7 +119,8 @@ Codes come back as the city spelled them, and an `UnknownCode` has the code just
 
 **A city may have two codes that are alike,** such as Dock and dock, or 01 and 1. Each of those then
 finds its own place when it's typed exactly. Any other spelling of them, such as DOCK, is unknown, since
-a guess could give the wrong place's times. The city's other codes are forgiven as usual.
+a guess could give the wrong place's times. The failure doesn't say that several fit, and the city gets
+no warning. Its other codes are forgiven as usual.
 
 ### From a square table
 ```stet
@@ -160,8 +161,8 @@ fn main() {
 | `table.place_count()`, `tolerance()`, `hubs()` | Describe the file. |
 
 If your table has the time to cross a neighborhood as its time to itself, set those times to zero
-first. A place is always zero seconds from itself, so a table that says otherwise by more than the
-tolerance is refused.
+first. A place is always zero seconds from itself, so a time up to the tolerance is answered as 0, and a
+table that says more is refused.
 
 Asking about a place that the table doesn't have is a panic, so check a user's number against
 `place_count()`. For a larger example, build demo/main.stet with
@@ -170,6 +171,7 @@ Asking about a place that the table doesn't have is a panic, so check a user's n
 ## An ordinary file or a small one
 Call `shrink_small` if the download matters most, and `shrink` if the app asks a great many questions
 or the table is shrunk often. Both keep the same promise, and an app needn't know which it has.
+Their answers for a table may differ, within the tolerance.
 
 A small file is never larger than the ordinary one. It takes 8 to 16 times as long to make, and is
 then several times as slow to open and to ask. It saves most where times have little noise, the
@@ -231,6 +233,7 @@ to 0.5 µs among 10,000 places, or 0.4 to 0.6 µs if both have to be forgiven. O
 codes forgiven takes a few milliseconds.
 
 **Memory grows with the square of the places,** however few rows there are, and whatever their order.
+The package sets no limit on the number of places.
 `Rows` holds a little over 4 bytes for each pair of places, and twice that while it puts them in order
 to shrink them. These are for a street grid with waits, with a row for every pair:
 
@@ -264,6 +267,7 @@ An ordinary file is in version 2 of the format, and is made like this:
 
 `shrink_small` makes that file and one in version 1, and returns the smaller. Version 1 has up to 255
 hubs and seven routes in a tile, only corrects the rows that need it, and packs everything by bits.
+An app built with the first package refuses version 2 as an unknown version.
 
 A file with codes is in version 3, which holds the codes and a file of version 1 or 2 under one
 checksum (format/coded.stet). An app built with an earlier package refuses it as an unknown version.
