@@ -119,6 +119,36 @@ test "a caller who carries on after a refusal gets it again, and no file" {
   expect rows.shrink_small() fails BadRow { number: 2, fault: :differs("A", "B") }
 }
 
+test "a copy of the rows can be shrunk, and more added afterward" {
+  is_small = each(false, true)
+  var rows = Rows.new(0)
+  rows.add("A", "B", 600)
+  first = Table.open(if is_small { (copy rows).shrink_small() } else { (copy rows).shrink() })
+  rows.add("B", "C", 300)
+  second = Table.open(if is_small { (copy rows).shrink_small() } else { (copy rows).shrink() })
+
+  expect first.place_count() == 2 and second.place_count() == 3
+  expect first.place_of("C") fails UnknownCode { code: "C" }
+  expect second.time_by_code("A", "B") == 600 and second.time_by_code("B", "C") == 300
+  expect second.time_by_code("A", "C") is none
+  expect rows.add("A", "B", 601) fails BadRow { number: 3, fault: :differs("A", "B") }
+}
+
+test "the longest time is in reach at the largest limits, and an impossible journey never is" {
+  longest: u32 = 4_294_967_294
+  table = table_of([("A", "B", 0), ("A", "C", longest), ("A", "D", unreachable)], tolerance: 0)
+  near = [CodedArrival { code: "A", seconds: 0 }, CodedArrival { code: "B", seconds: 0 }]
+  for limit in [0, longest - 1, longest, longest + 1] {
+    found = table.reachable_by_code("A", limit)
+    expect found[..2] == near and found.size == if limit < longest { 2 } else { 3 }
+    if limit >= longest {
+      expect found[2] == CodedArrival { code: "C", seconds: longest }
+    }
+
+    expect table.reachable_by_code("B", limit) == near[1..]
+  }
+}
+
 test "no rows give a file with codes and no places" {
   table = table_of([])
   expect table.has_codes() and table.place_count() == 0

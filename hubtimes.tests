@@ -1,5 +1,7 @@
 import crc
 import random
+import sim
+import tasks
 import ./demo/city
 
 const no = unreachable
@@ -110,6 +112,51 @@ test "a city's small file is well under its ordinary one" {
 test "a table is refused for the same reason when a small file is asked for" {
   expect shrink_small([0, 100, 100, 31], 2, 30) fails :far_from_itself(1)
   expect shrink_small([0, 100, 100, 0, 0], 2, 30) fails :not_square
+}
+
+test "a table's shape is judged first, and then the first place that's far from itself" {
+  (uneven, far) = ([u32(31), 1, 1], [u32(0), 5, 5, 5, 31, 5, 5, 5, no])
+  expect shrink(uneven, 2, 30) fails :not_square
+  expect shrink_small(uneven, 2, 30) fails :not_square
+  expect shrink(far, 3, 30) fails :far_from_itself(1)
+  expect shrink_small(far, 3, 30) fails :far_from_itself(1)
+}
+
+// Returns why the bytes are refused, which mustn't depend on whether codes are forgiven.
+fn refusal_of(bytes: [u8]) -> Unreadable? {
+  _ = Table.open(copy bytes) catch reason {
+    expect Table.open_forgiving(copy bytes) fails Unreadable(same) and same == reason
+    return reason
+  }
+
+  none
+}
+
+test "bytes that stop at the start of a file are refused for the right reason" {
+  expect refusal_of("") == :wrong_format and refusal_of("HUB") == :wrong_format
+  expect refusal_of("HUBT") == :damaged
+  for version in [u8(1), 2, 3] { expect refusal_of(concat(["HUBT", [version]])) == :damaged }
+  for version in [u8(0), 4] {
+    expect refusal_of(concat(["HUBT", [version]])) == :unknown_version(version)
+  }
+}
+
+type Question = time_from | time_to | reach | code
+
+fn ask(table: Table, question: Question, place: Size) {
+  match question {
+    :time_from => _ = table.time(place, 0)
+    :time_to => _ = table.time(0, place)
+    :reach => _ = table.reachable_within(place, 3600)
+    :code => _ = table.code_of(place)
+  }
+}
+
+test "asking about a place that the table doesn't have is a panic" {
+  sim.allow_panics(1)
+  (table, question) = (Table.open(shrink([0, 100, 100, 0], 2, 30)), each(Question.all))
+  ask(table, question, 1)
+  expect tasks.isolated(() => ask(table, question, 2)) fails tasks.StopReport { reason: :panic, .. }
 }
 
 test "a small file that's damaged is refused" {
@@ -337,6 +384,9 @@ test "files of version 2 give the answers that they always did" {
 }
 
 test "failures explain themselves" {
+  expect "{BadTable.not_square}" == "the table doesn't have one time for each pair of places"
+  expect "{Unreadable.wrong_format}" == "this isn't a shrunken table of travel times"
+  expect "{Unreadable.damaged}" == "the table is damaged or incomplete"
   expect "{BadTable.far_from_itself(4)}"
     == "the table has a bad time from place 4 to itself: a place's time to itself can't be "
       + "impossible or over the tolerance, and 0 will do"
