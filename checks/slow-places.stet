@@ -4,6 +4,7 @@ import hubtimes { unreachable }
 import parallel
 import random
 import ../demo/city
+import ../test/support/checking { check, check_size }
 
 type Direction = to_leave | to_reach | both
 
@@ -44,7 +45,7 @@ fn check_drawn_delays() {
     }
   }
 
-  if larger_count > 0 { fail TooLarge {} }
+  check(larger_count == 0, "the size of {larger_count} drawn cities")
 }
 
 fn check_driving_city() {
@@ -57,8 +58,7 @@ fn check_driving_city() {
     (Delay { one_in: 997, seconds: 28_800, direction: :to_leave }, 120, 1_400_000),
   ] {
     size = file_size(delay.added_to(driving), u32(tolerance))
-    Console.print("{delay} at {tolerance} s: {size.with_commas()} bytes")
-    if size > most_bytes { fail TooLarge {} }
+    check_size("{delay} at {tolerance} s", size, most_bytes)
   }
 }
 
@@ -82,10 +82,4 @@ fn Delay.added_to(self, times: [u32]) -> List<u32> {
 fn Delay.seconds_at(self, place: Int) -> u32 {
   if place % @one_in != 3 { return 0 }
   if @is_uneven { u32(@seconds * (place * 7919 % 101) / 100) } else { @seconds }
-}
-
-type TooLarge {}
-
-TooLarge is Shown {
-  fn text(self) -> Text { "slow places take too much room" }
 }

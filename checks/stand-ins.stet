@@ -5,10 +5,16 @@
 import hubtimes { Rows, Table, unreachable }
 import random
 import unix { Process }
+import ../test/support/checking { Wrong, check }
+import ../test/support/street_grid { StreetGrid }
 
-// A street grid that's 100 wide, where one row in `one_in` has a stand-in in place of its own time.
-// If `stand_in` is none, each of those has a random time.
+const grid = StreetGrid { width: 100, height: 100 }
+
+// The grid's first `size` places, where one row in `one_in` has a stand-in in place of its own
+// time. If `stand_in` is none, each of those has a random time.
 data City { size: Int, tolerance: u32, stand_in: u32?, one_in: Int, is_both_ways: Bool = false }
+
+const stand_ins: List<u32?> = [999_999, 2_147_483_647, unreachable - 1, none]
 
 // A run's peak never falls, so the smaller cities come first.
 fn main() {
@@ -17,9 +23,7 @@ fn main() {
     city = City {
       size: 4000,
       tolerance: [u32(0), 30][rng.below(2)],
-      stand_in: [some(u32(999_999)), some(2_147_483_647), some(unreachable - 1), none][rng.below(
-        4
-      )],
+      stand_in: stand_ins[rng.below(stand_ins.size)],
       one_in: 1 + rng.below(1000 >> rng.below(10)),
       is_both_ways: rng.below(2) == 0,
     }
@@ -48,12 +52,12 @@ fn City.check(self, is_small: Bool) {
   bytes = if is_small { rows.shrink_small() } else { rows.shrink() }
   :ok(_, _, peak) = Process.resource_usage() else panic("the system reports memory")
   Console.print("{self}: {bytes.size.with_commas()} bytes, and a peak of {peak.with_commas()}")
-  if peak > @most_memory() { fail Wrong { what: "the peak memory" } }
+  check(peak <= @most_memory(), "the peak memory")
 
   table = Table.open(bytes)
   for end in 1..@size {
     answer = table.time_by_code(codes[0], codes[end]) else fail Wrong { what: "having no way" }
-    if (Int(answer) - @seconds(0, end)).abs() > @tolerance { fail Wrong { what: "a time" } }
+    check((Int(answer) - @seconds(0, end)).abs() <= @tolerance, "a time")
   }
 }
 
@@ -61,11 +65,5 @@ fn City.seconds(self, start: Int, end: Int) -> u32 {
   (from, to) = if @is_both_ways { (min(start, end), max(start, end)) } else { (start, end) }
   var rng = random.new(from * @size + to)
   if rng.below(@one_in) == 0 { return @stand_in else u32(rng.below(unreachable)) }
-  u32(60 * (start % 100 - end % 100).abs() + 45 * (start / 100 - end / 100).abs())
-}
-
-type Wrong { what: Text }
-
-Wrong is Shown {
-  fn text(self) -> Text { "{@what} is wrong" }
+  grid.seconds(start, end)
 }

@@ -3,9 +3,11 @@
 
 import hubtimes { Rows, Table, unreachable }
 import random
+import ./support/street_grid { StreetGrid }
 
 const usage = "usage: all-rows [scattered|by_start|by_end|last_first [small]]"
-const size = 10_000
+const grid = StreetGrid { width: 100, height: 100 }
+const size = grid.size()
 const tolerance = 30
 
 type Order = scattered | by_start | by_end | last_first
@@ -66,7 +68,7 @@ fn seconds_between(start: Int, end: Int) -> u32 {
   if start == end { return 0 }
   noise = Int((u64(start * size + end) *% 0x9E37_79B9_7F4A_7C15) >> 40)
   if noise % 10_000 == 0 { return unreachable }
-  u32(60 * (start % 100 - end % 100).abs() + 45 * (start / 100 - end / 100).abs() + noise % 121)
+  grid.seconds(start, end) + u32(noise % 121)
 }
 
 fn time_journeys(table: Table, codes: [Text], kind: Str) {

@@ -3,15 +3,14 @@
 
 import crc
 import hubtimes { Rows, Table }
+import ./support/checking { Wrong, check, check_size }
+import ./support/street_grid { StreetGrid }
 
-const size = 2000
+const grid = StreetGrid { width: 50, height: 40 }
+const size = grid.size()
 
 fn main() {
-  times = List.filled_by(size * size, i => {
-    (start, end) = (i / size, i % size)
-    u32(60 * (start % 50 - end % 50).abs() + 45 * (start / 50 - end / 50).abs())
-  })
-
+  times = grid.times()
   codes = List.filled_by(size, place => "N{place.zero_pad(4)}")
   rows = rows_of(times, codes, tolerance: 30)
 
@@ -45,8 +44,7 @@ fn rows_of(times: [u32], codes: [Text], tolerance: u32) -> Rows {
 }
 
 fn compare(take bytes: List<u8>, by_number: Table, codes: [Text], most_bytes: Int) {
-  Console.print("{bytes.size.with_commas()} bytes, of at most {most_bytes.with_commas()}")
-  check(bytes.size <= most_bytes, "the file's size")
+  check_size("the file with codes", bytes.size, most_bytes)
   table = Table.open(bytes)
   for from, start in codes {
     for to, end in codes {
@@ -54,14 +52,4 @@ fn compare(take bytes: List<u8>, by_number: Table, codes: [Text], most_bytes: In
       check(table.time_by_code(start, end) == answer and table.time(from, to) == answer, "a time")
     }
   }
-}
-
-type Wrong { what: Text }
-
-Wrong is Shown {
-  fn text(self) -> Text { "{@what} is wrong" }
-}
-
-fn check(is_right: Bool, what: Str) {
-  if not is_right { fail Wrong { what } }
 }

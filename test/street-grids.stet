@@ -1,61 +1,50 @@
 // Asks for both kinds of file of a street grid of 2,000 places, in 40 rows of 50.
 
 import hubtimes { Table }
+import ./support/checking { check, check_size }
+import ./support/street_grid { StreetGrid }
 
-const size = 2000
+const grid = StreetGrid { width: 50, height: 40 }
+
+data Files { ordinary: List<u8>, small: List<u8> }
 
 fn main() {
-  _ = small_table(
-    grid((_, _, time) => time),
-    tolerance: 30,
-    most_small: 215_000,
-    most_ordinary: 376_000,
-  )
-  exact = small_table(
-    grid((_, _, time) => time),
-    tolerance: 0,
-    most_small: 500_000,
-    most_ordinary: 1_046_000,
-  )
-  check(exact.time(0, 1999) == 4695, "the time across the grid")
+  plain = Files.of(grid.times(), tolerance: 30)
+  plain.check_sizes(most_ordinary: 376_000, most_small: 215_000)
 
-  closed = grid((_, end, time) => if end % 10 == 3 { 999_999 } else { time })
-  no_entry = small_table(closed, tolerance: 30, most_small: 315_000, most_ordinary: 828_000)
-  check(no_entry.time(0, 3) is some(there) and 999_969 <= there <= 1_000_029, "the way in")
-  check(no_entry.time(3, 0) is some(back) and 150 <= back <= 210, "the way out")
+  exact = Files.of(grid.times(), tolerance: 0)
+  exact.check_sizes(most_ordinary: 1_046_000, most_small: 500_000)
+  check(Table.open(exact.small).time(0, 1999) == 4695, "the time across the grid")
 
-  delayed = grid((start, _, time) => if start % 10 == 3 { time + 28_800 } else { time })
-  overnight = small_table(delayed, tolerance: 0, most_small: 975_000, most_ordinary: 1_772_000)
-  check(overnight.time(3, 4) == 28_860 and overnight.time(4, 3) == 60, "the wait")
+  check_closed_places()
+  check_overnight_waits()
 }
 
-// `changed` is given each journey's start, its end and its time along the streets.
-fn grid(changed: fn(Int, Int, Int) -> Int) -> List<u32> {
-  List.filled_by(size * size, i => {
-    (start, end) = (i / size, i % size)
-    time = 60 * (start % 50 - end % 50).abs() + 45 * (start / 50 - end / 50).abs()
-    if start == end { 0 } else { u32(changed(start, end, time)) }
-  })
+fn check_closed_places() {
+  times = grid.changed_times((_, end, time) => if end % 10 == 3 { 999_999 } else { time })
+  files = Files.of(times, tolerance: 30)
+  files.check_sizes(most_ordinary: 828_000, most_small: 315_000)
+  table = Table.open(files.small)
+  check(table.time(0, 3) is some(there) and 999_969 <= there <= 1_000_029, "the way in")
+  check(table.time(3, 0) is some(back) and 150 <= back <= 210, "the way out")
 }
 
-fn small_table(times: [u32], tolerance: u32, most_small: Int, most_ordinary: Int) -> Table {
-  check_size(hubtimes.shrink(times, size, tolerance), most_ordinary)
-  bytes = hubtimes.shrink_small(times, size, tolerance)
-  check_size(bytes, most_small)
-  Table.open(bytes)
+fn check_overnight_waits() {
+  times = grid.changed_times((start, _, time) => if start % 10 == 3 { time + 28_800 } else { time })
+  files = Files.of(times, tolerance: 0)
+  files.check_sizes(most_ordinary: 1_772_000, most_small: 975_000)
+  table = Table.open(files.small)
+  check(table.time(3, 4) == 28_860 and table.time(4, 3) == 60, "the wait")
 }
 
-fn check_size(bytes: [u8], most_bytes: Int) {
-  Console.print("{bytes.size.with_commas()} bytes, of at most {most_bytes.with_commas()}")
-  check(bytes.size <= most_bytes, "the file's size")
+fn Files.of(times: [u32], tolerance: u32) -> Files {
+  Files {
+    ordinary: hubtimes.shrink(times, grid.size(), tolerance),
+    small: hubtimes.shrink_small(times, grid.size(), tolerance),
+  }
 }
 
-type Wrong { what: Text }
-
-Wrong is Shown {
-  fn text(self) -> Text { "{@what} is wrong" }
-}
-
-fn check(is_right: Bool, what: Str) {
-  if not is_right { fail Wrong { what } }
+fn Files.check_sizes(self, most_ordinary: Int, most_small: Int) {
+  check_size("the ordinary file", @ordinary.size, most_ordinary)
+  check_size("the small file", @small.size, most_small)
 }
