@@ -355,3 +355,17 @@ that opens a table and asks it, and both are proved (slow/proved-in-an-app.sh). 
 `must only panic explicitly`. The line `must not panic` is refused in an app that calls `time` or
 `reachable_within`, at those calls and at `Table.open`, since the compiler can't carry these proofs
 across packages for that line.
+
+## Working on the package
+`stet test` runs the unit tests, which are in the .tests file beside each module. A change has to pass
+`stet prove --thorough` and `stet test --thorough --scripts`. The larger programs are in these folders:
+
+| Folder | What belongs there | How it's run |
+|-|-|-|
+| test/ | Tests that need thousands of places, a built program or an app of their own. | `stet test --scripts` runs each one in a development build. |
+| checks/ | Tests that would take many minutes in a development build. | test/checks.sh builds each one optimized, and runs it. |
+| test/support/ | What the larger tests share: a street grid, a way to fail and a sample app. | It isn't run by itself. |
+| slow/ | Scripts that take too long to run for every change. | Run each by hand, from the top folder. more-cities.sh needs `PROGRAM=tmp/bench`. |
+| src/bench/ | The benchmark, which shrinks one made-up city, checks it and times it. | It's the `$PROGRAM` that scripts get. |
+| load/ | The load that ordinary files are tuned for, in stages whose memory can be measured apart. | Build it and run it by hand. |
+| demo/ | Examples for users, and the made-up cities that most of the others use. | `stet run` runs an example. |

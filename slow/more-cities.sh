@@ -7,10 +7,13 @@ set -e
 "$PROGRAM" transit 15000 30 1.39
 "$PROGRAM" published_driving 10000 30 0.66
 
-# These are version 1's limits, so speed is no reason to raise them.
+# These are the first package's limits, so speed is no reason to raise them.
 "$PROGRAM" small driving 5000 0 1.2
 "$PROGRAM" small transit 5000 30 1.15
 "$PROGRAM" small transit 15000 30 0.85
 
-# Version 1 took more room for this one. The limit is the ordinary file's 33,551,928 bytes.
-"$PROGRAM" small published_transit 10000 30 2.68415424
+# The first package took more room for this one, so its limit is the ordinary file's size.
+report=$("$PROGRAM" small published_transit 10000 30)
+echo "$report"
+bytes=$(echo "$report" | sed -n 's/^size: \([0-9,]*\) bytes.*/\1/p' | tr -d ,)
+[ "$bytes" -le 33551928 ]

@@ -1,41 +1,9 @@
 #!/bin/sh
 # An app can prove for itself that no bytes make it crash or hang. Run this from the project's top.
 set -e
+. test/support/app.sh
 
-package=$PWD
-app=$(mktemp -d)
-trap 'rm -rf "$app"' EXIT
-cd "$app"
-stet new . tool empty
-stet add "$package" local/hubtimes
-
-cat > src/main.stet <<'END'
-import local/hubtimes { Table }
-
-fn ask(take bytes: List<u8>, start: Size, end: Size) -> (u32?, Int) {
-  claim never panics
-  claim terminates
-
-  table = Table.open(bytes)
-  if max(start, end) >= table.place_count() { return (none, 0) }
-  (table.time(start, end), table.reachable_within(start, 3600).size)
-}
-
-fn ask_by_code(take bytes: List<u8>, start: Str, end: Str, forgives: Bool) -> (u32?, Int) {
-  claim never panics
-  claim terminates
-
-  table = if forgives { Table.open_forgiving(bytes) } else { Table.open(bytes) }
-  (table.time_by_code(start, end), table.reachable_by_code(start, 3600).size)
-}
-
-fn main() {
-  (seconds, count) = ask(Random.bytes(100), 0, 1)
-  Console.print("{seconds else 0} {count}")
-  for forgives in [false, true] {
-    (coded_seconds, coded_count) = ask_by_code(Random.bytes(100), "Dock", "Mill", forgives)
-    Console.print("{coded_seconds else 0} {coded_count}")
-  }
-}
-END
+enter_empty_folder
+make_app
+asking_app > src/main.stet
 stet prove

@@ -1,11 +1,11 @@
-// Compares small files with what version 1 of the package made, for tables of many sorts.
+// Compares small files with what the first package made, for tables of many sorts.
 
 import hubtimes { unreachable }
 import random
 import ../demo/city
 
-// Version 1 (commit 7505a94) took these bytes for the table of each seed. If a file is larger,
-// mend the package, and never raise the number.
+// The first package (commit 7505a94) took these bytes for the table of each seed. If a file is
+// larger, mend the package, and never raise the number.
 const first_sizes: List<Int> = [
   10706, 3022, 188626, 10476, 60988, 39536, 1480, 900, 1405, 26171,
   931, 4233, 5162, 9111, 2558, 2257, 27, 1293, 8960, 2334,
@@ -21,7 +21,7 @@ fn main() -> u8 {
     (times, size, tolerance) = drawn_table(seed)
     bytes = hubtimes.shrink_small(times, size, tolerance)
     if bytes.size > first_size {
-      Log.line("table {seed} takes {bytes.size} bytes, and took {first_size} in version 1")
+      Log.line("table {seed} takes {bytes.size} bytes, and the first package took {first_size}")
       larger_count += 1
     }
   }

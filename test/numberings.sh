@@ -1,6 +1,0 @@
-#!/bin/sh
-# A development build would take many minutes over this, so the script makes an optimized one.
-set -e
-
-stet build checks/numberings.stet -o tmp/numberings
-tmp/numberings
