@@ -4,7 +4,7 @@ import hubtimes { unreachable }
 import parallel
 import random
 import ../demo/city
-import ../test/support/checking { check, check_size }
+import ../test/support/checking { check, check_bytes, check_size }
 
 type Direction = to_leave | to_reach | both
 
@@ -14,7 +14,9 @@ data Delay { one_in: Int, seconds: u32, direction: Direction, is_uneven: Bool = 
 
 fn main() {
   check_drawn_delays()
-  check_driving_city()
+  driving = city.travel_times(:driving, 5000)
+  check_driving_sizes(driving)
+  check_driving_bytes(driving)
 }
 
 // However long they take, a few slow places add at most half to a file.
@@ -48,8 +50,7 @@ fn check_drawn_delays() {
   check(larger_count == 0, "the size of {larger_count} drawn cities")
 }
 
-fn check_driving_city() {
-  driving = city.travel_times(:driving, 5000)
+fn check_driving_sizes(driving: [u32]) {
   for (delay, tolerance, most_bytes) in [
     (Delay { one_in: 199, seconds: 28_800, direction: :to_leave }, 120, 1_400_000),
     (Delay { one_in: 199, seconds: 28_800, direction: :to_reach }, 120, 1_400_000),
@@ -60,6 +61,12 @@ fn check_driving_city() {
     size = file_size(delay.added_to(driving), u32(tolerance))
     check_size("{delay} at {tolerance} s", size, most_bytes)
   }
+}
+
+fn check_driving_bytes(driving: [u32]) {
+  times = Delay { one_in: 199, seconds: 28_800, direction: :to_leave }.added_to(driving)
+  check_bytes("the ordinary file", hubtimes.shrink(times, 5000, 120), 1_176_220, 0x7ef06970)
+  check_bytes("the small file", hubtimes.shrink_small(times, 5000, 120), 633_137, 0x79cadc2b)
 }
 
 fn file_size(times: [u32], tolerance: u32) -> Int {

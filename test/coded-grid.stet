@@ -1,9 +1,8 @@
 // Hands over the 4 million rows of a street grid of 2,000 places, last first, and compares each
 // kind of file with the one from the square table. It also asks by forgiven codes.
 
-import crc
 import hubtimes { Rows, Table }
-import ./support/checking { Wrong, check, check_size }
+import ./support/checking { Wrong, check, check_bytes, check_size }
 import ./support/street_grid { StreetGrid }
 
 const grid = StreetGrid { width: 50, height: 40 }
@@ -14,10 +13,10 @@ fn main() {
   codes = List.filled_by(size, place => "N{place.zero_pad(4)}")
   rows = rows_of(times, codes, tolerance: 30)
 
-  // A file from a square table has no codes, and its bytes only change on purpose.
+  // A file from a square table has no codes.
   (ordinary, small) = (hubtimes.shrink(times, size, 30), hubtimes.shrink_small(times, size, 30))
-  check(ordinary.size == 359_416 and crc.crc32(0, ordinary) == 0xeef5c8bc, "the ordinary file")
-  check(small.size == 210_150 and crc.crc32(0, small) == 0x4508705a, "the small file")
+  check_bytes("the ordinary file", ordinary, 359_416, 0xeef5c8bc)
+  check_bytes("the small file", small, 210_150, 0x4508705a)
   compare((copy rows).shrink(), Table.open(ordinary), codes, most_bytes: 376_860)
   compare(rows.shrink_small(), Table.open(small), codes, most_bytes: 228_250)
 

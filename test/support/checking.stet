@@ -1,5 +1,7 @@
 // How a test that's a program of its own fails, since `expect` is only for unit tests.
 
+import crc
+
 pub data Wrong { what: Text }
 
 pub Wrong is Shown {
@@ -14,4 +16,9 @@ pub fn check(is_right: Bool, what: Str) {
 pub fn check_size(name: Str, size: Int, most_bytes: Int) {
   Console.print("{name}: {size.with_commas()} bytes, of at most {most_bytes.with_commas()}")
   check(size <= most_bytes, "the size of {name}")
+}
+
+// This is for a file whose bytes only change on purpose.
+pub fn check_bytes(name: Str, bytes: [u8], size: Int, crc_32: u32) {
+  check(bytes.size == size and crc.crc32(0, bytes) == crc_32, name)
 }
