@@ -1,6 +1,9 @@
-const town: List<u32> = [0, 600, 4000, 660, 0, 3500, unreachable, unreachable, 0]
+import ./format/forging { resealed }
+import ./helpers { town_square }
 
-fn town_times() -> List<u8> { each(shrink(town, 3, 30), shrink_small(town, 3, 30)) }
+fn town_times() -> List<u8> {
+  each(shrink(town_square, 3, 30), shrink_small(town_square, 3, 30))
+}
 
 fn town_file() -> List<u8> { coded.write(["Dock", "Mill", "Zoo"], town_times()) }
 
@@ -64,10 +67,8 @@ test "a file with codes is refused with any bit flipped, or cut short anywhere" 
   }
 }
 
-fn sealed_again(bytes: [u8]) -> List<u8> { envelope.with_checksum(copy bytes[..bytes.size - 8]) }
-
 test "a file that's forged so that two places have one code is refused" {
-  expect Table.open(sealed_again(town_file().replace("Mill", "Dock"))) fails :damaged
+  expect Table.open(resealed(town_file().replace("Mill", "Dock"))) fails :damaged
 }
 
 test "a file is refused unless it has one code for each place, and one table of times" {
@@ -85,7 +86,7 @@ test "in a forged file that opens, each code still finds its own place" {
   for bit in 0..(bytes.size - 8) * 8 {
     var changed = copy bytes
     changed[bit / 8] ^= u8(1) << (bit % 8)
-    table = Table.open(sealed_again(changed)) catch _ { continue }
+    table = Table.open(resealed(changed)) catch _ { continue }
     for place in 0..table.place_count() {
       code = table.code_of(place) else panic("a place has no code")
       expect table.place_of(code) == place and table.time_by_code(code, code) == 0

@@ -1,33 +1,16 @@
 import random
+import ./helpers { Row, each_file_of, file_of, town_rows, town_square }
 
-type Row = (Text, Text, u32)
-
-fn file_of(rows: [Row], tolerance: u32, is_small: Bool) -> List<u8> {
-  var all = Rows.new(tolerance)
-  for (start, end, seconds) in rows { all.add(start, end, seconds) }
-  if is_small { all.shrink_small() } else { all.shrink() }
-}
-
-fn table_of(rows: [Row], tolerance: u32 = 30) -> Table {
-  Table.open(file_of(rows, tolerance, each(false, true)))
-}
+fn table_of(rows: [Row], tolerance: u32 = 30) -> Table { Table.open(each_file_of(rows, tolerance)) }
 
 fn codes_in(table: Table) -> List<Text> {
   List.filled_by(table.place_count(), place => copy (table.code_of(place) else panic("no code")))
 }
 
-const town_rows: List<Row> = [
-  ("Mill", "Dock", 660),
-  ("Dock", "Mill", 600),
-  ("Dock", "Zoo", 4000),
-  ("Mill", "Zoo", 3500),
-]
-
 // by_code.tests asks this file its questions, and damages it.
 test "rows give the times of their square table, with their codes" {
   is_small = each(false, true)
-  town: List<u32> = [0, 600, 4000, 660, 0, 3500, unreachable, unreachable, 0]
-  times = if is_small { shrink_small(town, 3, 30) } else { shrink(town, 3, 30) }
+  times = if is_small { shrink_small(town_square, 3, 30) } else { shrink(town_square, 3, 30) }
   expect file_of(town_rows, 30, is_small) == coded.write(["Dock", "Mill", "Zoo"], times)
 }
 

@@ -3,6 +3,7 @@ import random
 import sim
 import tasks
 import ./demo/city
+import ./helpers { town_square }
 
 const no = unreachable
 
@@ -88,10 +89,8 @@ test "a place's time to itself becomes zero, unless that would break the promise
   expect shrink([no], 1, no) fails :far_from_itself(0)
 }
 
-const three_places: List<u32> = [0, 600, 4000, 660, 0, 3500, no, no, 0]
-
 test "a small file is opened and asked with the same calls" {
-  table = Table.open(shrink_small(three_places, 3, 30))
+  table = Table.open(shrink_small(town_square, 3, 30))
   expect table.time(0, 1) is some(seconds) and 570 <= seconds <= 630
   expect table.time(2, 0) is none and table.time(2, 2) == 0
   expect table.reachable_within(0, 3600).map(arrival => arrival.place) == [0, 1]
@@ -161,7 +160,7 @@ test "asking about a place that the table doesn't have is a panic" {
 
 test "a small file that's damaged is refused" {
   var bytes =
-    each(shrink_small(three_places, 3, 30), shrink_small(city.travel_times(:driving, 60), 60, 30))
+    each(shrink_small(town_square, 3, 30), shrink_small(city.travel_times(:driving, 60), 60, 30))
 
   expect Table.open(copy bytes[..bytes.size - 1]) fails :damaged
   bytes[bytes.size / 2] ^= u8(1) << each(0..8)

@@ -1,13 +1,6 @@
 import random
-import ./hubtimes { Rows, Table, UnknownCode, shrink, shrink_small, unreachable }
-
-type Row = (Text, Text, u32)
-
-fn file_of(rows: [Row], tolerance: u32) -> List<u8> {
-  var all = Rows.new(tolerance)
-  for (start, end, seconds) in rows { all.add(start, end, seconds) }
-  if each(false, true) { all.shrink_small() } else { all.shrink() }
-}
+import ./helpers { Row, each_file_of, town_rows }
+import ./hubtimes { Table, UnknownCode, shrink, shrink_small, unreachable }
 
 fn in_reach(table: Table, start: Str, limit: u32) -> List<(Text, u32)> {
   table.reachable_by_code(start, limit).map(one => (copy one.code, one.seconds))
@@ -21,13 +14,6 @@ fn check_unknown(table: Table, codes: [Text]) {
   }
 }
 
-const town: List<Row> = [
-  ("Mill", "Dock", 660),
-  ("Dock", "Mill", 600),
-  ("Dock", "Zoo", 4000),
-  ("Mill", "Zoo", 3500),
-]
-
 const numbered: List<Row> = [
   ("01001", "01002", 300),
   ("01002", "7", 450),
@@ -36,7 +22,7 @@ const numbered: List<Row> = [
 ]
 
 test "case, and spaces and tabs at either end, are forgiven" {
-  table = Table.open_forgiving(file_of(town, 30))
+  table = Table.open_forgiving(each_file_of(town_rows, 30))
   for code in ["Dock", "dock", "  DOCK", "dOcK\t", "dOcK" + " ".repeat(300)] {
     expect table.place_of(code) == 0
   }
@@ -48,7 +34,7 @@ test "case, and spaces and tabs at either end, are forgiven" {
 }
 
 test "nothing else is forgiven, and an unknown code is named as it was typed" {
-  table = Table.open_forgiving(file_of(town, 30))
+  table = Table.open_forgiving(each_file_of(town_rows, 30))
   check_unknown(table, ["Doc", "Do ck", "0Dock", "", "   ", "Dock\n", "Dock\r", "Dock\u{A0}"])
   expect table.time_by_code("dock", " moon ") fails UnknownCode { code: " moon " }
   expect table.time_by_code("MOON", "mars") fails UnknownCode { code: "MOON" }
@@ -56,7 +42,7 @@ test "nothing else is forgiven, and an unknown code is named as it was typed" {
 }
 
 test "leading zeros are forgiven in a code that's just digits" {
-  table = Table.open_forgiving(file_of(numbered, 0))
+  table = Table.open_forgiving(each_file_of(numbered, 0))
   expect table.time_by_code("1001", " 0001002") == 300 and table.time_by_code("1002", "007") == 450
   expect table.time_by_code("7", "0") == 90 and table.time_by_code("0a1", "7") == 20
   expect table.time_by_code("0".repeat(300) + "7", "0".repeat(300)) == 90
@@ -65,7 +51,7 @@ test "leading zeros are forgiven in a code that's just digits" {
 }
 
 test "the city's spelling is forgiven too, but not the case of other letters" {
-  table = Table.open_forgiving(file_of([("Old Town ", "Öst", 500)], 0))
+  table = Table.open_forgiving(each_file_of([("Old Town ", "Öst", 500)], 0))
   expect table.time_by_code("old town", "ÖST") == 500
   expect in_reach(table, "OLD TOWN", 500) == [("Old Town ", 0), ("Öst", 500)]
   expect table.code_of(0) == "Old Town "
@@ -74,7 +60,7 @@ test "the city's spelling is forgiven too, but not the case of other letters" {
 
 test "without the choice codes are exact, even while the same bytes are open with it" {
   code = each("dock", "Dock ", "1001")
-  bytes = if code == "1001" { file_of(numbered, 0) } else { file_of(town, 30) }
+  bytes = if code == "1001" { each_file_of(numbered, 0) } else { each_file_of(town_rows, 30) }
   (exact, forgiving) = (Table.open(bytes), Table.open_forgiving(bytes))
   expect forgiving.place_of(code) succeeds
   check_unknown(exact, [code])
@@ -93,7 +79,7 @@ test "a file from a square table opens with the choice, and has no codes" {
 }
 
 test "a damaged file is refused with the choice too" {
-  bytes = file_of(town, 30)
+  bytes = each_file_of(town_rows, 30)
   expect Table.open_forgiving(bytes.replace("Mill", "mill")) fails :damaged
   expect Table.open_forgiving(copy bytes[..bytes.size - 1]) fails :damaged
 }
@@ -107,7 +93,7 @@ test "a city's codes that are alike keep their own places, and another spelling 
     ("1", "Mill", 500),
   ]
 
-  table = Table.open_forgiving(file_of(rows, 0))
+  table = Table.open_forgiving(each_file_of(rows, 0))
   for (start, _, seconds) in rows {
     expect table.time_by_code(start, "MILL") == seconds
     expect in_reach(table, start, 0) == [(start, 0)]
@@ -117,7 +103,7 @@ test "a city's codes that are alike keep their own places, and another spelling 
 }
 
 test "a city's code that's all spaces is like the empty code, and not like 0" {
-  table = Table.open_forgiving(file_of([("  ", "00", 60)], 0))
+  table = Table.open_forgiving(each_file_of([("  ", "00", 60)], 0))
   expect table.time_by_code(each("", " ", "\t"), "0") == 60
 }
 
@@ -180,7 +166,7 @@ test "any typed code finds what a search through the city's codes finds" (
   drawn = List.filled_by(1 + rng.below(60), _ => drawn_code(edit rng, 1 + rng.below(3)))
   codes = Set.of(drawn + more_codes.filter(code => 1 <= code.size <= 255)).keys().sorted()
   rows = List.filled_by(codes.size, place => (codes[place], codes[0], u32(place)))
-  bytes = file_of(rows, 0)
+  bytes = each_file_of(rows, 0)
   (exact, forgiving) = (Table.open(bytes), Table.open_forgiving(bytes))
   for typed in codes + List.filled_by(200, _ => drawn_code(edit rng, rng.below(5))) {
     if not codes.has(typed) { check_unknown(exact, [typed]) }

@@ -1,5 +1,6 @@
 import crc
 import random
+import ./forging { resealed }
 import ./legs { Legs }
 import ./tile { Routes, Tile }
 import ./writer { Contents, Strip, write }
@@ -247,10 +248,6 @@ test "a file with any bit flipped is refused" {
     changed[bit / 8] ^= u8(1) << (bit % 8)
     expect open(changed) fails _
   }
-}
-
-fn resealed(bytes: [u8]) -> List<u8> {
-  envelope.with_checksum(copy bytes[..bytes.size - envelope.checksum_size])
 }
 
 test "a file that's cut short is refused, even with a good checksum" {

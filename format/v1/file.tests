@@ -1,5 +1,6 @@
 import ../bits { Writer }
 import ../envelope { checksum_size, with_checksum }
+import ../forging { resealed }
 
 // This has 52 places, a tolerance of 12, and returns that take about as long as the way there.
 const sample: [u8] = embed "samples/driving.hubt"
@@ -12,8 +13,6 @@ test "the sample has hubs, a gap, and both shared and separate records" {
   expect not file.hubs.is_empty() and file.time(3, 40) is none
   expect 0 < mirrored.count(is_mirrored => is_mirrored) < 6
 }
-
-fn resealed(bytes: [u8]) -> List<u8> { with_checksum(copy bytes[..bytes.size - checksum_size]) }
 
 // Apps keep old files, so this is put together by hand from the descriptions of the format.
 test "a file of version 1 is read as the format says" {
