@@ -273,8 +273,8 @@ A file with codes is in version 3, which holds the codes and a file of version 1
 checksum (format/coded.stet). An app built with an earlier package refuses it as an unknown version.
 shrinking/journeys.stet turns the rows into a square table, and spelling.stet finds a forgiven code.
 
-format/ has the file's layout and its reader, starting at file.stet. shrinking/ makes the tiles,
-starting at shrinker.stet, and format/writer.stet lays them out in a file. format/v1/ and
+format/v2/ has version 2's layout and its reader, starting at file.stet. shrinking/v2/ makes the tiles,
+starting at shrinker.stet, and format/v2/writer.stet lays them out in a file. format/v1/ and
 shrinking/v1/ do the same for version 1. The lemmas are in the proofs/ folder beside each.
 
 ## What's proved, checked and tested

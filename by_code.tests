@@ -38,13 +38,13 @@ test "an unknown code is named, and the start if both are" {
   expect "{UnknownCode { code: "Dock " }}" == `no place has the code "Dock "`
 }
 
-const first_two_places: [u8] = embed "format/v1/samples/two_places.hubt"
-const second_two_places: [u8] = embed "format/samples/two_places.hubt"
+const v1_two_places: [u8] = embed "format/v1/samples/two_places.hubt"
+const v2_two_places: [u8] = embed "format/v2/samples/two_places.hubt"
 
 test "a file from a square table has no codes, and nor do old files" {
   times: List<u32> = [0, 100, 100, 0]
   made = [shrink(times, 2, 30), shrink_small(times, 2, 30)]
-  for bytes in [made[0], made[1], copy first_two_places, copy second_two_places] {
+  for bytes in [made[0], made[1], copy v1_two_places, copy v2_two_places] {
     table = Table.open(bytes)
     expect not table.has_codes() and table.code_of(0) is none
     expect table.place_of("0") fails UnknownCode { code: "0" }
@@ -98,6 +98,6 @@ test "in a forged file that opens, each code still finds its own place" {
 // Earlier packages gave every file to one of these two readers.
 test "the readers of earlier versions refuse a file with codes as an unknown version" {
   bytes = town_file()
-  expect file.open(bytes) fails :unknown_version(3)
+  expect v2.open(bytes) fails :unknown_version(3)
   expect v1.open(bytes) fails :unknown_version(3)
 }

@@ -9,12 +9,12 @@ import masks
 import parallel
 import ./format/coded
 import ./format/envelope
-import ./format/file { File }
-import ./format/v1/file as v1
 import ./format/promise
+import ./format/v1/file as v1
+import ./format/v2/file as v2
 import ./shrinking/journeys { Journeys, Square }
-import ./shrinking/shrinker
 import ./shrinking/v1/shrinker as v1_shrinker
+import ./shrinking/v2/shrinker as v2_shrinker
 import ./spelling { Spellings }
 
 // In a table, this stands for a journey that can't be made.
@@ -75,7 +75,7 @@ pub fn shrink(times: [u32], place_count: Size, tolerance: u32) -> List<u8> fails
   }
 
   // A file is made once and trusted by many apps, so it's worth reading all of it back.
-  bytes = shrinker.shrink(times, place_count, tolerance)
+  bytes = v2_shrinker.shrink(times, place_count, tolerance)
   if not keeps_promise(bytes, times, place_count, tolerance) {
     panic("a bug in hubtimes made a file that breaks its promise")
   }
@@ -151,7 +151,8 @@ pub type Table { file: AnyFile, codes: Set<Text>?, spellings: Spellings? = none 
   where if codes is some(all) { all.size == file.place_count() }
   claim if @spellings is some(spellings) { @codes is some(all) and spellings.is_for(all) }
 
-type AnyFile = current(File) | first(v1.File)
+// The times, in either version that stores them. Version 3 only puts codes beside one of these.
+type AnyFile = version_1(v1.File) | version_2(v2.File)
 
 // Takes the bytes of any file that this version of the package made, or an earlier one.
 pub fn Table.open(take bytes: List<u8>) -> Table fails Unreadable {
@@ -176,32 +177,32 @@ pub fn Table.open(take bytes: List<u8>) -> Table fails Unreadable {
 }
 
 fn AnyFile.open(take bytes: List<u8>) -> AnyFile fails Unreadable {
-  is_first = envelope.version_of(bytes) == v1.version
-  if is_first { :first(v1.open(bytes)) } else { :current(file.open(bytes)) }
+  is_version_1 = envelope.version_of(bytes) == v1.version
+  if is_version_1 { :version_1(v1.open(bytes)) } else { :version_2(v2.open(bytes)) }
 }
 
 pub inline fn Table.place_count(self) -> Size { @file.place_count() }
 
 inline fn AnyFile.place_count(self) -> Size {
   match self {
-    :current(opened) => opened.place_count()
-    :first(opened) => opened.place_count()
+    :version_1(opened) => opened.place_count()
+    :version_2(opened) => opened.place_count()
   }
 }
 
 // The most seconds by which an answer can differ from the original.
 pub fn Table.tolerance(self) -> u32 {
   match @file {
-    :current(opened) => opened.tolerance
-    :first(opened) => opened.tolerance
+    :version_1(opened) => opened.tolerance
+    :version_2(opened) => opened.tolerance
   }
 }
 
 // The places that journeys are routed through.
 pub fn Table.hubs(self) -> [Size] {
   match @file {
-    :current(opened) => opened.hubs
-    :first(opened) => opened.hubs
+    :version_1(opened) => opened.hubs
+    :version_2(opened) => opened.hubs
   }
 }
 
@@ -214,8 +215,8 @@ pub inline fn Table.time(self, start: Size, end: Size) -> u32? {
   claim terminates
 
   match @file {
-    :current(opened) => opened.time(start, end)
-    :first(opened) => opened.time(start, end)
+    :version_1(opened) => opened.time(start, end)
+    :version_2(opened) => opened.time(start, end)
   }
 }
 
@@ -224,8 +225,8 @@ spec fn Table.answer(self, start: Size, end: Size) -> u32 {
   require start < @place_count(), end < @place_count()
 
   match @file {
-    :current(opened) => opened.answer(start, end)
-    :first(opened) => opened.answer(start, end)
+    :version_1(opened) => opened.answer(start, end)
+    :version_2(opened) => opened.answer(start, end)
   }
 }
 
@@ -260,8 +261,8 @@ fn Table.times_from(self, start: Size, limit: u32) -> List<u32> {
   claim terminates
 
   match @file {
-    :current(opened) => opened.times_from(start, limit)
-    :first(opened) => opened.times_from(start, limit)
+    :version_1(opened) => opened.times_from(start, limit)
+    :version_2(opened) => opened.times_from(start, limit)
   }
 }
 
@@ -346,8 +347,8 @@ fn Table.is_true_to(self, times: [u32]) -> Bool {
 
   // In this order, a row finds the tiles of the one before it still in the cache.
   order = match @file {
-    :current(opened) => opened.places_in_order()
-    :first(opened) => opened.places_in_order()
+    :version_1(opened) => opened.places_in_order()
+    :version_2(opened) => opened.places_in_order()
   }
 
   verdicts = parallel.map(order, start => @is_row_true_to(times, start))

@@ -345,11 +345,11 @@ fn checksum_of_answers(table: Table) -> u32 {
   crc.crc32(0, answers)
 }
 
-const first_samples = embed "format/v1/samples/"
-const second_samples = embed "format/samples/"
+const v1_samples = embed "format/v1/samples/"
+const v2_samples = embed "format/v2/samples/"
 
 fn check_sample(version: Int, name: Str, tolerance: u32, hubs: [Size], checksum: u32) {
-  samples: [(Str, [u8])] = if version == 1 { first_samples } else { second_samples }
+  samples: [(Str, [u8])] = if version == 1 { v1_samples } else { v2_samples }
   (_, bytes) = samples.first_where(sample => sample.0 == name) else panic("there's no such sample")
   table = Table.open(copy bytes)
   expect checksum_of_answers(table) == checksum

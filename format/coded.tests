@@ -1,6 +1,6 @@
 import crc
 
-const two_places: [u8] = embed "samples/two_places.hubt"
+const two_places: [u8] = embed "v2/samples/two_places.hubt"
 
 // Apps keep old files, so this is put together by hand from the description of the format.
 fn by_hand(codes: [u8]) -> List<u8> {

@@ -1,8 +1,8 @@
 import random
-import ../format/file
-import ../format/legs { Legs }
-import ../format/promise
-import ../format/writer { Contents, Strip }
+import ../../format/promise
+import ../../format/v2/file
+import ../../format/v2/legs { Legs }
+import ../../format/v2/writer { Contents, Strip }
 
 // The journeys from places 0 to 15 to places 16 to 31, and back, and two hubs' legs for them.
 data Case { there: Sheet, back: Sheet, ways: [Way; 2], precision: Precision }

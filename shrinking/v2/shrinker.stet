@@ -1,12 +1,12 @@
-// Turns a table into a file.
+// Turns a table into a file of version 2.
 
 import parallel
 import random
-import ../format/digits { Sheet, side }
-import ../format/legs { Unit }
-import ../format/promise { unreachable }
-import ../format/tile { Tile }
-import ../format/writer { Contents, Strip }
+import ../../format/promise { unreachable }
+import ../../format/v2/digits { Sheet, side }
+import ../../format/v2/legs { Unit }
+import ../../format/v2/tile { Tile }
+import ../../format/v2/writer { Contents, Strip }
 import ./fitting { Targets }
 import ./grid { Grid }
 import ./grouping

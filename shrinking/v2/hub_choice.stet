@@ -2,8 +2,8 @@
 
 import parallel
 import random
-import ../format/digits { Sheet, side }
-import ../format/legs { Unit, max_hubs }
+import ../../format/v2/digits { Sheet, side }
+import ../../format/v2/legs { Unit, max_hubs }
 import ./fitting { Targets }
 import ./grid { Grid }
 import ./network { Between, Hub, Network, Tiler }

@@ -4,11 +4,11 @@
 part proofs/tiles
 
 import masks
-import ../format/digits { Member, Sheet, side }
-import ../format/legs { Run, Unit }
-import ../format/promise { unreachable }
-import ../format/tile { Pace, Routes, Tile }
-import ./lanes { fold }
+import ../../format/promise { unreachable }
+import ../../format/v2/digits { Member, Sheet, side }
+import ../../format/v2/legs { Run, Unit }
+import ../../format/v2/tile { Pace, Routes, Tile }
+import ../lanes { fold }
 
 // A longer leg is cut short, so that the lowest base that a tile can need fits in its entry.
 pub const max_leg = 8191

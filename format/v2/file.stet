@@ -1,6 +1,9 @@
-// A shrunken table. The places are put in an order, and each 16 in a row are a group. There's a
-// tile for the journeys from each group to each group, and a group's row of tiles is a strip.
-// Inside the envelope (envelope.stet), these are packed by bits:
+// A shrunken table of version 2, which ordinary files use. It's quicker to read than version 1, and
+// usually larger.
+//
+// The places are put in an order, and each 16 in a row are a group. There's a tile for the journeys
+// from each group to each group, and a group's row of tiles is a strip. Inside the envelope
+// (../envelope.stet), these are packed by bits:
 //
 //   header    the number of places (32 bits), the tolerance (32), the unit (16), the number of hubs
 //             (8), whether legs are wide (1) and shared (1), and the power of 2 that's a block (6)
@@ -20,14 +23,14 @@
 
 must not panic
 
-part answers, opening, rows, proofs/layout, proofs/lookups
+part answers, opening, times_from, proofs/layout, proofs/lookups
 
 import masks
 import parallel
+import ../envelope { Unreadable, has_every_place }
+import ../promise
 import ./digits { Cell, Member, side }
-import ./envelope { Unreadable, has_every_place }
 import ./legs { Unit, leg_size }
-import ./promise
 import ./tile { Entry, Meaning, entry_size }
 
 pub const version = 2

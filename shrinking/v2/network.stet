@@ -2,13 +2,13 @@
 
 import masks
 import parallel
-import ../format/digits { Member, side }
-import ../format/legs { Legs, Run, Unit }
-import ../format/promise { unreachable }
-import ../format/tile { Tile }
+import ../../format/promise { unreachable }
+import ../../format/v2/digits { Member, side }
+import ../../format/v2/legs { Legs, Run, Unit }
+import ../../format/v2/tile { Tile }
+import ../lanes { fold, larger, smaller }
 import ./fitting { Precision, Targets, Way, is_short }
 import ./grid { Grid }
-import ./lanes { fold, larger, smaller }
 import ./routing { Excess, Reach }
 
 // A hub may stand for the whole group that it's in. Its times are then the mean of that group's,

@@ -9,8 +9,8 @@
 
 import parallel
 import random
-import ../format/promise { unreachable }
-import ../format/digits { side }
+import ../../format/promise { unreachable }
+import ../../format/v2/digits { side }
 
 const landmark_count = 128
 const direction_rounds = 8

@@ -4,11 +4,11 @@
 // a quarter of the journeys. It only proposes: a poor choice makes a larger file, and never a wrong
 // answer.
 
-import ../format/digits { Member, Sheet, side }
-import ../format/legs { Run, Unit, max_hubs }
-import ../format/promise { unreachable }
+import ../../format/promise { unreachable }
+import ../../format/v2/digits { Member, Sheet, side }
+import ../../format/v2/legs { Run, Unit, max_hubs }
+import ../lanes { fold }
 import ./fitting { max_leg }
-import ./lanes { fold }
 
 // A number of units for each hub.
 pub type Lanes = [u16; max_hubs]

@@ -2,8 +2,8 @@
 // guards that only a bug in the shrinker could fail.
 
 import parallel
+import ../envelope { place_width }
 import ./digits { side }
-import ./envelope { place_width }
 import ./file
 import ./legs { Legs, Run, leg_size }
 import ./tile { Tile, entry_size }

@@ -1,6 +1,6 @@
 import crc
 import random
-import ./forging { resealed }
+import ../forging { resealed }
 import ./legs { Legs }
 import ./tile { Routes, Tile }
 import ./writer { Contents, Strip, write }

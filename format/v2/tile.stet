@@ -14,8 +14,8 @@
 // which says how long a step is. A gap is a journey that can't be made, and has the highest digit.
 // Shape 0 has no record, so it can list two cells that are gaps in place of where that would be.
 
+import ../promise
 import ./digits { Reading, Shape }
-import ./promise
 
 // These kinds have no routes. A mirrored tile is answered by the tile for the way back. An exact
 // one's record has each time as it is, in 32 bits. In an impossible one, no journey can be made.

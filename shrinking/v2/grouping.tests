@@ -1,5 +1,5 @@
 import random
-import ../format/promise { unreachable }
+import ../../format/promise { unreachable }
 
 type FewPlaces = Int where 0 <= it <= 40
 

@@ -1,8 +1,8 @@
 // The original table, seen with its places in a new order and cut into tiles.
 
-import ../format/digits { Member, Sheet, side }
-import ../format/file
-import ../format/promise { unreachable }
+import ../../format/promise { unreachable }
+import ../../format/v2/digits { Member, Sheet, side }
+import ../../format/v2/file
 
 pub type Grid {
   times: [u32],
