@@ -115,7 +115,7 @@ pub fn shrink_small(times: [u32], place_count: Size, tolerance: u32) -> List<u8>
 
   // Version 1 is usually smaller, but version 2 does better with the waits of a timetable.
   var ordinary = shrink(times, place_count, tolerance)
-  draft = v1_shrinker.shrink(times, place_count, tolerance)
+  draft = v1_shrinker.draft_of(times, place_count, tolerance)
   if draft.file_size() >= ordinary.size { return ordinary }
 
   // Each of the three may be as large as the table, so one has to go before the last is made.

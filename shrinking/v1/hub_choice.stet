@@ -6,7 +6,7 @@ import ../../format/bits { Width, Writer }
 import ../../format/v1/legs
 import ./grid { Grid }
 import ./network { Network, group_legs }
-import ./routing { Reach, Sheet, Sketch }
+import ./routing { LegSeconds, Sheet, Sketch }
 
 // Four times as many of either take over twice as long, for a file that's about 3% smaller.
 const max_candidates = 1024
@@ -80,7 +80,7 @@ fn is_better(a: Offer, b: Offer) -> Bool { a.gain > b.gain }
 // are numbered from 1, as hubs are.
 type Ranking {
   candidates: List<Int>,
-  reaches: List<Reach>,
+  leg_seconds: List<LegSeconds>,
   samples: List<Sample>,
   offers: Heap<Offer>,
   hubs: List<Int>,
@@ -91,8 +91,8 @@ fn Ranking.new(grid: Grid) -> Ranking {
   count = min(grid.order.size, max_candidates)
   candidates = List.filled_by(count, i => grid.order[i * grid.order.size / count])
   unit = legs.unit_for(grid.tolerance)
-  reaches = parallel.filled_by(grid.group_count(), group => {
-    Reach.of(group_legs(grid, group, candidates, unit), unit)
+  leg_seconds = parallel.filled_by(grid.group_count(), group => {
+    LegSeconds.of(group_legs(grid, group, candidates, unit), unit)
   })
 
   var samples = parallel.map(sample_tiles(grid.group_count(), seed: 1), ((rows, columns)) => {
@@ -100,13 +100,13 @@ fn Ranking.new(grid: Grid) -> Ranking {
     Sample { rows, columns, sketch, excess: routing.sheet_of(F32.infinity()), score: 0.0 }
   })
 
-  add_hub(edit samples, reaches, 0)
+  add_hub(edit samples, leg_seconds, 0)
   var offers = Heap<Offer>()
   for candidate in 1..=count {
     offers.push(Offer { candidate, gain: F64.infinity(), hub_count: -1 }, is_better)
   }
 
-  Ranking { candidates, reaches, samples, offers, hubs: [] }
+  Ranking { candidates, leg_seconds, samples, offers, hubs: [] }
 }
 
 // Stops short if no candidate would help.
@@ -116,7 +116,7 @@ fn Ranking.grow_to(edit self, count: Int) {
     for _ in 0..@candidates.size {
       stale = @take_stale()
       if stale.is_empty() { break }
-      gains = parallel.map(stale, candidate => gain_from(@samples, @reaches, candidate))
+      gains = parallel.map(stale, candidate => gain_from(@samples, @leg_seconds, candidate))
       for i, gain in gains {
         if gain <= 0.0 { continue }
         @offers.push(Offer { candidate: stale[i], gain, hub_count: @hubs.size }, is_better)
@@ -124,7 +124,7 @@ fn Ranking.grow_to(edit self, count: Int) {
     }
 
     best = @offers.pop(is_better) else return
-    add_hub(edit @samples, @reaches, best.candidate)
+    add_hub(edit @samples, @leg_seconds, best.candidate)
     @hubs.push(@candidates[best.candidate - 1])
   }
 }
@@ -143,12 +143,12 @@ fn Ranking.take_stale(edit self) -> List<Int> {
 
 // Halving a large correction saves no more room than halving a small one, so the square roots keep
 // the worst tiles from deciding everything.
-simd fn gain_from(samples: [Sample], reaches: [Reach], candidate: Int) -> F64 {
+simd fn gain_from(samples: [Sample], leg_seconds: [LegSeconds], candidate: Int) -> F64 {
   var gain = 0.0
   for sample in samples {
     if sample.score == 0.0 { continue }
-    to_hub = reaches[sample.rows].to_hubs[candidate]
-    from_hub = reaches[sample.columns].from_hubs[candidate]
+    to_hub = leg_seconds[sample.rows].to_hubs[candidate]
+    from_hub = leg_seconds[sample.columns].from_hubs[candidate]
     score =
       sample.sketch.score(sample.excess, sample.sketch.base(to_hub, from_hub), to_hub, from_hub)
     gain += F64(sample.score.sqrt() - score.sqrt())
@@ -157,10 +157,10 @@ simd fn gain_from(samples: [Sample], reaches: [Reach], candidate: Int) -> F64 {
   gain
 }
 
-simd fn add_hub(edit samples: [Sample], reaches: [Reach], candidate: Int) {
+simd fn add_hub(edit samples: [Sample], leg_seconds: [LegSeconds], candidate: Int) {
   for edit sample in samples {
-    to_hub = reaches[sample.rows].to_hubs[candidate]
-    from_hub = reaches[sample.columns].from_hubs[candidate]
+    to_hub = leg_seconds[sample.rows].to_hubs[candidate]
+    from_hub = leg_seconds[sample.columns].from_hubs[candidate]
     base = sample.sketch.base(to_hub, from_hub)
     sample.score = sample.sketch.score(sample.excess, base, to_hub, from_hub)
     sample.sketch.add_route(edit sample.excess, base, to_hub, from_hub)

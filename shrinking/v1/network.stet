@@ -9,9 +9,9 @@ import ../../format/v1/tile { Layout, side }
 import ../../format/v1/writer { GroupLegs, Records, Run }
 import ./fitting { Way }
 import ./grid { Grid, Targets, shared_targets }
-import ./routing { Reach, Sketch }
+import ./routing { LegSeconds, Sketch }
 
-pub data Network { layout: Layout, unit: Int, legs: List<GroupLegs>, reaches: List<Reach> }
+pub data Network { layout: Layout, unit: Int, legs: List<GroupLegs>, leg_seconds: List<LegSeconds> }
 
 // `hubs` has the places that become hubs 1 and up.
 pub fn Network.new(grid: Grid, hubs: [Int], base_width: Width) -> Network {
@@ -20,7 +20,7 @@ pub fn Network.new(grid: Grid, hubs: [Int], base_width: Width) -> Network {
   Network {
     layout: Layout { hub_count: hubs.size, base_width, step: file.full_step(grid.tolerance) },
     unit,
-    reaches: parallel.map(all_legs, group => Reach.of(group, unit)),
+    leg_seconds: parallel.map(all_legs, group => LegSeconds.of(group, unit)),
     legs: all_legs,
   }
 }
@@ -89,8 +89,8 @@ pub fn Network.records(self, grid: Grid, first: Int, second: Int) -> Records {
 fn Network.record(self, targets: Targets, row_group: Int, column_group: Int) -> Writer {
   var ways = List<Way>()
   if targets.any(target => target is :inside(_)) {
-    sketch = Sketch.of(targets)
-    for hub in routing.choose_hubs(sketch, @reaches[row_group], @reaches[column_group], @layout) {
+    (starts, ends) = (@leg_seconds[row_group], @leg_seconds[column_group])
+    for hub in routing.choose_hubs(Sketch.of(targets), starts, ends, @layout) {
       to_hub = @legs[row_group].to_hubs[hub]
       ways.push(Way { hub, to_hub, from_hub: @legs[column_group].from_hubs[hub] })
     }

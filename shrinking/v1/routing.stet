@@ -16,10 +16,10 @@ pub type Lanes = [F32; side]
 pub type Sheet = [Lanes; side]
 
 // A group's legs in seconds, for each hub.
-pub data Reach { to_hubs: List<Lanes>, from_hubs: List<Lanes> }
+pub data LegSeconds { to_hubs: List<Lanes>, from_hubs: List<Lanes> }
 
-pub fn Reach.of(legs: GroupLegs, unit: Int) -> Reach {
-  Reach {
+pub fn LegSeconds.of(legs: GroupLegs, unit: Int) -> LegSeconds {
+  LegSeconds {
     to_hubs: legs.to_hubs.map(run => in_seconds(run, unit)),
     from_hubs: legs.from_hubs.map(run => in_seconds(run, unit)),
   }
@@ -94,7 +94,12 @@ pub inline fn Sketch.add_route(
 
 // Returns at least one hub. It adds the one that helps most, again and again, and keeps as many as
 // make the smallest record.
-pub simd fn choose_hubs(sketch: Sketch, starts: Reach, ends: Reach, layout: Layout) -> List<Int> {
+pub simd fn choose_hubs(
+  sketch: Sketch,
+  starts: LegSeconds,
+  ends: LegSeconds,
+  layout: Layout,
+) -> List<Int> {
   var bases = List.filled(layout.hub_count + 1, F32(0))
   for hub, edit base in bases { base = sketch.base(starts.to_hubs[hub], ends.from_hubs[hub]) }
 

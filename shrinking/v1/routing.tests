@@ -17,8 +17,8 @@ fn chosen_for(time: fn(Int, Int) -> Int) -> List<Int> {
     for member in 0..side { runs[hub][member] = F32(leg(hub, member)) }
   }
 
-  reach = Reach { to_hubs: runs, from_hubs: runs }
-  choose_hubs(Sketch.of(targets), reach, reach, layout).sorted()
+  leg_seconds = LegSeconds { to_hubs: runs, from_hubs: runs }
+  choose_hubs(Sketch.of(targets), leg_seconds, leg_seconds, layout).sorted()
 }
 
 fn through(hub: Int, row: Int, column: Int) -> Int { 500 + leg(hub, row) + leg(hub, column) }

@@ -8,7 +8,7 @@ import ./grouping
 import ./hub_choice
 import ./network { Network }
 
-pub fn shrink(times: [u32], place_count: Size, tolerance: u32) -> Draft {
+pub fn draft_of(times: [u32], place_count: Size, tolerance: u32) -> Draft {
   order = grouping.order_places(times, place_count)
   grid = Grid { times, order, tolerance }
   base_width = bits.width_for(longest_time(times) + tolerance)

@@ -7,7 +7,7 @@ import ../../format/v2/legs { Unit, max_hubs }
 import ./fitting { Targets }
 import ./grid { Grid }
 import ./network { Between, Hub, Network, Tiler }
-import ./routing { Excess, PerProbe, Probes, Reach, probe_count }
+import ./routing { Excess, LegsByMember, PerProbe, Probes, probe_count }
 
 // There are up to this many places to choose from, and as many whole groups. Four times as many
 // make a file about 1% smaller.
@@ -58,11 +58,11 @@ fn rank(grid: Grid, tolerance: u32, unit: Unit) -> List<Hub> {
     List.filled_by(group_count, i => (2 * i + 1) * grid.group_count() / (2 * group_count))
   starts = parallel.map(
     row_groups,
-    group => blocks.map(block => reach_of(network.spreads_to(grid, group, block), unit)),
+    group => blocks.map(block => rounded_legs(network.spreads_to(grid, group, block), unit)),
   )
   ends = parallel.map(
     column_groups,
-    group => blocks.map(block => reach_of(network.spreads_from(grid, group, block), unit)),
+    group => blocks.map(block => rounded_legs(network.spreads_from(grid, group, block), unit)),
   )
 
   var samples = parallel.map(sample_tiles(group_count, seed: 1), between => {
@@ -110,8 +110,8 @@ fn candidates_for(grid: Grid) -> List<Hub> {
   places + groups
 }
 
-fn reach_of(spreads: [network.Spread], unit: Unit) -> Reach {
-  routing.reach_of(spreads.map(spread => network.rounded(spread, unit, fitting.max_leg)))
+fn rounded_legs(spreads: [network.Spread], unit: Unit) -> LegsByMember {
+  routing.legs_by_member(spreads.map(spread => network.rounded(spread, unit, fitting.max_leg)))
 }
 
 fn sample_tiles(group_count: Int, seed: Int) -> List<Between> {
@@ -144,7 +144,7 @@ data Sample {
 simd fn Sample.of(times: Sheet, between: Between, unit: Unit) -> Sample {
   probes = routing.probes_of(times, unit)
   var excess = Excess.new()
-  excess.find(probes, routing.reach_of([]), routing.reach_of([]))
+  excess.find(probes, routing.legs_by_member([]), routing.legs_by_member([]))
   score = excess.scores_with(probes.ceilings).of(0)
   Sample { between, probes, anchor: excess.of(0, probes), anchor_score: score, pair_score: score }
 }
@@ -153,8 +153,8 @@ simd fn Sample.of(times: Sheet, between: Between, unit: Unit) -> Sample {
 // room than halving a small one, so the square roots keep the worst tiles from deciding everything.
 simd fn gains_from(
   samples: [Sample],
-  starts: [List<Reach>],
-  ends: [List<Reach>],
+  starts: [List<LegsByMember>],
+  ends: [List<LegsByMember>],
   block: Int,
   slack: F32,
 ) -> [F32; max_hubs] {
@@ -175,7 +175,12 @@ simd fn gains_from(
   gains
 }
 
-simd fn add_hub(edit samples: [Sample], starts: [List<Reach>], ends: [List<Reach>], number: Int) {
+simd fn add_hub(
+  edit samples: [Sample],
+  starts: [List<LegsByMember>],
+  ends: [List<LegsByMember>],
+  number: Int,
+) {
   (block, hub) = (number / max_hubs, number % max_hubs)
   var excess = Excess.new()
   for edit sample in samples {

@@ -9,7 +9,7 @@ import ../../format/v2/tile { Tile }
 import ../lanes { fold, larger, smaller }
 import ./fitting { Precision, Targets, Way, is_short }
 import ./grid { Grid }
-import ./routing { Excess, Reach }
+import ./routing { Excess, LegsByMember }
 
 // A hub may stand for the whole group that it's in. Its times are then the mean of that group's,
 // which evens out the waits that a timetable adds to each single one.
@@ -74,8 +74,8 @@ pub type Network {
   pub readonly legs: Legs,
   // In a shorter unit than this, many legs are cut short even if they're wide.
   pub readonly unit_to_fit: Unit,
-  starts: List<Reach>,
-  ends: List<Reach>,
+  starts: List<LegsByMember>,
+  ends: List<LegsByMember>,
 }
   claim every run in @legs.to_hubs { is_short(run) }
   claim every run in @legs.from_hubs { is_short(run) }
@@ -105,11 +105,11 @@ pub fn Network.new(grid: Grid, hubs: [Hub], tolerance: u32, finest_unit: Unit) -
     unit_to_fit: (longest / F32(fitting.max_leg)).ceil().to_int_clamped(1, legs.max_unit),
     starts: parallel.filled_by(
       grid.group_count(),
-      group => routing.reach_of(to_hubs.chunk(group, hubs.size)),
+      group => routing.legs_by_member(to_hubs.chunk(group, hubs.size)),
     ),
     ends: parallel.filled_by(
       grid.group_count(),
-      group => routing.reach_of(from_hubs.chunk(group, hubs.size)),
+      group => routing.legs_by_member(from_hubs.chunk(group, hubs.size)),
     ),
     legs: Legs { unit, is_wide, hub_count: hubs.size, to_hubs, from_hubs },
   }

@@ -16,17 +16,17 @@ pub type Lanes = [u16; max_hubs]
 type Leg = u16 where it <= max_leg
 
 // For each place in a group, its leg for each hub.
-pub type Reach = [[Leg; max_hubs]; side]
+pub type LegsByMember = [[Leg; max_hubs]; side]
 
-pub fn reach_of(runs: [Run]) -> Reach {
+pub fn legs_by_member(runs: [Run]) -> LegsByMember {
   require runs.size <= max_hubs
 
-  var reach: Reach = [[0; max_hubs]; side]
+  var by_member: LegsByMember = [[0; max_hubs]; side]
   for hub, run in runs {
-    for member, leg in run { reach[member][hub] = leg }
+    for member, leg in run { by_member[member][hub] = leg }
   }
 
-  reach
+  by_member
 }
 
 // Four journeys from each row and each column are looked at.
@@ -80,7 +80,7 @@ pub fn Excess.new() -> Excess {
   Excess { needs: [[0; max_hubs]; probe_count], bases: [0; max_hubs] }
 }
 
-pub inline fn Excess.find(edit self, probes: Probes, starts: Reach, ends: Reach) {
+pub inline fn Excess.find(edit self, probes: Probes, starts: LegsByMember, ends: LegsByMember) {
   var bases = [u16(0); max_hubs]
   for turn in 0..per_column {
     for column in 0..side {

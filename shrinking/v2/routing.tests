@@ -14,7 +14,7 @@ fn chosen_for(hub_count: u32, time: fn(Int, Int) -> u32) -> (Int, u16, List<Int>
 
   probes = probes_of(times, 1)
   var excess = Excess.new()
-  excess.find(probes, reach_of(runs), reach_of(runs))
+  excess.find(probes, legs_by_member(runs), legs_by_member(runs))
   scores = excess.scores_with(probes.ceilings)
   best = scores.best(hub_count)
   (first, second) = excess.best_pair(probes, best, hub_count)

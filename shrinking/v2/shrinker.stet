@@ -22,9 +22,9 @@ pub fn shrink(times: [u32], place_count: Size, tolerance: u32) -> List<u8> {
 
   var positions = List.filled(place_count, u32(0))
   for position, place in order { positions[place] = u32(position) }
-  drafts = parallel.filled_by(
+  offered = parallel.filled_by(
     grid.group_count(),
-    group => draft_of(grid, network, positions, group, tolerance),
+    group => strip_with_offers(grid, network, positions, group, tolerance),
   )
   hubs = choice.hubs.map(hub => hub.place)
   writer.write(Contents {
@@ -32,7 +32,7 @@ pub fn shrink(times: [u32], place_count: Size, tolerance: u32) -> List<u8> {
     order,
     hubs,
     legs: network.legs,
-    strips: with_sharing(drafts),
+    strips: with_sharing(offered),
   })
 }
 
@@ -47,11 +47,17 @@ fn finest_unit(times: [u32], tolerance: u32) -> Unit {
 }
 
 // A strip, and some tiles that could each replace one of its own and the tile for the way back.
-data Draft { strip: Strip, offers: List<Offer> }
+data StripWithOffers { strip: Strip, offers: List<Offer> }
 
 data Offer { column: Int, both_ways: Tile }
 
-fn draft_of(grid: Grid, network: Network, positions: [u32], group: Int, tolerance: u32) -> Draft {
+fn strip_with_offers(
+  grid: Grid,
+  network: Network,
+  positions: [u32],
+  group: Int,
+  tolerance: u32,
+) -> StripWithOffers {
   var sheets = List.filled(grid.group_count(), [[u32(0); side]; side])
   grid.read_strip(group, positions, edit sheets)
 
@@ -75,7 +81,7 @@ fn draft_of(grid: Grid, network: Network, positions: [u32], group: Int, toleranc
 
   // Every strip is held until the file is written, and spare room in huge pages takes real memory.
   tiler.records.shrink_to_fit()
-  Draft { strip: Strip { tiles, records: take tiler.records }, offers }
+  StripWithOffers { strip: Strip { tiles, records: take tiler.records }, offers }
 }
 
 // Returns the columns past the diagonal whose tiles have a record, and might serve both ways. The
@@ -151,18 +157,18 @@ simd fn quicker_and_slower(there: Sheet, back: Sheet) -> (Sheet, Sheet) {
 }
 
 // Takes each offer that saves room.
-fn with_sharing(take drafts: List<Draft>) -> List<Strip> {
-  for group in 0..drafts.size {
-    for offer in drafts[group].offers.take() {
-      apart = drafts[group].strip.tiles[offer.column].record_size()
-        + drafts[offer.column].strip.tiles[group].record_size()
+fn with_sharing(take offered: List<StripWithOffers>) -> List<Strip> {
+  for group in 0..offered.size {
+    for offer in offered[group].offers.take() {
+      apart = offered[group].strip.tiles[offer.column].record_size()
+        + offered[offer.column].strip.tiles[group].record_size()
       if offer.both_ways.record_size() >= apart { continue }
-      drafts[group].strip.tiles[offer.column] = offer.both_ways
-      drafts[offer.column].strip.tiles[group] = Tile { kind: tile.mirrored }
+      offered[group].strip.tiles[offer.column] = offer.both_ways
+      offered[offer.column].strip.tiles[group] = Tile { kind: tile.mirrored }
     }
   }
 
   var strips = List<Strip>()
-  for draft in take drafts { strips.push(take draft.strip) }
+  for one in take offered { strips.push(take one.strip) }
   strips
 }
