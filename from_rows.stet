@@ -139,7 +139,7 @@ fn Rows.into_file(take self, is_small: Bool) -> List<u8> fails BadRow {
 
   square = all_journeys.into_square()
   bytes = coded.write(square.codes, shrunken_times(square, tolerance, is_small))
-  if not reads_back(bytes, square, tolerance) {
+  if not reads_back_with_codes(bytes, square, tolerance) {
     panic("a bug in hubtimes made a file with codes that breaks its promise")
   }
 
@@ -156,24 +156,4 @@ fn shrunken_times(square: Square, tolerance: u32, is_small: Bool) -> List<u8> {
   } catch _ {
     panic("rows that were accepted make a good table")
   }
-}
-
-fn reads_back(bytes: [u8], square: Square, tolerance: u32) -> Bool {
-  require square.times.size == square.codes.size * square.codes.size
-  claim if result {
-    Table.open(copy bytes) returns table
-      and table.has_codes()
-      and table.place_count() == square.codes.size
-      and (every code: Text { table.knows(code) == square.codes.has(code) })
-      and (every code: Text {
-        if table.place_of(code) returns place { square.codes[place] == code }
-      })
-      and table.tolerance() == tolerance
-      and every start in 0..square.codes.size { table.is_fair_row(square.times, start) }
-  }
-
-  table = Table.open(copy bytes) catch _ { return false }
-  table.codes?.keys() == square.codes
-    and table.tolerance() == tolerance
-    and table.is_true_to(square.times)
 }

@@ -149,16 +149,6 @@ test "a place that's near itself is zero seconds away" {
   expect table.place_count() == 1 and table.time_by_code("A", "A") == 0
 }
 
-test "the check at the end rejects a file that's wrong for the rows" {
-  bytes = file_of([("A", "B", 100)], 0, false)
-  times: List<u32> = [0, 100, unreachable, 0]
-  expect reads_back(bytes, Square { codes: ["A", "B"], times }, 0)
-  expect not reads_back(bytes, Square { codes: ["A", "C"], times }, 0)
-  expect not reads_back(bytes, Square { codes: ["A", "B"], times: [0, 101, unreachable, 0] }, 0)
-  expect not reads_back(bytes, Square { codes: ["A", "B"], times }, 1)
-  expect not reads_back(shrink(times, 2, 0), Square { codes: ["A", "B"], times }, 0)
-}
-
 test "a refused row explains itself" {
   expect "{BadRow { number: 2, fault: :bad_code }}"
     == "row 2 has a code that's empty or over 255 bytes"

@@ -1,9 +1,12 @@
 // Shrinks a table of travel times between every pair of places, and answers questions from the
 // shrunken file without expanding it. Places are numbered from 0, and times are in seconds.
+//
+// This file has the calls that go by number. Those that go by a city's own codes are in
+// from_rows.stet and by_code.stet.
 
 pub module
 
-part by_code, from_rows
+part arrivals, by_code, from_rows, read_back
 
 import masks
 import parallel
@@ -76,7 +79,7 @@ pub fn shrink(times: [u32], place_count: Size, tolerance: u32) -> List<u8> fails
 
   // A file is made once and trusted by many apps, so it's worth reading all of it back.
   bytes = v2_shrinker.shrink(times, place_count, tolerance)
-  if not keeps_promise(bytes, times, place_count, tolerance) {
+  if not reads_back(bytes, times, place_count, tolerance) {
     panic("a bug in hubtimes made a file that breaks its promise")
   }
 
@@ -121,28 +124,22 @@ pub fn shrink_small(times: [u32], place_count: Size, tolerance: u32) -> List<u8>
   // Each of the three may be as large as the table, so one has to go before the last is made.
   ordinary = []
   bytes = draft.into_file()
-  if not keeps_promise(bytes, times, place_count, tolerance) {
+  if not reads_back(bytes, times, place_count, tolerance) {
     panic("a bug in hubtimes made a small file that breaks its promise")
   }
 
   bytes
 }
 
-spec fn is_far(own_time: u32, tolerance: u32) -> Bool {
-  own_time > tolerance or own_time == unreachable
+// This says what a traveler needs, apart from the code that checks it: a possible journey gets a
+// time that's neither too early nor too late, and an impossible one gets none.
+pub spec fn is_fair_answer(answer: u32?, original: u32, tolerance: u32) -> Bool {
+  seconds = answer else return original == unreachable
+  original != unreachable and original - tolerance <= seconds <= original + tolerance
 }
 
-fn keeps_promise(bytes: [u8], times: [u32], place_count: Size, tolerance: u32) -> Bool {
-  require times.size == place_count * place_count
-  claim if result {
-    Table.open(copy bytes) returns table
-      and table.place_count() == place_count
-      and table.tolerance() == tolerance
-      and every start in 0..place_count { table.is_fair_row(times, start) }
-  }
-
-  table = Table.open(copy bytes) catch _ { return false }
-  table.place_count() == place_count and table.tolerance() == tolerance and table.is_true_to(times)
+spec fn is_far(own_time: u32, tolerance: u32) -> Bool {
+  own_time > tolerance or own_time == unreachable
 }
 
 // A shrunken table that's ready for questions. A code's position among the `codes` is its place.
@@ -150,9 +147,6 @@ fn keeps_promise(bytes: [u8], times: [u32], place_count: Size, tolerance: u32) -
 pub type Table { file: AnyFile, codes: Set<Text>?, spellings: Spellings? = none }
   where if codes is some(all) { all.size == file.place_count() }
   claim if @spellings is some(spellings) { @codes is some(all) and spellings.is_for(all) }
-
-// The times, in either version that stores them. Version 3 only puts codes beside one of these.
-type AnyFile = version_1(v1.File) | version_2(v2.File)
 
 // Takes the bytes of any file that this version of the package made, or an earlier one.
 pub fn Table.open(take bytes: List<u8>) -> Table fails Unreadable {
@@ -176,19 +170,7 @@ pub fn Table.open(take bytes: List<u8>) -> Table fails Unreadable {
   Table { file: opened, codes }
 }
 
-fn AnyFile.open(take bytes: List<u8>) -> AnyFile fails Unreadable {
-  is_version_1 = envelope.version_of(bytes) == v1.version
-  if is_version_1 { :version_1(v1.open(bytes)) } else { :version_2(v2.open(bytes)) }
-}
-
 pub inline fn Table.place_count(self) -> Size { @file.place_count() }
-
-inline fn AnyFile.place_count(self) -> Size {
-  match self {
-    :version_1(opened) => opened.place_count()
-    :version_2(opened) => opened.place_count()
-  }
-}
 
 // The most seconds by which an answer can differ from the original.
 pub fn Table.tolerance(self) -> u32 {
@@ -220,16 +202,6 @@ pub inline fn Table.time(self, start: Size, end: Size) -> u32? {
   }
 }
 
-// What the file says of a journey, as each version's reader defines it.
-spec fn Table.answer(self, start: Size, end: Size) -> u32 {
-  require start < @place_count(), end < @place_count()
-
-  match @file {
-    :version_1(opened) => opened.answer(start, end)
-    :version_2(opened) => opened.answer(start, end)
-  }
-}
-
 pub data Arrival { place: Size, seconds: u32 }
 
 // Returns each place whose `time` from `start` is at most `limit` seconds, in order of their
@@ -252,6 +224,36 @@ pub fn Table.reachable_within(self, start: Size, limit: u32) -> List<Arrival> {
   arrivals_within(@times_from(start, limit), min(limit, promise.max_seconds))
 }
 
+// This also rules out listing a place twice.
+pub spec fn is_in_order(arrivals: [Arrival]) -> Bool {
+  every i in 1..arrivals.size { arrivals[i - 1].place < arrivals[i].place }
+}
+
+// The times, in either version that stores them. Version 3 only puts codes beside one of these.
+type AnyFile = version_1(v1.File) | version_2(v2.File)
+
+fn AnyFile.open(take bytes: List<u8>) -> AnyFile fails Unreadable {
+  is_version_1 = envelope.version_of(bytes) == v1.version
+  if is_version_1 { :version_1(v1.open(bytes)) } else { :version_2(v2.open(bytes)) }
+}
+
+inline fn AnyFile.place_count(self) -> Size {
+  match self {
+    :version_1(opened) => opened.place_count()
+    :version_2(opened) => opened.place_count()
+  }
+}
+
+// What the file says of a journey, as each version's reader defines it.
+spec fn Table.answer(self, start: Size, end: Size) -> u32 {
+  require start < @place_count(), end < @place_count()
+
+  match @file {
+    :version_1(opened) => opened.answer(start, end)
+    :version_2(opened) => opened.answer(start, end)
+  }
+}
+
 // Returns the time to each place, or `unreachable`. That may also stand for a time over `limit`.
 fn Table.times_from(self, start: Size, limit: u32) -> List<u32> {
   require start < @place_count()
@@ -264,142 +266,4 @@ fn Table.times_from(self, start: Size, limit: u32) -> List<u32> {
     :version_1(opened) => opened.times_from(start, limit)
     :version_2(opened) => opened.times_from(start, limit)
   }
-}
-
-simd fn arrivals_within(times: [u32], limit: u32) -> List<Arrival> {
-  claim lists_up_to(result, times, limit, times.size)
-  claim never panics
-  claim terminates
-
-  var blocks = List.filled(times.size / 64, u64(0)), count = 0
-  for block in 0..times.size / 64 {
-    invariant every done in 0..block { marks_within(blocks[done], times, done, limit, 0) }
-
-    blocks[block] = mask_within(times, block, limit)
-    count += blocks[block].count_ones()
-  }
-
-  var arrivals = List<Arrival>()
-  arrivals.reserve_exact(count + times.size % 64)
-  for block, found in blocks {
-    var left = found
-    spec var next = 0
-    while left != 0 {
-      invariant 0 <= next <= 64 and marks_within(left, times, block, limit, next)
-      invariant lists_up_to(arrivals, times, limit, block * 64 + next)
-      decreases left
-
-      place = block * 64 + masks.first_set_bit(left)
-      arrivals.push(Arrival { place, seconds: times[place] })
-      spec next = masks.first_set_bit(left) + 1
-      left = masks.clear_first_set_bit(left)
-    }
-  }
-
-  for place in blocks.size * 64..times.size {
-    invariant lists_up_to(arrivals, times, limit, place)
-
-    if times[place] <= limit { arrivals.push(Arrival { place, seconds: times[place] }) }
-  }
-
-  arrivals
-}
-
-// Whether the arrivals are exactly the places before `end` that are within the limit, in order.
-spec fn lists_up_to(arrivals: [Arrival], times: [u32], limit: u32, end: Int) -> Bool {
-  end <= times.size
-    and is_in_order(arrivals)
-    and (every one in arrivals {
-      one.place < end and one.seconds == times[one.place] and one.seconds <= limit
-    })
-    and every place in 0..end {
-      if times[place] <= limit {
-        any one in arrivals { one.place == place }
-      }
-    }
-}
-
-// This also rules out listing a place twice.
-pub spec fn is_in_order(arrivals: [Arrival]) -> Bool {
-  every i in 1..arrivals.size { arrivals[i - 1].place < arrivals[i].place }
-}
-
-// Returns a bit for each of a block's 64 times.
-inline fn mask_within(times: [u32], block: Size, limit: u32) -> u64 {
-  require block * 64 + 64 <= times.size
-  claim marks_within(result, times, block, limit, 0)
-
-  ~masks.bitmask_x64(k => times[block * 64 + k] > limit)
-}
-
-spec fn marks_within(mask: u64, times: [u32], block: Int, limit: u32, first: Int) -> Bool {
-  every k in 0..64 {
-    has_bit(mask, k) == (k >= first and times[block * 64 + k] <= limit)
-  }
-}
-
-// This reads whole rows, as `reachable_within` does, since that's ten times as fast as `time`.
-fn Table.is_true_to(self, times: [u32]) -> Bool {
-  require times.size == @place_count() * @place_count()
-  claim if result {
-    every start in 0..@place_count() { @is_fair_row(times, start) }
-  }
-
-  // In this order, a row finds the tiles of the one before it still in the cache.
-  order = match @file {
-    :version_1(opened) => opened.places_in_order()
-    :version_2(opened) => opened.places_in_order()
-  }
-
-  verdicts = parallel.map(order, start => @is_row_true_to(times, start))
-  var is_true = List.filled(@place_count(), false)
-  for position, start in order {
-    invariant every place in 0..is_true.size { not is_true[place] or @is_fair_row(times, place) }
-
-    is_true[start] = verdicts[position]
-  }
-
-  is_true.all(verdict => verdict)
-}
-
-fn Table.is_row_true_to(self, times: [u32], start: Size) -> Bool {
-  require times.size == @place_count() * @place_count(), start < @place_count()
-  claim result == @is_fair_row(times, start)
-
-  originals = times[start * @place_count()..][..@place_count()]
-  are_kept(originals, @times_from(start, unreachable), @tolerance())
-}
-
-spec fn Table.is_fair_row(self, times: [u32], start: Size) -> Bool {
-  require times.size == @place_count() * @place_count(), start < @place_count()
-
-  every end in 0..@place_count() {
-    is_fair_answer(
-      promise.as_optional(@answer(start, end)),
-      times[start * @place_count() + end],
-      @tolerance(),
-    )
-  }
-}
-
-simd fn are_kept(originals: [u32], answers: [u32], tolerance: u32) -> Bool {
-  require originals.size == answers.size
-  claim result == every end in 0..originals.size {
-    is_fair_answer(promise.as_optional(answers[end]), originals[end], tolerance)
-  }
-
-  var is_broken = false
-  for end, original in originals {
-    (low, high) = (min(original, answers[end]), max(original, answers[end]))
-    is_broken |= high - low > if high == unreachable { 0 } else { tolerance }
-  }
-
-  not is_broken
-}
-
-// This says what a traveler needs, apart from the code that checks it: a possible journey gets a
-// time that's neither too early nor too late, and an impossible one gets none.
-pub spec fn is_fair_answer(answer: u32?, original: u32, tolerance: u32) -> Bool {
-  seconds = answer else return original == unreachable
-  original != unreachable and original - tolerance <= seconds <= original + tolerance
 }

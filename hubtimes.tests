@@ -66,13 +66,6 @@ test "the places in reach include the start, and those just at the limit" {
   expect table.reachable_within(1, no) == [Arrival { place: 1, seconds: 0 }]
 }
 
-test "arrivals are the times within the limit, in order" (pool: List<u32>, size: u8, limit: u32) {
-  var rng = random.new(size)
-  times = List.filled_by(Int(size), _ => rng.choice(pool) else limit)
-  all = List.filled_by(times.size, place => Arrival { place, seconds: times[place] })
-  expect arrivals_within(times, limit) == all.filter(arrival => arrival.seconds <= limit)
-}
-
 test "a table may have no places, or one" {
   _ = checked([], 0, 30)
   _ = checked([0], 1, 30)
@@ -321,18 +314,6 @@ test "returns that are just within sharing keep the promise" (
   var rng = random.new(seed)
   times = two_way_city(40, (_, _) => u32(rng.below(2 * Int(tolerance) + 1)))
   _ = checked(times, 40, tolerance)
-}
-
-test "the check at the end of shrinking rejects a file that's wrong for the table" {
-  bytes = shrink([0, 100, no, 0], 2, 0)
-  expect keeps_promise(bytes, [0, 100, no, 0], 2, 0)
-  for other in [[u32(0), 101, no, 0], [0, 99, no, 0], [0, no, no, 0], [0, 100, 100, 0]] {
-    expect not keeps_promise(bytes, other, 2, 0)
-  }
-
-  expect not keeps_promise(bytes, [0, 100, no, 0], 2, 1)
-  expect not keeps_promise(bytes, [0], 1, 0)
-  expect not keeps_promise(bytes[1..], [0, 100, no, 0], 2, 0)
 }
 
 fn checksum_of_answers(table: Table) -> u32 {
