@@ -45,6 +45,11 @@ pub spec fn Rows.are_kept_by(self, table: Table) -> Bool {
     }
 }
 
+// Whether no row was refused, and the bytes open as a table that keeps them all.
+pub spec fn Rows.may_shrink_to(self, bytes: List<u8>) -> Bool {
+  @refusal is none and Table.open(bytes) returns table and @are_kept_by(table)
+}
+
 spec fn Rows.fault_in(self, start: Str, end: Str, seconds: u32) -> RowFault? {
   if start.is_empty() or end.is_empty() or max(start.size, end.size) > 255 { return :bad_code }
   if start == end and is_far(seconds, @tolerance) { return :far_from_itself(start) }
@@ -107,32 +112,23 @@ pub fn Rows.add(edit self, start: Str, end: Str, seconds: u32) fails BadRow {
 // Returns an ordinary file with codes. Places are numbered in the order of their codes' bytes, and
 // a journey with no row can't be made, unless it's from a place to itself.
 pub fn Rows.shrink(take self) -> List<u8> fails BadRow {
-  claim fails == (old @refusal is not none)
+  claim if succeeds { (old self).may_shrink_to(result) }
   claim if fails BadRow(named) { named == old @refusal }
-  claim if succeeds {
-    Table.open(result) returns table and (old self).are_kept_by(table)
-  }
 
   @into_file(is_small: false)
 }
 
 // The same, with the times that `shrink_small` gives.
 pub fn Rows.shrink_small(take self) -> List<u8> fails BadRow {
-  claim fails == (old @refusal is not none)
+  claim if succeeds { (old self).may_shrink_to(result) }
   claim if fails BadRow(named) { named == old @refusal }
-  claim if succeeds {
-    Table.open(result) returns table and (old self).are_kept_by(table)
-  }
 
   @into_file(is_small: true)
 }
 
 fn Rows.into_file(take self, is_small: Bool) -> List<u8> fails BadRow {
-  claim fails == (old @refusal is not none)
-  claim if fails BadRow(named) { named == old @refusal }
-  claim if succeeds {
-    Table.open(result) returns table and (old self).are_kept_by(table)
-  }
+  // This holds because the file is read back.
+  claim if succeeds { (old self).may_shrink_to(result) }
 
   Rows { tolerance, journeys: all_journeys, refusal, .. } = take self
   if refusal is some(first) { fail first }

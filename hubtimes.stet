@@ -58,16 +58,7 @@ pub fn shrink(times: [u32], place_count: Size, tolerance: u32) -> List<u8> fails
   }
 
   // This holds because the file is checked below, and not because the shrinker is proved.
-  claim if succeeds {
-    Table.open(result) returns table
-      and table.place_count() == place_count
-      and table.tolerance() == tolerance
-      and every start in 0..place_count {
-        every end in 0..place_count {
-          is_fair_answer(table.time(start, end), times[start * place_count + end], tolerance)
-        }
-      }
-  }
+  claim if succeeds { is_fair_file(result, times, place_count, tolerance) }
 
   if place_count.checked_mul(place_count) != times.size { fail :not_square }
   for place in 0..place_count {
@@ -89,32 +80,17 @@ pub fn shrink(times: [u32], place_count: Size, tolerance: u32) -> List<u8> fails
 // Like `shrink`, for a city that would wait longer for a smaller file. An app opens it in the same
 // way, but it may be slower to open and to ask.
 pub fn shrink_small(times: [u32], place_count: Size, tolerance: u32) -> List<u8> fails BadTable {
-  claim (fails :not_square) == (times.size != place_count * place_count)
-  claim fails
-    == (times.size != place_count * place_count
-      or any place in 0..place_count { is_far(times[place * place_count + place], tolerance) })
-
-  claim if fails :far_from_itself(first) {
-    first < place_count and every place in 0..=first {
-      is_far(times[place * place_count + place], tolerance) == (place == first)
-    }
-  }
-
-  // As in `shrink`, this holds because the file is checked.
-  claim if succeeds {
-    Table.open(result) returns table
-      and table.place_count() == place_count
-      and table.tolerance() == tolerance
-      and every start in 0..place_count {
-        every end in 0..place_count {
-          is_fair_answer(table.time(start, end), times[start * place_count + end], tolerance)
-        }
-      }
+  // It refuses just the tables that `shrink` does, and for the same reason.
+  claim if fails BadTable(reason) {
+    shrink(times, place_count, tolerance) fails BadTable(same) and same == reason
   }
 
   claim if succeeds {
     shrink(times, place_count, tolerance) returns ordinary and result.size <= ordinary.size
   }
+
+  // As in `shrink`, this holds because the file is checked.
+  claim if succeeds { is_fair_file(result, times, place_count, tolerance) }
 
   // Version 1 is usually smaller, but version 2 does better with the waits of a timetable.
   var ordinary = shrink(times, place_count, tolerance)
@@ -129,6 +105,19 @@ pub fn shrink_small(times: [u32], place_count: Size, tolerance: u32) -> List<u8>
   }
 
   bytes
+}
+
+// Whether the bytes open as a table of that size and tolerance, whose every answer is fair.
+pub spec fn is_fair_file(bytes: List<u8>, times: [u32], place_count: Size, tolerance: u32) -> Bool {
+  times.size == place_count * place_count
+    and Table.open(bytes) returns table
+    and table.place_count() == place_count
+    and table.tolerance() == tolerance
+    and every start in 0..place_count {
+      every end in 0..place_count {
+        is_fair_answer(table.time(start, end), times[start * place_count + end], tolerance)
+      }
+    }
 }
 
 // This says what a traveler needs, apart from the code that checks it: a possible journey gets a
