@@ -11,6 +11,9 @@ import ./digits { side }
 
 pub const max_hubs = 64
 
+// The most units that a leg can have if it isn't wide.
+pub const max_narrow_leg = 255
+
 // The seconds that legs and bases are counted in.
 pub const max_unit = 4096
 

@@ -4,13 +4,14 @@
 // There's no map, so a place is described by its times to some landmarks. The places are sorted
 // along the direction in which those differ most, and cut in two, and then so is each part.
 //
-// A place that's far from all the others, such as one that's slow to leave, costs its whole group
-// wide digits. So those places come last, where they share as few groups as they can.
+// Slow places (slow_places.stet) come last, where they share as few groups as they can.
 
 import parallel
 import random
 import ../../format/promise { unreachable }
 import ../../format/v2/digits { side }
+import ../../format/v2/legs { Unit }
+import ./slow_places
 
 const landmark_count = 128
 const direction_rounds = 8
@@ -23,33 +24,47 @@ const shuffle_seed = 0x4855_4254
 
 type Profile = [F32; landmark_count]
 
-// A place isn't set apart for a delay of up to `longest_leg` seconds, since legs can explain that.
-pub fn order_places(times: [u32], place_count: Size, longest_leg: Int) -> List<Int> {
-  var order = List.filled_by(place_count, place => place)
-  if place_count <= side { return order }
+// The `unit` is the finest that legs may be counted in.
+pub fn order_places(times: [u32], place_count: Size, unit: Unit) -> List<Int> {
+  if place_count <= side { return List.filled_by(place_count, place => place) }
 
-  // Landmarks and voters are picked at even steps. In the city's own order, such as a grid's row by
-  // row, those could all be on one street, and would say nothing about the way across it.
-  var rng = random.new(shuffle_seed)
-  rng.shuffle(edit order)
-  landmarks = List.filled_by(landmark_count, k => order[k * place_count / landmark_count]).sorted()
-
+  var order = shuffled_places(place_count)
+  landmarks = landmarks_among(order)
   profiles =
     parallel.filled_by(place_count, place => profile_of(times, place_count, landmarks, place))
 
-  // The slow places that fill out the others' last group are a part of their own, so that the cuts
-  // of the rest fall between groups.
-  usual_count = put_slow_last(edit order, times, landmarks, longest_leg)
-  var bounds: List<Int> = [
-    0,
-    usual_count,
-    min(usual_count.round_up(side), place_count),
-    place_count,
-  ]
-  bounds.dedup()
+  are_slow = slow_places.find(times, order, landmarks, unit)
+  bounds = put_slow_last(edit order, are_slow)
+  cut_into_groups(edit order, bounds, profiles)
+  order
+}
 
+// Landmarks and voters are picked at even steps. In the city's own order, such as a grid's row by
+// row, those could all be on one street, and would say nothing about the way across it.
+fn shuffled_places(place_count: Size) -> List<Int> {
+  var places = List.filled_by(place_count, place => place), rng = random.new(shuffle_seed)
+  rng.shuffle(edit places)
+  places
+}
+
+fn landmarks_among(places: [Int]) -> List<Int> {
+  List.filled_by(landmark_count, k => places[k * places.size / landmark_count]).sorted()
+}
+
+// Returns the bounds of the parts that this makes. The slow places that fill out the others' last
+// group are a part of their own, so that the cuts of the rest fall between groups.
+fn put_slow_last(edit order: [Int], are_slow: [Bool]) -> List<Int> {
+  order.sort_by_int(place => Int(are_slow[place]))
+  usual_count = are_slow.count(is_slow => not is_slow)
+  var bounds: List<Int> = [0, usual_count, min(usual_count.round_up(side), order.size), order.size]
+  bounds.dedup()
+  bounds
+}
+
+// Cuts each part between the bounds in two, again and again, until none is more than a group.
+fn cut_into_groups(edit order: [Int], take bounds: List<Int>, profiles: [Profile]) {
   // Each round but the last adds a part, and no part is empty, so there can't be more rounds.
-  for _ in 0..place_count {
+  for _ in 0..order.size {
     cuts = parallel.map_parts(edit order, bounds, (_, edit places) => cut(edit places, profiles))
     if cuts.all(at => at is none) { break }
 
@@ -61,41 +76,6 @@ pub fn order_places(times: [u32], place_count: Size, longest_leg: Int) -> List<I
 
     bounds = finer
   }
-
-  order
-}
-
-// Returns how many places aren't slow.
-fn put_slow_last(edit order: [Int], times: [u32], landmarks: [Int], longest_leg: Int) -> Int {
-  place_count = order.size
-  spacings = parallel.map(landmarks, landmark => {
-    others = landmarks.filter(other => other != landmark)
-    others.map(other => time_apart(times, place_count, landmark, other)).min()
-      else panic("there are other landmarks")
-  })
-
-  // This goes by the city's own scale, so that places aren't slow just because all times are long.
-  limit = 4 * spacings.sorted()[landmark_count / 2] + longest_leg
-  are_slow = parallel.filled_by(place_count, place => is_slow(times, order, place, limit))
-  order.sort_by_int(place => Int(are_slow[place]))
-  place_count - are_slow.count(verdict => verdict)
-}
-
-// Whether too few places are within the limit to fill a group. A small city needs fewer, since its
-// landmarks are closer together. As the places are shuffled, the search usually ends early.
-fn is_slow(times: [u32], places: [Int], place: Int, limit: Int) -> Bool {
-  var missing = min(places.size.ceil_div(landmark_count), side)
-  for other in places {
-    if other != place and time_apart(times, places.size, place, other) <= limit { missing -= 1 }
-    if missing == 0 { return false }
-  }
-
-  true
-}
-
-// Returns the slower of the two ways, so a journey that can't be made counts as the longest.
-fn time_apart(times: [u32], place_count: Size, one: Int, other: Int) -> Int {
-  max(times[one * place_count + other], times[other * place_count + one])
 }
 
 simd fn profile_of(times: [u32], place_count: Size, landmarks: [Int], place: Int) -> Profile {

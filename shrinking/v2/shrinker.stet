@@ -15,7 +15,7 @@ import ./network { Between, Network, Tiler }
 
 pub fn shrink(times: [u32], place_count: Size, tolerance: u32) -> List<u8> {
   unit = finest_unit(times, tolerance)
-  order = grouping.order_places(times, place_count, longest_leg: 255 * unit)
+  order = grouping.order_places(times, place_count, unit)
   grid = Grid.new(times, order)
   choice = hub_choice.choose(grid, tolerance, unit)
   network = choice.network
