@@ -4,7 +4,7 @@ import masks
 import parallel
 import ../../format/promise { unreachable }
 import ../../format/v2/digits { Member, side }
-import ../../format/v2/legs { Legs, Run, Unit }
+import ../../format/v2/legs { Legs, Run, Unit, max_narrow_leg }
 import ../../format/v2/tile { Tile }
 import ../lanes { fold, larger, smaller }
 import ./fitting { Precision, Targets, Way, is_short }
@@ -87,10 +87,10 @@ pub fn Network.new(grid: Grid, hubs: [Hub], tolerance: u32, finest_unit: Unit) -
 
   // Legs take a byte, if nearly all of them fit when rounding uses up at most half of a step.
   longest = max(usual_longest(outward), usual_longest(back))
-  narrow_unit = max((longest / 255.0).ceil().to_int_clamped(), finest_unit)
+  narrow_unit = max((longest / F32(max_narrow_leg)).ceil().to_int_clamped(), finest_unit)
   is_wide = narrow_unit > max(min(Int(tolerance) / 2, legs.max_unit), finest_unit)
   unit = if is_wide { finest_unit } else { Unit(narrow_unit) }
-  max_leg: u16 = if is_wide { fitting.max_leg } else { 255 }
+  max_leg: u16 = if is_wide { fitting.max_leg } else { max_narrow_leg }
 
   // Legs that are nearly the same both ways are stored once. Digits make up any difference.
   to_hubs = parallel.map(outward, spread => rounded(spread, unit, max_leg))
@@ -130,8 +130,8 @@ fn usual_longest(spreads: [Spread]) -> F32 {
   if longest.is_empty() { 0.0 } else { F32(longest[longest.size * 49 / 50]) }
 }
 
-// Whether nine in ten spreads are close to the way back, for every member, and the digits that make
-// up for the rest take less room than legs of their own.
+// Whether the legs to the hubs should serve as the legs from them too. Nine in ten spreads have to
+// be close to the way back, for every member, and sharing has to save more room than it costs.
 simd fn are_worth_sharing(
   outward: [Spread],
   back: [Spread],
@@ -140,18 +140,24 @@ simd fn are_worth_sharing(
   tolerance: u32,
 ) -> Bool {
   step = F32(tile.step_for(tolerance, 0))
-  var unlike_count = 0, digit_bits = 0
+  var unlike_count = 0, extra_bits = 0
   for i, spread in outward {
     var differences = [F32(0); side]
     for k in 0..side { differences[k] = (spread[k] - back[i][k]).abs() }
     widest = fold(differences, larger)
     unlike_count += Int(widest > F32(tolerance) / 2.0)
-    digit_bits += u64((widest / step).to_int_clamped()).bit_width()
+
+    // To make up the difference, each digit of a tile that uses this spread needs more bits.
+    extra_bits += u64((widest / step).to_int_clamped()).bit_width()
   }
 
-  // A group's tiles are divided among its spreads, and about half of the hubs will be kept.
-  digits_size = digit_bits * group_count * (digits.cells / 8) / max(hub_count, 1)
-  unlike_count * 10 <= outward.size and digits_size <= outward.size * side / 2
+  // A spread is for one group and one hub. The group has `group_count` tiles, which are taken to be
+  // divided evenly among the hubs, and each extra bit costs a tile one bit for each of its cells.
+  bytes_added = extra_bits * (digits.cells / 8) * group_count / max(hub_count, 1)
+
+  // Sharing saves a byte for each member of each spread, but only about half of the hubs are kept.
+  bytes_saved = outward.size * side / 2
+  unlike_count * 10 <= outward.size and bytes_added <= bytes_saved
 }
 
 // Drops all but the first `count` hubs.
