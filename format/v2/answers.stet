@@ -97,8 +97,13 @@ spec fn is_sound(
   opaque
 
   0 <= entry_at
-    and entry_at + 9 <= bytes.size
-    and fits_in(Entry.at(bytes, entry_at), bytes.size - 8 - records_at, block_size, meanings)
+    and entry_at + entry_span <= bytes.size
+    and fits_in(
+      Entry.at(bytes, entry_at),
+      bytes.size - envelope.checksum_size - records_at,
+      block_size,
+      meanings,
+    )
 }
 
 spec fn fits_in(entry: Entry, room: Int, block_size: Int, meanings: [Meaning; 256]) -> Bool {

@@ -25,6 +25,9 @@ pub type Sheet = [[u32; side]; side]
 // Ten levels are left out, since their fields wouldn't all fit in a 32-bit load.
 const fraction_levels: [Int; 11] = [1, 2, 3, 4, 5, 6, 7, 8, 9, 11, 16]
 
+// The shapes after those have digits of this many bits, and then of one more each.
+const least_digit_width = 5
+
 pub const shape_count = 31
 
 pub type Shape = Int where 0 <= it < shape_count
@@ -43,7 +46,7 @@ data Packing {
 
 fn packing_of(shape: Shape) -> Packing? {
   if shape >= fraction_levels.size {
-    width = shape - fraction_levels.size + 5
+    width = shape - fraction_levels.size + least_digit_width
     return Packing { levels: 1 << width, half_width: u8(8 * width), powers: [1; side], stretch: 0 }
   }
 
@@ -191,8 +194,12 @@ pub fn shape_for(least_levels: Int) -> Shape {
   require 1 <= least_levels <= max_levels
   claim levels_in(result) >= least_levels and (result == 0) == (least_levels == 1)
 
-  if least_levels <= 9 { return least_levels - 1 }
-  if least_levels <= 11 { 9 } else { (least_levels - 1).bit_width() + 6 }
+  // The fractional shapes are in order, so the first with enough comes after those with too few.
+  too_few = fraction_levels.count(level_count => level_count < least_levels)
+  if too_few < fraction_levels.size { return too_few }
+
+  width = max((least_levels - 1).bit_width(), least_digit_width)
+  fraction_levels.size + width - least_digit_width
 }
 
 // Reads a digit of the record that starts at byte `at`.

@@ -31,7 +31,7 @@ import ../envelope { Unreadable, has_every_place }
 import ../promise
 import ./digits { Cell, Member, side }
 import ./legs { Unit, leg_size }
-import ./tile { Entry, Meaning, entry_size }
+import ./tile { Entry, Meaning, entry_overhang, entry_size, entry_span }
 
 pub const version = 2
 
@@ -76,7 +76,8 @@ pub type File {
   where starts.size == ends.size,
     order.all(place => place <= starts.size),
     starts.all(
-      from => from.legs_at + legs_span <= bytes.size and from.entry_at + row_size + 9 <= bytes.size
+      from => from.legs_at + legs_span <= bytes.size
+        and from.entry_at + row_size + entry_span <= bytes.size
     ),
     ends.all(to => to.legs_at + legs_span <= bytes.size and to.entry_at <= row_size)
   claim every kind in 0..256 { @meanings[kind].suits(kind, @tolerance) }

@@ -197,7 +197,7 @@ fn Layout.allows_strip(
   claim if result { @is_strip_sound(bytes, group, meanings) }
   claim never panics
 
-  row = bytes[@index_at + group * @row_size..][..@row_size + 1]
+  row = bytes[@index_at + group * @row_size..][..@row_size + entry_overhang]
   var highest_hub = 0, records_end = 0, last_mirrored = -1, are_known = true
   for column in 0..@groups {
     invariant if are_known and records_end <= @strips_at[group + 1] - @strips_at[group] {

@@ -117,6 +117,11 @@ pub fn Tile.record_size(self) -> Int {
 
 pub inline fn entry_size(is_wide: Bool) -> Int { 8 + Int(is_wide) }
 
+// An entry is always read as if it were wide, so that an `Entry` has just one size. A narrow one
+// then takes in the byte that follows it, which is never used but has to be there.
+pub const entry_span = entry_size(is_wide: true)
+pub const entry_overhang = entry_span - entry_size(is_wide: false)
+
 pub fn Tile.write_entry(self, edit entry: [u8], block: u16, is_wide: Bool) {
   require entry.size == entry_size(is_wide), is_wide or @routes.lag < 256
 
@@ -127,14 +132,14 @@ pub fn Tile.write_entry(self, edit entry: [u8], block: u16, is_wide: Bool) {
   if is_wide { entry.store_le16(7, @routes.lag) } else { entry[7] = u8(@routes.lag) }
 }
 
-// An entry that's read where it lies. It has a byte to spare if legs are narrow.
-pub type Entry { bytes: [u8] } where bytes.size == 9
+// An entry that's read where it lies.
+pub type Entry { bytes: [u8] } where bytes.size == entry_span
 
 pub inline fn Entry.at(bytes: [u8], at: Int) -> Entry {
   from bytes
-  proved require 0 <= at, at + 9 <= bytes.size
+  proved require 0 <= at, at + entry_span <= bytes.size
 
-  Entry { bytes: bytes[at..at + 9] }
+  Entry { bytes: bytes[at..at + entry_span] }
 }
 
 pub inline fn Entry.kind(self) -> u8 { @bytes[0] }
@@ -158,7 +163,7 @@ pub inline fn Entry.lists_gap(self, cell: u8) -> Bool {
 
 // Whether the entry at `at` has no routes or a base that's at most that. This takes just one load.
 pub inline fn may_start_by(bytes: [u8], at: Int, highest_base: i16) -> Bool {
-  proved require 0 <= at, at + 9 <= bytes.size
+  proved require 0 <= at, at + entry_span <= bytes.size
   claim result
     == (Entry.at(bytes, at).kind() >= mirrored or Entry.at(bytes, at).base() <= highest_base)
 

@@ -129,7 +129,7 @@ inline fn File.groups_in_reach(self, from: Start, most_units: Int, is_wide: Bool
     invariant @are_in_reach(groups[..count], from, most_units, min(batch * 16, total))
 
     first = batch * 16
-    entries = @bytes[from.entry_at + first * size..][..16 * size + 1]
+    entries = @bytes[from.entry_at + first * size..][..16 * size + entry_overhang]
     var hopeful = hopeful_entries(entries, is_wide, highest_base, min(total - first, 16))
     prove every k in 0..min(total - first, 16) {
       Entry.at(entries, k * size) == Entry.at(@bytes, from.entry_at + (first + k) * size)
@@ -197,7 +197,7 @@ spec fn File.is_far(self, from: Start, group: Int, most_units: Int) -> Bool {
 
 // Returns a bit for each of the first `count` entries that has no routes, or a low enough base.
 inline fn hopeful_entries(entries: [u8], is_wide: Bool, highest_base: i16, count: Int) -> u64 {
-  proved require entries.size == 16 * entry_size(is_wide) + 1, 0 <= count <= 16
+  proved require entries.size == 16 * entry_size(is_wide) + entry_overhang, 0 <= count <= 16
   claim every k in 0..64 {
     has_bit(result, k)
       == (k < count
