@@ -1,5 +1,10 @@
 // Works out the base and the digits that bring every journey of a tile within the tolerance. Unlike
-// the choice of hubs, this is exact.
+// the choice of hubs, this is exact. A tile gets the first of these kinds that will do:
+//
+//   impossible   no journey can be made
+//   bare         the routes are close enough, and there are at most two gaps, so there's no record
+//   corrected    each journey has a digit, which adds steps to its route or marks a gap
+//   exact        each time is stored as it is, since some are too long for routes and digits
 
 part proofs/tiles
 
@@ -33,6 +38,8 @@ pub data Way { hub: u8, to_hub: Run, from_hub: Run }
 
 pub data Precision { tolerance: u32, unit: Unit, max_lag: u16 }
 
+inline fn Precision.usable_tolerance(self) -> Int { min(Int(@tolerance), max_tolerance) }
+
 // Returns the tile, and adds its record to `records`. Returns none if the two times of a pair are
 // too far apart to share an answer, or too long to.
 pub simd fn fit(
@@ -56,86 +63,131 @@ pub simd fn fit(
   if survey.missing_count == digits.cells { return Tile { kind: tile.impossible } }
   if survey.longest >= too_long { return exact_tile(targets, survey, edit records) }
 
-  tolerance = min(Int(precision.tolerance), max_tolerance)
-  pace = try pace_for(precision.tolerance, 2 * tolerance + 1 - survey.widest_difference)
-  step = tile.step_for(precision.tolerance, pace)
-  (lows, highs) = (bounds(targets.slower, -(1 << 30)), bounds(targets.quicker, 1 << 30))
-
-  unit = precision.unit
-  (near, far, ordered) = routes_for(lows, first, second, precision)
-  var routes = ordered
-
-  // Digits only add time, so the base mustn't make any journey too slow.
-  (left, least, most) = left_over(lows, highs, near, far, LegTime(i32(Int(routes.lag) * unit)))
-  base = min((least + tolerance).floor_div(unit), Int(i16.max_value()))
-  shortfall = most - tolerance - base * unit
+  answer_count = 2 * precision.usable_tolerance() + 1 - survey.widest_difference
+  pace = try pace_for(precision.tolerance, answer_count)
   gap_count = survey.missing_count - targets.own_cells.sum(column => column.count_ones())
-  spec rest = Rest { least, left, most, widest: 2 * tolerance + 1 - step }
-  prove base * unit <= least + tolerance
-  proof routes_are_in_seconds(near, far, ordered, first, second, unit)
-  prove least >= -2 * max_leg * unit
-  prove base >= -2 * max_leg
-  prove every c in 0..side {
+  routed = Routed.new(targets, first, second, precision)
+  if routed.shortfall <= 0 and gap_count <= 2 { return routed.bare_tile(has_gaps: gap_count > 0) }
+
+  routed.corrected_tile(pace, has_gaps: gap_count > 0, edit records)
+    else exact_tile(targets, survey, edit records)
+}
+
+// A tile's targets, with routes whose base is the highest at which no journey is too slow. Digits
+// only add time, so it can't be any higher.
+type Routed {
+  targets: read Targets,
+  first: ProofOnly<Way>,
+  second: ProofOnly<Way>,
+  precision: Precision,
+  routes: Routes,
+  rest: Rest,
+  // The most seconds by which a journey is still too quick for the promise.
+  shortfall: Int,
+}
+  claim goes_by(@routes, @first.hub, @second.hub)
+  claim @routes.base >= -2 * max_leg
+  claim @routes.base * @precision.unit <= @rest.least + @precision.usable_tolerance()
+  claim @shortfall == @rest.most - @precision.usable_tolerance() - @routes.base * @precision.unit
+  claim every c in 0..side {
     every r in 0..side {
-      rest.covers(targets, units_of(ordered, first, second, c, r) * unit, c, r)
+      @rest.covers(@targets, units_of(@routes, @first, @second, c, r) * @precision.unit, c, r)
+        and @rest.left[c][r] <= @rest.most
     }
   }
 
-  if shortfall <= 0 and gap_count <= 2 {
-    // So far the answers lean late. This centers them, and costs nothing.
-    routes.base = i16(max(base - -shortfall / 2 / unit, Int(i16.min_value())))
-    var bare = Tile { kind: 0, routes }
-    if gap_count != 0 {
-      bare = Tile { kind: tile.kind_for(0, true, 0), routes, gaps: outer_gaps(targets) }
-    }
+inline fn Routed.new(targets: Targets, first: Way, second: Way, precision: Precision) -> Routed {
+  proved require targets.is_valid(), targets.are_short(), are_usable(first, second)
 
-    prove 0 <= -shortfall / 2 / unit * unit <= -shortfall
-    prove most - tolerance <= routes.base * unit <= least + tolerance
-    prove every c in 0..side {
-      every r in 0..side {
-        targets.is_met(bare, records, first, second, precision, c, r)
-      }
-    } by {
-      prove units_of(routes, first, second, c, r) == units_of(ordered, first, second, c, r)
-      prove rest.covers(targets, units_of(ordered, first, second, c, r) * unit, c, r)
-    }
+  (tolerance, unit) = (precision.usable_tolerance(), precision.unit)
+  (lows, highs) = (bounds(targets.slower, -(1 << 30)), bounds(targets.quicker, 1 << 30))
+  (near, far, ordered) = routes_for(lows, first, second, precision)
+  rest = left_over(lows, highs, near, far, LegTime(i32(Int(ordered.lag) * unit)))
+  base = min((rest.least + tolerance).floor_div(unit), Int(i16.max_value()))
+  proof routes_are_in_seconds(near, far, ordered, first, second, unit)
+  prove rest.least >= -2 * max_leg * unit
+  prove base >= -2 * max_leg
+  prove base * unit <= rest.least + tolerance
 
-    return bare
+  routes = Routes { ..ordered, base: i16(base) }
+  proof base_is_left_out(ordered, routes, first, second)
+  Routed {
+    targets,
+    first: proof_only(first),
+    second: proof_only(second),
+    precision,
+    routes,
+    shortfall: rest.most - tolerance - base * unit,
+    rest,
+  }
+}
+
+inline fn Routed.bare_tile(self, has_gaps: Bool) -> Tile {
+  proved require @shortfall <= 0, @targets.gaps_before(digits.cells) <= 2
+  proved require @targets.differ_by_at_most(2 * @precision.usable_tolerance())
+  proved require @targets.is_valid(), has_gaps == (@targets.gaps_before(digits.cells) > 0)
+  claim result.kind < tile.first_corrected and goes_by(result.routes, @first.hub, @second.hub)
+  claim @targets.are_met(result, [], @first, @second, @precision)
+
+  // So far the answers lean late. This centers them, and costs nothing.
+  unit = @precision.unit
+  base = max(Int(@routes.base) - -@shortfall / 2 / unit, Int(i16.min_value()))
+  routes = Routes { ..@routes, base: i16(base) }
+  proof base_is_left_out(@routes, routes, @first, @second)
+  proof gaps_are_counted(@targets)
+  prove 0 <= -@shortfall / 2 / unit * unit <= -@shortfall
+  prove @routes.base * unit + @shortfall <= base * unit <= @routes.base * unit
+
+  if not has_gaps { return Tile { kind: 0, routes } }
+  Tile { kind: tile.kind_for(0, true, 0), routes, gaps: outer_gaps(@targets) }
+}
+
+// Adds the record to `records`. Returns none if no shape has digits that can add enough time.
+inline fn Routed.corrected_tile(self, pace: Pace, has_gaps: Bool, edit records: List<u8>) -> Tile? {
+  proved require @shortfall > 0 or has_gaps, @targets.is_valid()
+  proved require has_gaps == (@targets.gaps_before(digits.cells) > 0)
+  proved require @targets.differ_by_at_most(
+    2 * @precision.usable_tolerance() + 1 - tile.step_for(@precision.tolerance, pace)
+  )
+  claim if result is some(found) {
+    goes_by(found.routes, @first.hub, @second.hub)
+      and @targets.are_met(found, records, @first, @second, @precision)
   }
 
-  levels = max(shortfall, 0).ceil_div(step) + 1 + Int(gap_count > 0)
-  if levels > digits.max_levels
-      or Int(digits.levels(digits.shape_for(levels))) * step > tile.max_correction {
-    return exact_tile(targets, survey, edit records)
-  }
+  claim (old records).is_prefix_of(records)
 
+  step = tile.step_for(@precision.tolerance, pace)
+  levels = max(@shortfall, 0).ceil_div(step) + 1 + Int(has_gaps)
+  if levels > digits.max_levels { return none }
   shape = digits.shape_for(levels)
-  var steps = steps_for(left, Bound(i32(base * unit + tolerance - step + 1)), most, step)
+  if Int(digits.levels(shape)) * step > tile.max_correction { return none }
+
+  // Counting whole steps from here gives each journey the fewest that make it slow enough.
+  floor = Int(@routes.base) * @precision.unit + @precision.usable_tolerance() - step + 1
+  var steps = steps_for(@rest.left, Bound(i32(floor)), @rest.most, step)
   spec plain_steps = steps
-  spec floor = base * unit + tolerance - step + 1
   prove every c in 0..side {
-    every r in 0..side { steps[c][r] < levels - Int(gap_count > 0) }
+    every r in 0..side { steps[c][r] < levels - Int(has_gaps) }
   } by {
-    steps_reach(left[c][r] - floor, shortfall, step, steps[c][r])
+    steps_reach(@rest.left[c][r] - floor, @shortfall, step, steps[c][r])
   }
 
-  if gap_count > 0 {
-    mark_gaps(edit steps, targets.slower, digits.levels(shape) - 1)
+  if has_gaps {
+    mark_gaps(edit steps, @targets.slower, digits.levels(shape) - 1)
   }
 
-  routes.base = i16(base)
   record_at = records.size
   digits.write(edit records, shape, steps)
-  corrected = Tile { kind: tile.kind_for(shape, gap_count > 0, pace), routes, record_at }
+  corrected = Tile { kind: tile.kind_for(shape, has_gaps, pace), routes: @routes, record_at }
+  proof gaps_are_counted(@targets)
   prove every c in 0..side {
     every r in 0..side {
-      targets.is_met(corrected, records, first, second, precision, c, r)
+      @targets.is_met(corrected, records, @first, @second, @precision, c, r)
     }
   } by {
-    prove units_of(routes, first, second, c, r) == units_of(ordered, first, second, c, r)
-    prove rest.covers(targets, units_of(ordered, first, second, c, r) * unit, c, r)
+    prove @rest.covers(@targets, units_of(@routes, @first, @second, c, r) * @precision.unit, c, r)
     prove digits.digit_at(records, record_at, shape, r * side + c) == steps[c][r]
-    steps_reach(left[c][r] - floor, shortfall, step, plain_steps[c][r])
+    steps_reach(@rest.left[c][r] - floor, @shortfall, step, plain_steps[c][r])
   }
 
   corrected
@@ -422,25 +474,27 @@ inline fn Seconds.most_left(self, lows: Bounds) -> Int {
 
 type Left = i32 where -(3 << 29) <= it <= 1 << 30
 
-// Returns what's left of each slower time after its quicker route, the least that's left of any
-// quicker time, and the most that's left of any slower one.
+// What's left of a tile's times after their quicker routes. `left` has that for each slower time,
+// and `most` is the most of those. `least` is the least that's left of any quicker time.
+data Rest { left: [[Left; side]; side], least: Int, most: Int }
+
 inline fn left_over(
   lows: Bounds,
   highs: Bounds,
   near: Seconds,
   far: Seconds,
   lag: LegTime,
-) -> ([[Left; side]; side], Int, Int) {
+) -> Rest {
   claim every c in 0..side {
     every r in 0..side {
-      result.0[c][r] == lows[c][r] - route_of(near, far, lag, c, r)
-        and result.0[c][r] <= result.2
-        and result.1 <= highs[c][r] - route_of(near, far, lag, c, r)
+      result.left[c][r] == lows[c][r] - route_of(near, far, lag, c, r)
+        and result.left[c][r] <= result.most
+        and result.least <= highs[c][r] - route_of(near, far, lag, c, r)
     }
   }
 
   claim any c in 0..side {
-    any r in 0..side { result.1 >= highs[c][r] - route_of(near, far, lag, c, r) }
+    any r in 0..side { result.least >= highs[c][r] - route_of(near, far, lag, c, r) }
   }
 
   var left: [[Left; side]; side] = [[0; side]; side]
@@ -479,7 +533,11 @@ inline fn left_over(
     }
   }
 
-  (left, Int(fold(least, (a, b) => min(a, b))), Int(fold(most, (a, b) => max(a, b))))
+  Rest {
+    left,
+    least: Int(fold(least, (a, b) => min(a, b))),
+    most: Int(fold(most, (a, b) => max(a, b))),
+  }
 }
 
 // Returns how many whole steps each cell is over `floor`. No cell is over `most`.

@@ -19,6 +19,15 @@ spec fn units_of(routes: Routes, first: Way, second: Way, column: Member, row: M
   min(near.to_hub[row] + near.from_hub[column], far.to_hub[row] + far.from_hub[column] + routes.lag)
 }
 
+proof fn base_is_left_out(one: Routes, other: Routes, first: Way, second: Way) {
+  require other == Routes { ..one, base: other.base }
+  claim every c in 0..side {
+    every r in 0..side {
+      units_of(one, first, second, c, r) == units_of(other, first, second, c, r)
+    }
+  }
+}
+
 spec fn route_of(near: Seconds, far: Seconds, lag: Int, column: Member, row: Member) -> Int {
   min(near.rows[row] + near.columns[column], far.rows[row] + far.columns[column] + lag)
 }
@@ -63,18 +72,24 @@ spec fn Targets.is_within(self, longest: u32, widest: u32, column: Member, row: 
   (quicker == unreachable or slower <= longest) and slower - quicker <= widest
 }
 
-// What's left of a tile's times after their routes. That's from `least` to `most`, and is `left`
-// for the slower time of each cell. No cell's two times differ by more than `widest`.
-spec data Rest { least: Int, left: [[Left; side]; side], most: Int, widest: Int }
+spec fn Targets.differ_by_at_most(self, widest: Int) -> Bool {
+  every c in 0..side {
+    every r in 0..side { @slower[c][r] - @quicker[c][r] <= widest }
+  }
+}
 
-// Whether that's true of a cell, unless it's missing both ways.
+// Whether each cell is missing both ways, or has times that routes can explain.
+spec fn Targets.are_short(self) -> Bool {
+  every c in 0..side {
+    every r in 0..side { @quicker[c][r] == unreachable or @slower[c][r] < too_long }
+  }
+}
+
+// Whether the rest is right for a cell whose quicker route takes that long.
 spec fn Rest.covers(self, targets: Targets, route: Int, column: Member, row: Member) -> Bool {
   (quicker, slower) = (targets.quicker[column][row], targets.slower[column][row])
   if quicker == unreachable { return slower == unreachable }
-  route + @least <= quicker <= slower < too_long
-    and slower == route + @left[column][row]
-    and @left[column][row] <= @most
-    and slower - quicker <= @widest
+  route + @least <= quicker <= slower < too_long and slower == route + @left[column][row]
 }
 
 spec fn steps_in(seconds: Int, step: Int) -> Int {
