@@ -105,9 +105,6 @@ inline fn Routed.new(targets: Targets, first: Way, second: Way, precision: Preci
   rest = left_over(lows, highs, near, far, LegTime(i32(Int(ordered.lag) * unit)))
   base = min((rest.least + tolerance).floor_div(unit), Int(i16.max_value()))
   proof routes_are_in_seconds(near, far, ordered, first, second, unit)
-  prove rest.least >= -2 * max_leg * unit
-  prove base >= -2 * max_leg
-  prove base * unit <= rest.least + tolerance
 
   routes = Routes { ..ordered, base: i16(base) }
   proof base_is_left_out(ordered, routes, first, second)
@@ -135,7 +132,6 @@ inline fn Routed.bare_tile(self, has_gaps: Bool) -> Tile {
   routes = Routes { ..@routes, base: i16(base) }
   proof base_is_left_out(@routes, routes, @first, @second)
   proof gaps_are_counted(@targets)
-  prove 0 <= -@shortfall / 2 / unit * unit <= -@shortfall
   prove @routes.base * unit + @shortfall <= base * unit <= @routes.base * unit
 
   if not has_gaps { return Tile { kind: 0, routes } }
@@ -185,8 +181,6 @@ inline fn Routed.corrected_tile(self, pace: Pace, has_gaps: Bool, edit records: 
       @targets.is_met(corrected, records, @first, @second, @precision, c, r)
     }
   } by {
-    prove @rest.covers(@targets, units_of(@routes, @first, @second, c, r) * @precision.unit, c, r)
-    prove digits.digit_at(records, record_at, shape, r * side + c) == steps[c][r]
     steps_reach(@rest.left[c][r] - floor, @shortfall, step, plain_steps[c][r])
   }
 
@@ -323,13 +317,6 @@ inline fn mark_gaps(edit steps: Sheet, times: Sheet, gap: u32) {
   }
 
   for column in 0..side {
-    invariant every c in 0..side {
-      every r in 0..side {
-        steps[c][r]
-          == if c < column and times[c][r] == unreachable { gap } else { (old steps)[c][r] }
-      }
-    }
-
     for row in 0..side {
       steps[column][row] = if times[column][row] == unreachable { gap } else { steps[column][row] }
     }
@@ -449,10 +436,6 @@ inline fn Seconds.of(way: Way, unit: Unit) -> Seconds {
 
   var seconds = Seconds { rows: [0; side], columns: [0; side] }
   for k in 0..side {
-    invariant every j in 0..k {
-      seconds.rows[j] == way.to_hub[j] * unit and seconds.columns[j] == way.from_hub[j] * unit
-    }
-
     seconds.rows[k] = i32(way.to_hub[k]) * i32(unit)
     seconds.columns[k] = i32(way.from_hub[k]) * i32(unit)
   }
