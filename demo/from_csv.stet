@@ -1,10 +1,11 @@
-// The whole job, from a city's comma-separated text to a question by code. README.md shows this.
+// The whole job, from a city's rows to a published file and an app's questions, as in README.md.
 
 import csv
 import hubtimes { Rows, Table, unreachable }
+import io
 
 // A journey that can't be made has no row, or an empty time.
-const published = """
+const city_rows = """
   from,to,seconds
   Mill,Dock,660
   Dock,Mill,600
@@ -17,18 +18,25 @@ data Row { from: Text, to: Text, seconds: u32? }
 Row is csv.Csv
 
 fn main() {
-  // The city does this once, and publishes the bytes.
-  var rows = Rows.new(tolerance: 30), reader = csv.named_reader(published, ',')
+  publish("town.hubt")
+  ask("town.hubt")
+}
+
+// The city does this once.
+fn publish(file: Path) {
+  var rows = Rows.new(tolerance: 30), reader = csv.named_reader(city_rows, ',')
   while reader.next() {
     // `rows.add` takes codes exactly, so the spaces and tabs around them are dropped here.
     row = reader.decode<Row>(csv.RecordOptions { trim_cells: true })
     rows.add(row.from, row.to, row.seconds else unreachable)
   }
 
-  bytes = rows.shrink()
+  io.save(file, rows.shrink())
+}
 
-  // An app needs only those bytes.
-  table = Table.open(bytes)
+// An app needs only the file.
+fn ask(file: Path) {
+  table = Table.open(io.read(file))
   for (start, end) in [("Dock", "Mill"), ("Zoo", "Dock"), ("Dock", "Moon")] {
     Console.print(describe(table, start, end))
   }

@@ -1,19 +1,31 @@
 #!/bin/sh
-# Cities copy README.md's first example, so this runs it as it's printed there, with untidy rows.
+# Cities copy README.md's first example, so this follows it as it's printed there, and then gives it
+# untidy rows.
 set -e
+. test/support/app.sh
 
-mkdir -p tmp
-example=tmp/first_example.stet
-trap 'rm -f $example' EXIT
+# Prints the README's block with that number.
+block() {
+  awk -v wanted="$1" '/^```/ { fences++; next } fences == 2 * wanted - 1' "$package/README.md"
+}
+
+# The demo is the same program, below its heading.
+[ "$(block 2 | sed 's,local/hubtimes,hubtimes,')" = "$(sed 1,2d demo/from_csv.stet)" ]
+
+enter_empty_folder
+ln -s "$package" hubtimes
+eval "$(block 1)"
+block 2 > src/main.stet
+eval "$(block 3)"
 
 # Prints what the example does once the given sed command has changed it.
 run() {
-  awk '/^```/ { if (is_inside) exit; is_inside = 1; next } is_inside' README.md |
-    sed -e 's,local/hubtimes,hubtimes,' -e "$1" > $example
-  stet run $example
+  block 2 | sed "$1" > src/main.stet
+  stet run
 }
 
 tidy=$(run '')
+[ "$tidy" = "$(block 4)" ]
 seconds=$(echo "$tidy" | sed -n 's/^Dock to Mill takes about \([0-9]*\) s$/\1/p')
 [ "$seconds" -ge 570 ]
 [ "$seconds" -le 630 ]
