@@ -189,14 +189,20 @@ pub fn record_size(shape: Shape) -> Int {
   Int(packings[shape].half_width) * 4
 }
 
+const most_fraction_levels = fraction_levels[fraction_levels.size - 1]
+
+// For each number of levels that a fraction can have, the first shape that has enough. That comes
+// right after those with too few.
+const fraction_shapes: List<Shape> = List.filled_by(most_fraction_levels + 1, least_levels => {
+  Shape(fraction_levels.count(level_count => level_count < least_levels))
+})
+
 // Returns the smallest shape with that many levels.
 pub fn shape_for(least_levels: Int) -> Shape {
   require 1 <= least_levels <= max_levels
   claim levels_in(result) >= least_levels and (result == 0) == (least_levels == 1)
 
-  // The fractional shapes are in order, so the first with enough comes after those with too few.
-  too_few = fraction_levels.count(level_count => level_count < least_levels)
-  if too_few < fraction_levels.size { return too_few }
+  if least_levels < fraction_shapes.size { return fraction_shapes[least_levels] }
 
   width = max((least_levels - 1).bit_width(), least_digit_width)
   fraction_levels.size + width - least_digit_width
