@@ -137,7 +137,7 @@ pub type Table { file: AnyFile, codes: Set<Text>?, spellings: Spellings? = none 
   where if codes is some(all) { all.size == file.place_count() }
   claim if @spellings is some(spellings) { @codes is some(all) and spellings.is_for(all) }
 
-// Takes the bytes of any file that this version of the package made, or an earlier one.
+// Takes the bytes of any file that this package made, or an earlier one.
 pub fn Table.open(take bytes: List<u8>) -> Table fails Unreadable {
   claim if succeeds {
     envelope.is_sealed(old bytes, 1)

@@ -1,6 +1,6 @@
 // The promise about one journey's time, and the plain arithmetic that keeps it. shrinking/v1 uses
-// that arithmetic. For version 2 it's only a model: shrinking/fitting does it for whole tiles, with
-// proofs of its own, and its tests compare the two.
+// that arithmetic. For version 2 it's only a model: shrinking/v2/fitting does it for whole tiles,
+// with proofs of its own, and its tests compare the two.
 
 must not panic
 
